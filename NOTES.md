@@ -1,0 +1,23 @@
+# Notes
+
+## Open questions about the spec
+- **Where does a ghost run?** The spec doesn't say. Here a running neighbor confirms the death and
+  hosts the ghost, so a building whose computers are all dead has no ghosts.
+- **What is a restarted computer to catch up from?** Here it's a majority of real copies. It may
+  vote on writes sooner: once it has copied from a neighbor that votes, or from every computer in
+  its building. Without that last way back, one power cut across the foundry would stop it for good.
+- **How large are the quorums?** Here each computer has one vote, and reads and writes both need
+  more than half of all votes, so that ghosts are the only difference between the two columns.
+- **Can operations overlap?** Here they can't. A crash or a cut may interrupt a read or a write, but
+  other operations, restarts and mended links wait until it has ended.
+
+## Rules that must always hold
+1. A read never gives me an older schedule than one that was confirmed or read before, nor one that
+   nobody wrote.
+2. A ghost never counts toward a read.
+3. Every confirmed write is on at least one real copy.
+4. A computer that is merely unreachable never gets a ghost.
+5. A restarted computer catches up before it answers any read.
+6. A write that was refused never shows up later.
+7. The comparison is fair: both ways of voting meet the same outages, and neither refuses an
+   operation that it has the votes for.
