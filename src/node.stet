@@ -1,0 +1,116 @@
+// The rules that each computer follows. A node acts only on its own state and on what it's sent.
+import ./replica { Entry, Replica, Slot }
+
+pub table Scheme | title: Str {
+  ghosts         | "with ghosts"
+  majority       | "plain majority"
+}
+
+pub type State =
+  | dead
+  | restarted  // It may lack writes that its ghost voted for, so it has no vote.
+  | rejoined   // It has every write that was voted for in its name, but may lack others.
+  | ready      // It has caught up.
+
+pub type Purpose = reading | writing
+
+pub table has_vote(state: State, purpose: Purpose) -> Bool {
+  :ready    | _        => true
+  :rejoined | :writing => true
+  _         | _        => false
+}
+
+// Asks what a slot holds. If there's an entry, the node stores that first.
+pub data Request { purpose: Purpose, slot: Slot, entry: Entry? = none }
+
+// A node's vote, and the votes of the ghosts that it hosts. A ghost adds no data to it.
+pub data Reply { entry: Entry, ghosts: Size }
+
+// The merged contents of some real copies, and how many those were.
+pub data Survey { replica: Replica, copies: Size }
+
+pub fn majority_of(computers: Size) -> Size { computers / 2 + 1 }
+
+// A node's seat is its position in its building, and each of its ghosts is a neighbor's seat.
+pub type Node {
+  pub readonly scheme: Scheme,
+  pub readonly seat: Size,
+  pub readonly state: State,
+  pub readonly replica: Replica,
+  pub readonly ghosts: List<Size>,
+}
+
+pub fn Node.new(scheme: Scheme, seat: Size) -> Node {
+  Node { scheme, seat, state: :ready, replica: Replica(), ghosts: [] }
+}
+
+// Only the replica survives.
+pub fn Node.crash(edit self) {
+  @state = :dead
+  @ghosts = []
+}
+
+pub fn Node.restart(edit self) {
+  @state = :restarted
+  @ghosts = []
+}
+
+pub fn Node.answer_roll(self) -> State? {
+  if @state is :dead { none } else { @state }
+}
+
+fn is_voter(answer: State?) -> Bool { answer is some(state) and has_vote(state, :writing) }
+
+// `roll` has each seat's answer to a roll call of this node's own building. That network can't
+// split, so a silent seat is dead. Silence from another building proves nothing, and is never part
+// of a roll. The first voter hosts all the ghosts, so that no seat gets two.
+pub fn Node.hear_roll(edit self, roll: [State?]) {
+  @ghosts = []
+  if @scheme is not :ghosts or roll.find_where(is_voter) != @seat { return }
+
+  for seat, answer in roll {
+    if answer is none { @ghosts.push(seat) }
+  }
+}
+
+// A ghost's vote always leaves with its host's, after every running neighbor has stored the write.
+// So a neighbor that still votes has all such writes, and so has the building as a whole.
+fn can_rejoin(scheme: Scheme, roll: [State?]) -> Bool {
+  match scheme {
+    :ghosts => roll.any(is_voter) or roll.all(answer => answer is not none)
+    :majority => true
+  }
+}
+
+// The first half of recovery. `neighbors` merges the replicas of all who answered the roll.
+pub fn Node.rejoin(edit self, roll: [State?], neighbors: Replica) {
+  if @state is :restarted and can_rejoin(@scheme, roll) {
+    @replica.merge(neighbors)
+    @state = :rejoined
+  }
+}
+
+pub fn Node.is_recovering(self) -> Bool { @state is :restarted | :rejoined }
+
+// The second half, which also stands in for the first. The survey is of computers that vote on
+// writes, so if they're a majority, one of them has each confirmed write.
+pub fn Node.catch_up(edit self, survey: Survey, computers: Size) {
+  if @is_recovering() and survey.copies >= majority_of(computers) {
+    @replica.merge(survey.replica)
+    @state = :ready
+  }
+}
+
+// A running node stores what it's sent even if it has no vote, since its neighbors may rely on it.
+pub fn Node.receive(edit self, request: Request) -> Reply? {
+  if @state is :dead { return none }
+  if request.entry is some(entry) { @replica.keep(request.slot, entry) }
+  if not has_vote(@state, request.purpose) { return none }
+
+  ghosts = match request.purpose {
+    :reading => 0
+    :writing => @ghosts.size
+  }
+
+  Reply { entry: @replica.get(request.slot), ghosts }
+}
