@@ -1,0 +1,140 @@
+// Reads a scenario: a layout, and then what happens to it, a line at a time.
+import ./links { Link }
+import ./network { Address, Outage, Repair }
+
+pub data Operation { sender: Address, furnace: Text }
+
+pub type Action =
+  | write(Operation, schedule: Text)
+  | read(Operation)
+  | strike(List<Outage>)
+  | repair(List<Repair>)
+
+pub data Step { line_number: Size, line: Text, action: Action }
+
+// `computers` has the names in each building, by seat.
+pub data Scenario { computers: List<List<Text>>, links: List<Link>, steps: List<Step> }
+
+// A mistake in the scenario as a whole has no line number.
+pub data Mistake { line_number: Size?, message: Text }
+
+type Problem { message: Text }
+
+fn expected(form: Str) -> Problem { Problem { message: "expected `{form}`" } }
+
+type Parser {
+  buildings: Map<Text, Size> = Map(),
+  addresses: Map<Text, Address> = Map(),
+  computers: List<List<Text>> = [],
+  links: Set<Link> = Set(),
+  steps: List<Step> = [],
+}
+
+// Returns the first word, and what follows it.
+fn split_word(text: Str) -> (Str, Str) {
+  word = text.words().first() else ""
+  (word, text.trim()[word.size..].trim())
+}
+
+fn Parser.address_of(self, name: Str) -> Address {
+  @addresses.get(name) else fail Problem { message: "there's no computer named {name}" }
+}
+
+fn Parser.building_named(self, name: Str) -> Size {
+  @buildings.get(name) else fail Problem { message: "there's no building named {name}" }
+}
+
+fn Parser.add_building(edit self, operands: Str) {
+  form = "building NAME: COMPUTER..."
+  (label, some(members)) = operands.cut(':') else fail expected(form)
+  [name] = label.words().list() else fail expected(form)
+  if members.is_blank() { fail expected(form) }
+  if @buildings.has(name) {
+    fail Problem { message: "there's already a building named {name}" }
+  }
+
+  building = @computers.size
+  var names = List<Text>()
+  for computer in members.words() {
+    if @addresses.has(computer) {
+      fail Problem { message: "there's already a computer named {computer}" }
+    }
+
+    @addresses[computer] = Address { building, seat: names.size }
+    names.push(computer)
+  }
+
+  @buildings[name] = building
+  @computers.push(names)
+}
+
+fn Parser.parse_pair(self, verb: Str, operands: Str) -> Link {
+  [a, b] = operands.words().list() else fail expected("{verb} BUILDING BUILDING")
+  link = Link.between(@building_named(a), @building_named(b))
+  if a == b {
+    fail Problem { message: "a link joins two different buildings" }
+  }
+
+  link
+}
+
+fn Parser.parse_link(self, verb: Str, operands: Str) -> Link {
+  link = @parse_pair(verb, operands)
+  if not @links.has(link) { fail Problem { message: "no link joins those buildings" } }
+  link
+}
+
+fn Parser.parse_computers(self, verb: Str, operands: Str) -> List<Address> {
+  if operands.is_empty() { fail expected("{verb} COMPUTER...") }
+  operands.words().list().map(name => @address_of(name))
+}
+
+fn Parser.parse_action(self, verb: Str, operands: Str) -> Action {
+  match verb {
+    "write" => {
+      (computer, rest) = split_word(operands)
+      (furnace, schedule) = split_word(rest)
+      if schedule.is_empty() { fail expected("write COMPUTER FURNACE SCHEDULE") }
+      :write(Operation { sender: @address_of(computer), furnace }, schedule)
+    }
+    "read" => {
+      [computer, furnace] = operands.words().list() else fail expected("read COMPUTER FURNACE")
+      :read(Operation { sender: @address_of(computer), furnace })
+    }
+    "crash" => :strike(@parse_computers(verb, operands).map(address => Outage.crash(address)))
+    "restart" => :repair(@parse_computers(verb, operands).map(address => Repair.restart(address)))
+    "cut" => :strike([:cut(@parse_link(verb, operands))])
+    "mend" => :repair([:mend(@parse_link(verb, operands))])
+    else => fail Problem { message: "a line can't begin with {verb}" }
+  }
+}
+
+fn Parser.add_line(edit self, line_number: Size, line: Str) {
+  (verb, operands) = split_word(line)
+  match verb {
+    "building" | "link" if not @steps.is_empty() => {
+      fail Problem { message: "the layout has to come before everything else" }
+    }
+    "building" => @add_building(operands)
+    "link" => @links.add(@parse_pair(verb, operands))
+    else => @steps.push(Step { line_number, line, action: @parse_action(verb, operands) })
+  }
+}
+
+pub fn parse(text: Str) -> Scenario {
+  var parser = Parser {}
+  for index, untrimmed in text.trim_prefix("\u{feff}").lines() {
+    line_number = index + 1
+    line = untrimmed.trim()
+    if line.is_empty() or line.starts_with("#") { continue }
+    parser.add_line(line_number, line) catch problem {
+      fail Mistake { line_number, message: problem.message }
+    }
+  }
+
+  if parser.computers.is_empty() {
+    fail Mistake { line_number: none, message: "the scenario has no buildings" }
+  }
+
+  Scenario { computers: parser.computers, links: parser.links.keys(), steps: parser.steps }
+}

@@ -1,0 +1,53 @@
+const layout = "building west: a b\nbuilding east: c\nbuilding yard: d\nlink east west\n"
+const a = Address { building: 0, seat: 0 }
+const b = Address { building: 0, seat: 1 }
+const c = Address { building: 1, seat: 0 }
+const road = Link.between(0, 1)
+
+fn action_of(line: Str) -> Action { parse("{layout}{line}").steps[0].action }
+
+fn mistake_in(lines: Str) -> Text {
+  _ = parse("{layout}{lines}") catch mistake {
+    return "{mistake.line_number else 0}: {mistake.message}"
+  }
+
+  "none"
+}
+
+test "a layout, with comments, blank lines and Windows line ends" {
+  scenario = parse("\u{feff}# The foundry\r\n\r\n{layout}  crash\ta\r\n")
+  expect scenario.computers == [["a", "b"], ["c"], ["d"]]
+  expect scenario.links == [road]
+  expect scenario.steps == [Step { line_number: 7, line: "crash\ta", action: :strike([:crash(a)]) }]
+}
+
+test "each kind of step" {
+  expect action_of("write b  kiln  1450 °C,  heat #2")
+    == :write(Operation { sender: b, furnace: "kiln" }, "1450 °C,  heat #2")
+  expect action_of("read c kiln") == :read(Operation { sender: c, furnace: "kiln" })
+  expect action_of("crash a c") == :strike([:crash(a), :crash(c)])
+  expect action_of("restart b") == :repair([:restart(b)])
+  expect action_of("cut west east") == :strike([:cut(road)])
+  expect action_of("mend east west") == :repair([:mend(road)])
+}
+
+test "mistakes in the layout" {
+  expect parse("# nothing") fails Mistake { line_number: none, .. }
+  expect mistake_in(each("building shed", "building shed:", "building : e", "building a b: e"))
+    == "5: expected `building NAME: COMPUTER...`"
+  expect mistake_in("building west: e") == "5: there's already a building named west"
+  expect mistake_in("building shed: e a") == "5: there's already a computer named a"
+  expect mistake_in("link west shed") == "5: there's no building named shed"
+  expect mistake_in("link west") == "5: expected `link BUILDING BUILDING`"
+  expect mistake_in("crash a\nlink west yard") == "6: the layout has to come before everything else"
+}
+
+test "mistakes in the steps" {
+  expect mistake_in("crash") == "5: expected `crash COMPUTER...`"
+  expect mistake_in("restart a z") == "5: there's no computer named z"
+  expect mistake_in("cut west west") == "5: a link joins two different buildings"
+  expect mistake_in("mend west yard") == "5: no link joins those buildings"
+  expect mistake_in("write a kiln") == "5: expected `write COMPUTER FURNACE SCHEDULE`"
+  expect mistake_in("read a kiln now") == "5: expected `read COMPUTER FURNACE`"
+  expect mistake_in("melt a") == "5: a line can't begin with melt"
+}
