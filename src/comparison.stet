@@ -1,0 +1,117 @@
+// Plays one scenario under both ways of voting, and says how each fared.
+import printf
+import unicode
+import ./cluster { Cluster, Obstacle, ReadOutcome, WriteOutcome }
+import ./node { Scheme, majority_of }
+import ./scenario { Action, Scenario, Step }
+
+// What one scheme made of one step.
+data Verdict { succeeded: Bool, lines: List<Text> }
+
+// How many operations of one kind succeeded, by where they did.
+type Score { both: Size = 0, only_ghosts: Size = 0, only_majority: Size = 0, neither: Size = 0 }
+
+fn Score.record(edit self, with_ghosts: Bool, with_majority: Bool) {
+  match (with_ghosts, with_majority) {
+    (true, true) => @both += 1
+    (true, false) => @only_ghosts += 1
+    (false, true) => @only_majority += 1
+    (false, false) => @neither += 1
+  }
+}
+
+fn Score.row(self, kind: Str) -> List<Text> {
+  [kind, "{@both}", "{@only_ghosts}", "{@only_majority}", "{@neither}"]
+}
+
+fn describe_obstacle(obstacle: Obstacle, computers: Size) -> Text {
+  match obstacle {
+    :down => "that computer is down"
+    :catching_up => "that computer hasn't caught up"
+    :too_few_votes(votes) => "{votes.with_noun("vote", "votes")}, {majority_of(computers)} needed"
+  }
+}
+
+fn judge_write(outcome: WriteOutcome, computers: Size) -> Verdict {
+  line = match outcome {
+    :confirmed(copies, 0) => "confirmed by {copies.with_noun("copy", "copies")}"
+    :confirmed(copies, ghosts) => {
+      "confirmed by {copies.with_noun("copy", "copies")} and {ghosts.with_noun("ghost", "ghosts")}"
+    }
+    :refused(obstacle) => "refused: {describe_obstacle(obstacle, computers)}"
+    :in_doubt(obstacle) => "in doubt: {describe_obstacle(obstacle, computers)}"
+  }
+
+  Verdict { succeeded: outcome is :confirmed(_, _), lines: [line] }
+}
+
+fn judge_read(outcome: ReadOutcome, computers: Size) -> Verdict {
+  line = match outcome {
+    :found(entry) if entry.version == 0 => "found no schedule"
+    :found(entry) => "found \"{entry.text}\""
+    :refused(obstacle) => "refused: {describe_obstacle(obstacle, computers)}"
+  }
+
+  Verdict { succeeded: outcome is :found(_), lines: [line] }
+}
+
+fn play(edit cluster: Cluster, action: Action) -> Verdict {
+  computers = cluster.network.computers
+  match action {
+    :write(operation, schedule) => {
+      return judge_write(cluster.write(operation.sender, operation.furnace, schedule), computers)
+    }
+    :read(operation) => {
+      return judge_read(cluster.read(operation.sender, operation.furnace), computers)
+    }
+    :strike(outages) => for outage in outages { cluster.strike(outage) }
+    :repair(repairs) => for repair in repairs { cluster.repair(repair) }
+  }
+
+  Verdict { succeeded: true, lines: [] }
+}
+
+// The scenario's own words end up in these lines, so they may hold anything.
+fn safe_line(line: Str) -> Text { "{printf.replace_control_chars(line.replace("\t", " "))}\n" }
+
+fn labeled(label: Str, lines: [Text]) -> Text {
+  lines.map(line => safe_line("    {label.pad_end(14)}  {line}")).join("")
+}
+
+fn describe_step(step: Step, with_ghosts: [Text], with_majority: [Text]) -> Text {
+  heading = safe_line("{step.line_number}: {step.line}")
+  if with_ghosts == with_majority { return heading + labeled("both", with_ghosts) }
+  heading
+    + labeled(Scheme.ghosts.title, with_ghosts)
+    + labeled(Scheme.majority.title, with_majority)
+}
+
+fn summarize(writes: Score, reads: Score) -> Text {
+  heading: List<Text> = [
+    "succeeded", "both ways", "only with ghosts", "only by majority", "neither",
+  ]
+  rows = [heading, writes.row("writes"), reads.row("reads")]
+  unicode.format_table(rows, [:left, :right, :right, :right, :right])
+}
+
+// Passes the report to `print` a step at a time.
+pub fn compare<E>(scenario: Scenario, print: fn(Str) fails E) {
+  sizes = scenario.computers.map(names => Size(names.size))
+  var haunted = Cluster(:ghosts, sizes, scenario.links)
+  var plain = Cluster(:majority, sizes, scenario.links)
+  var writes = Score {}, reads = Score {}
+  for step in scenario.steps {
+    with_ghosts = play(edit haunted, step.action)
+    with_majority = play(edit plain, step.action)
+    match step.action {
+      :write(_, _) => writes.record(with_ghosts.succeeded, with_majority.succeeded)
+      :read(_) => reads.record(with_ghosts.succeeded, with_majority.succeeded)
+      :strike(_) | :repair(_) => {}
+    }
+
+    print(describe_step(step, with_ghosts.lines, with_majority.lines))
+  }
+
+  if not scenario.steps.is_empty() { print("\n") }
+  print(summarize(writes, reads))
+}
