@@ -4,6 +4,7 @@ import unicode
 import ./cluster { Cluster, Obstacle, ReadOutcome, WriteOutcome }
 import ./node { Scheme, majority_of }
 import ./scenario { Action, Scenario, Step }
+import ./standing { describe_changes, standings_of }
 
 // What one scheme made of one step.
 data Verdict { succeeded: Bool, lines: List<Text> }
@@ -55,20 +56,26 @@ fn judge_read(outcome: ReadOutcome, computers: Size) -> Verdict {
   Verdict { succeeded: outcome is :found(_), lines: [line] }
 }
 
-fn play(edit cluster: Cluster, action: Action) -> Verdict {
+fn watch(edit cluster: Cluster, names: [List<Text>], change: fn(edit Cluster)) -> Verdict {
+  before = standings_of(cluster.network)
+  change(edit cluster)
+  Verdict { succeeded: true, lines: describe_changes(before, standings_of(cluster.network), names) }
+}
+
+fn play(edit cluster: Cluster, action: Action, names: [List<Text>]) -> Verdict {
   computers = cluster.network.computers
   match action {
     :write(operation, schedule) => {
-      return judge_write(cluster.write(operation.sender, operation.furnace, schedule), computers)
+      judge_write(cluster.write(operation.sender, operation.furnace, schedule), computers)
     }
-    :read(operation) => {
-      return judge_read(cluster.read(operation.sender, operation.furnace), computers)
-    }
-    :strike(outages) => for outage in outages { cluster.strike(outage) }
-    :repair(repairs) => for repair in repairs { cluster.repair(repair) }
+    :read(operation) => judge_read(cluster.read(operation.sender, operation.furnace), computers)
+    :strike(outages) => watch(edit cluster, names, (edit struck) => {
+      for outage in outages { struck.strike(outage) }
+    })
+    :repair(repairs) => watch(edit cluster, names, (edit repaired) => {
+      for repair in repairs { repaired.repair(repair) }
+    })
   }
-
-  Verdict { succeeded: true, lines: [] }
 }
 
 // The scenario's own words end up in these lines, so they may hold anything.
@@ -101,8 +108,8 @@ pub fn compare<E>(scenario: Scenario, print: fn(Str) fails E) {
   var plain = Cluster(:majority, sizes, scenario.links)
   var writes = Score {}, reads = Score {}
   for step in scenario.steps {
-    with_ghosts = play(edit haunted, step.action)
-    with_majority = play(edit plain, step.action)
+    with_ghosts = play(edit haunted, step.action, scenario.computers)
+    with_majority = play(edit plain, step.action, scenario.computers)
     match step.action {
       :write(_, _) => writes.record(with_ghosts.succeeded, with_majority.succeeded)
       :read(_) => reads.record(with_ghosts.succeeded, with_majority.succeeded)

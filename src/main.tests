@@ -28,6 +28,8 @@ test "ghosts carry a write, but not a read" with scenarios {
     4: read a kiln
         both            found no schedule
     5: crash b c
+        with ghosts     b c: dead, ghost on a
+        plain majority  b c: dead
     6: cut west east
     7: write a kiln 1450 C
         with ghosts     confirmed by 1 copy and 2 ghosts
@@ -60,7 +62,10 @@ test "after a power cut, ghosts wait for the computer that may have the last wri
     """
   expect_report(steps, """
     4: crash a b c
+        both            a b c: dead
     5: restart a b
+        with ghosts     a b: running, no vote yet
+        plain majority  a b: caught up
     6: write d kiln 900 C
         with ghosts     refused: 2 votes, 3 needed
         plain majority  confirmed by 4 copies
@@ -68,6 +73,8 @@ test "after a power cut, ghosts wait for the computer that may have the last wri
         with ghosts     refused: that computer hasn't caught up
         plain majority  found "900 C"
     8: restart c
+        with ghosts     a b c: caught up
+        plain majority  c: caught up
     9: read a kiln
         with ghosts     found no schedule
         plain majority  found "900 C"
@@ -75,6 +82,34 @@ test "after a power cut, ghosts wait for the computer that may have the last wri
     succeeded  both ways  only with ghosts  only by majority  neither
     writes             0                 0                 1        0
     reads              1                 0                 1        0
+    """)
+}
+
+test "ghosts change hosts, and a computer behind a cut link can't catch up" with scenarios {
+  steps = """
+    cut west east
+    crash b e
+    crash a
+    restart e
+    mend west east
+    """
+  expect_report(steps, """
+    4: cut west east
+    5: crash b e
+        with ghosts     b: dead, ghost on a
+        with ghosts     e: dead, ghost on d
+        plain majority  b e: dead
+    6: crash a
+        with ghosts     a b: dead, ghost on c
+        plain majority  a: dead
+    7: restart e
+        both            e: voting on writes, not caught up
+    8: mend west east
+        both            e: caught up
+
+    succeeded  both ways  only with ghosts  only by majority  neither
+    writes             0                 0                 0        0
+    reads              0                 0                 0        0
     """)
 }
 
