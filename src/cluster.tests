@@ -1,5 +1,6 @@
 import random
 import ./model { Model }
+import ./timeline { Interruption }
 
 type Seats = Int where 1 <= it <= 4
 type Sizes = List<Seats> where 1 <= it.size <= 4
@@ -86,17 +87,18 @@ test "every read, write and ghost is as the model says" (scheme: Scheme, sizes: 
     computer = trial.pick_computer()
     sender = trial.addresses[computer]
     furnace = furnaces[trial.rng.below(furnaces.size)]
+    var timeline = Timeline()
     match trial.rng.below(5) {
       0 => {
         outage = trial.pick_outage()
         trial.cluster.strike(outage)
       }
       1 => {
-        outcome = trial.cluster.write(sender, furnace, "plan {step}")
+        outcome = trial.cluster.write(sender, furnace, "plan {step}", edit timeline)
         expect outcome == trial.expected_write(computer)
         if outcome is :confirmed(_, _) { confirmed[furnace] = "plan {step}" }
       }
-      2 => match trial.cluster.read(sender, furnace) {
+      2 => match trial.cluster.read(sender, furnace, edit timeline) {
         :found(entry) => {
           expect trial.obstacle_to_read(computer) is none
           expect entry.text == (confirmed.get(furnace) else "")
@@ -108,4 +110,76 @@ test "every read, write and ghost is as the model says" (scheme: Scheme, sizes: 
 
     trial.expect_the_same_ghosts()
   }
+}
+
+// Up to three outages, at any turn of a write or just after it.
+fn Trial.pick_timeline(edit self) -> Timeline {
+  var interruptions = List<Interruption>()
+  for _ in 0..@rng.below(4) {
+    after_turns = @rng.between(0, 3 * @cluster.network.buildings.size)
+    interruptions.push(Interruption { after_turns, outage: @pick_outage() })
+  }
+
+  Timeline(interruptions)
+}
+
+test "a read never goes back, however operations are interrupted" (
+  scheme: Scheme,
+  sizes: Sizes,
+  seed: Int,
+) {
+  // What a read may find: the last schedule that was confirmed or read, then later ones in doubt.
+  var allowed: List<Text> = [""], trial = Trial(scheme, sizes, seed)
+  for step in 0..200 {
+    computer = trial.pick_computer()
+    sender = trial.addresses[computer]
+    var timeline = trial.pick_timeline()
+    if trial.rng.chance(0.5) {
+      match trial.cluster.write(sender, "kiln", "plan {step}", edit timeline) {
+        :confirmed(_, _) => allowed = ["plan {step}"]
+        :in_doubt(_) => allowed.push("plan {step}")
+        :refused(_) => {}
+      }
+    } else if trial.cluster.read(sender, "kiln", edit timeline) is :found(entry) {
+      expect allowed.has(entry.text)
+      while allowed[0] != entry.text { _ = allowed.remove(0) }
+    }
+
+    for outage in timeline.leftovers() { trial.cluster.strike(outage) }
+    for _ in 0..trial.rng.below(10) { trial.repair_something() }
+    trial.expect_the_same_ghosts()
+  }
+}
+
+const first = Address { building: 0, seat: 0 }
+const second = Address { building: 1, seat: 0 }
+
+// Three buildings have a computer each. The first dies when only it has stored "doubtful".
+fn with_a_write_in_doubt(scheme: Scheme) -> Cluster {
+  var cluster = Cluster(scheme, [1, 1, 1], [Link.between(0, 1), Link.between(1, 2)])
+  var timeline = Timeline([Interruption { after_turns: 7, outage: :crash(first) }])
+  expect cluster.write(first, "kiln", "doubtful", edit timeline) == :in_doubt(:down)
+  cluster
+}
+
+fn Cluster.read_kiln(edit self, sender: Address) -> Text {
+  var timeline = Timeline()
+  :found(entry) = @read(sender, "kiln", edit timeline) else panic("the read was refused")
+  entry.text
+}
+
+test "a write that's in doubt never outranks a later one" {
+  var cluster = with_a_write_in_doubt(each(Scheme.all)), timeline = Timeline()
+  expect cluster.write(second, "kiln", "later", edit timeline) == :confirmed(2, 0)
+  cluster.repair(:restart(first))
+  expect cluster.read_kiln(first) == "later"
+}
+
+test "a write that's in doubt stays once it has been read" {
+  var cluster = with_a_write_in_doubt(each(Scheme.all))
+  expect cluster.read_kiln(second) == ""
+  cluster.repair(:restart(first))
+  expect cluster.read_kiln(first) == "doubtful"
+  cluster.strike(:crash(first))
+  expect cluster.read_kiln(second) == "doubtful"
 }

@@ -5,6 +5,7 @@ import ./cluster { Cluster, Obstacle, ReadOutcome, WriteOutcome }
 import ./node { Scheme, majority_of }
 import ./scenario { Action, Scenario, Step }
 import ./standing { describe_changes, standings_of }
+import ./timeline { Timeline }
 
 // What one scheme made of one step.
 data Verdict { succeeded: Bool, lines: List<Text> }
@@ -64,11 +65,16 @@ fn watch(edit cluster: Cluster, names: [List<Text>], change: fn(edit Cluster)) -
 
 fn play(edit cluster: Cluster, action: Action, names: [List<Text>]) -> Verdict {
   computers = cluster.network.computers
+  var timeline = Timeline()
   match action {
     :write(operation, schedule) => {
-      judge_write(cluster.write(operation.sender, operation.furnace, schedule), computers)
+      judge_write(
+        cluster.write(operation.sender, operation.furnace, schedule, edit timeline),
+        computers,
+      )
     }
-    :read(operation) => judge_read(cluster.read(operation.sender, operation.furnace), computers)
+    :read(operation) =>
+      judge_read(cluster.read(operation.sender, operation.furnace, edit timeline), computers)
     :strike(outages) => watch(edit cluster, names, (edit struck) => {
       for outage in outages { struck.strike(outage) }
     })

@@ -4,6 +4,7 @@ import ./links { Link, Links }
 import ./node { Node, Request, Scheme, Survey }
 import ./replica { Replica }
 import ./tally { Tally }
+import ./timeline { Timeline }
 
 pub data Address { building: Size, seat: Size }
 
@@ -68,9 +69,15 @@ fn Network.catch_up_around(edit self, origin: Size) {
 }
 
 // Sends the request to each building in turn, and counts the replies of those that it reaches.
-pub fn Network.send_round(edit self, sender: Address, request: Request) -> Tally {
+pub fn Network.send_round(
+  edit self,
+  sender: Address,
+  request: Request,
+  edit timeline: Timeline,
+) -> Tally {
   var tally = Tally()
   for at in 0..@buildings.size {
+    for outage in timeline.begin_turn() { @strike(outage) }
     if @node_at(sender).state is :dead { return Tally() }
     if @links.connects(sender.building, at) { tally.add(@buildings[at].deliver(request)) }
   }

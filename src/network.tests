@@ -12,7 +12,8 @@ fn foundry() -> Network { Network(:ghosts, [2, 3], [road]) }
 
 fn Network.store(edit self, sender: Address) -> Tally {
   entry = Entry { version: 1, text: "hot" }
-  @send_round(sender, Request { purpose: :writing, slot: kiln, entry })
+  var timeline = Timeline()
+  @send_round(sender, Request { purpose: :writing, slot: kiln, entry }, edit timeline)
 }
 
 test "a dead computer gets a ghost, and one behind a cut link doesn't" {
