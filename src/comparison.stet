@@ -8,7 +8,7 @@ import ./standing { describe_changes, standings_of }
 import ./timeline { Timeline }
 
 // What one scheme made of one step.
-data Verdict { succeeded: Bool, lines: List<Text> }
+data Verdict { succeeded: Bool = true, lines: List<Text> = [] }
 
 // How many operations of one kind succeeded, by where they did.
 type Score { both: Size = 0, only_ghosts: Size = 0, only_majority: Size = 0, neither: Size = 0 }
@@ -57,31 +57,38 @@ fn judge_read(outcome: ReadOutcome, computers: Size) -> Verdict {
   Verdict { succeeded: outcome is :found(_), lines: [line] }
 }
 
-fn watch(edit cluster: Cluster, names: [List<Text>], change: fn(edit Cluster)) -> Verdict {
-  before = standings_of(cluster.network)
-  change(edit cluster)
-  Verdict { succeeded: true, lines: describe_changes(before, standings_of(cluster.network), names) }
+fn perform(edit cluster: Cluster, action: Action) -> Verdict {
+  computers = cluster.network.computers
+  var timeline = Timeline(action.interruptions())
+  verdict = match action {
+    :write(operation, schedule) => {
+      outcome = cluster.write(operation.sender, operation.furnace, schedule, edit timeline)
+      judge_write(outcome, computers)
+    }
+    :read(operation) => {
+      outcome = cluster.read(operation.sender, operation.furnace, edit timeline)
+      judge_read(outcome, computers)
+    }
+    :strike(outages) => {
+      for outage in outages { cluster.strike(outage) }
+      Verdict {}
+    }
+    :repair(repairs) => {
+      for repair in repairs { cluster.repair(repair) }
+      Verdict {}
+    }
+  }
+
+  for outage in timeline.leftovers() { cluster.strike(outage) }
+  verdict
 }
 
+// Performs the action, and adds what it did to each computer to the verdict.
 fn play(edit cluster: Cluster, action: Action, names: [List<Text>]) -> Verdict {
-  computers = cluster.network.computers
-  var timeline = Timeline()
-  match action {
-    :write(operation, schedule) => {
-      judge_write(
-        cluster.write(operation.sender, operation.furnace, schedule, edit timeline),
-        computers,
-      )
-    }
-    :read(operation) =>
-      judge_read(cluster.read(operation.sender, operation.furnace, edit timeline), computers)
-    :strike(outages) => watch(edit cluster, names, (edit struck) => {
-      for outage in outages { struck.strike(outage) }
-    })
-    :repair(repairs) => watch(edit cluster, names, (edit repaired) => {
-      for repair in repairs { repaired.repair(repair) }
-    })
-  }
+  before = standings_of(cluster.network)
+  var verdict = perform(edit cluster, action)
+  verdict.lines.append(describe_changes(before, standings_of(cluster.network), names))
+  verdict
 }
 
 // The scenario's own words end up in these lines, so they may hold anything.
@@ -92,7 +99,7 @@ fn labeled(label: Str, lines: [Text]) -> Text {
 }
 
 fn describe_step(step: Step, with_ghosts: [Text], with_majority: [Text]) -> Text {
-  heading = safe_line("{step.line_number}: {step.line}")
+  heading = step.lines.map(line => safe_line("{line.number}: {line.text}")).join("")
   if with_ghosts == with_majority { return heading + labeled("both", with_ghosts) }
   heading
     + labeled(Scheme.ghosts.title, with_ghosts)

@@ -113,6 +113,33 @@ test "ghosts change hosts, and a computer behind a cut link can't catch up" with
     """)
 }
 
+test "outages in the middle of an operation, and one that it ends too soon to meet" with scenarios {
+  steps = """
+    write d kiln 1450 C
+      after 5 crash d
+    read a kiln
+      after 99 cut west east
+    read e kiln
+    """
+  expect_report(steps, """
+    4: write d kiln 1450 C
+    5: after 5 crash d
+        with ghosts     in doubt: that computer is down
+        with ghosts     d: dead, ghost on e
+        plain majority  in doubt: that computer is down
+        plain majority  d: dead
+    6: read a kiln
+    7: after 99 cut west east
+        both            found "1450 C"
+    8: read e kiln
+        both            refused: 1 vote, 3 needed
+
+    succeeded  both ways  only with ghosts  only by majority  neither
+    writes             0                 0                 0        1
+    reads              1                 0                 0        1
+    """)
+}
+
 test "a schedule can't send control characters to the terminal" with scenarios {
   with_tool(() => {
     report = run_command("", input: "{layout}write a kiln \u{1b}[2J\nread a kiln").stdout

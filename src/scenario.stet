@@ -1,8 +1,9 @@
 // Reads a scenario: a layout, and then what happens to it, a line at a time.
 import ./links { Link }
 import ./network { Address, Outage, Repair }
+import ./timeline { Interruption }
 
-pub data Operation { sender: Address, furnace: Text }
+pub data Operation { sender: Address, furnace: Text, interruptions: List<Interruption> = [] }
 
 pub type Action =
   | write(Operation, schedule: Text)
@@ -10,7 +11,17 @@ pub type Action =
   | strike(List<Outage>)
   | repair(List<Repair>)
 
-pub data Step { line_number: Size, line: Text, action: Action }
+pub fn Action.interruptions(self) -> List<Interruption> {
+  match self {
+    :write(operation, _) | :read(operation) => operation.interruptions
+    :strike(_) | :repair(_) => []
+  }
+}
+
+pub data Line { number: Size, text: Text }
+
+// A step has a line of its own, and then any `after` lines.
+pub data Step { lines: List<Line>, action: Action }
 
 // `computers` has the names in each building, by seat.
 pub data Scenario { computers: List<List<Text>>, links: List<Link>, steps: List<Step> }
@@ -109,26 +120,47 @@ fn Parser.parse_action(self, verb: Str, operands: Str) -> Action {
   }
 }
 
-fn Parser.add_line(edit self, line_number: Size, line: Str) {
-  (verb, operands) = split_word(line)
+fn Parser.parse_interruptions(self, operands: Str) -> List<Interruption> {
+  (number, event) = split_word(operands)
+  (verb, targets) = split_word(event)
+  misread = Problem { message: "expected `after TURNS crash ...` or `after TURNS cut ...`" }
+  after_turns = Size.of(number.parse_digits(10) else fail misread) else fail misread
+  if verb is not "crash" | "cut" { fail misread }
+  :strike(outages) = @parse_action(verb, targets) else panic("a crash or a cut is an outage")
+  outages.map(outage => Interruption { after_turns, outage })
+}
+
+fn Parser.interrupt_last_step(edit self, line: Line, interruptions: [Interruption]) {
+  misplaced = Problem { message: "`after` has to follow a read or a write" }
+  edit step = @steps.last() else fail misplaced
+  match edit step.action {
+    :write(operation, _) | :read(operation) => operation.interruptions.extend(interruptions)
+    :strike(_) | :repair(_) => fail misplaced
+  }
+
+  step.lines.push(line)
+}
+
+fn Parser.add_line(edit self, line: Line) {
+  (verb, operands) = split_word(line.text)
   match verb {
     "building" | "link" if not @steps.is_empty() => {
       fail Problem { message: "the layout has to come before everything else" }
     }
     "building" => @add_building(operands)
     "link" => @links.add(@parse_pair(verb, operands))
-    else => @steps.push(Step { line_number, line, action: @parse_action(verb, operands) })
+    "after" => @interrupt_last_step(line, @parse_interruptions(operands))
+    else => @steps.push(Step { lines: [line], action: @parse_action(verb, operands) })
   }
 }
 
 pub fn parse(text: Str) -> Scenario {
   var parser = Parser {}
   for index, untrimmed in text.trim_prefix("\u{feff}").lines() {
-    line_number = index + 1
-    line = untrimmed.trim()
-    if line.is_empty() or line.starts_with("#") { continue }
-    parser.add_line(line_number, line) catch problem {
-      fail Mistake { line_number, message: problem.message }
+    line = Line { number: index + 1, text: untrimmed.trim() }
+    if line.text.is_empty() or line.text.starts_with("#") { continue }
+    parser.add_line(line) catch problem {
+      fail Mistake { line_number: line.number, message: problem.message }
     }
   }
 

@@ -18,7 +18,8 @@ test "a layout, with comments, blank lines and Windows line ends" {
   scenario = parse("\u{feff}# The foundry\r\n\r\n{layout}  crash\ta\r\n")
   expect scenario.computers == [["a", "b"], ["c"], ["d"]]
   expect scenario.links == [road]
-  expect scenario.steps == [Step { line_number: 7, line: "crash\ta", action: :strike([:crash(a)]) }]
+  expect scenario.steps
+    == [Step { lines: [Line { number: 7, text: "crash\ta" }], action: :strike([:crash(a)]) }]
 }
 
 test "each kind of step" {
@@ -50,4 +51,22 @@ test "mistakes in the steps" {
   expect mistake_in("write a kiln") == "5: expected `write COMPUTER FURNACE SCHEDULE`"
   expect mistake_in("read a kiln now") == "5: expected `read COMPUTER FURNACE`"
   expect mistake_in("melt a") == "5: a line can't begin with melt"
+}
+
+test "`after` lines belong to the operation above them" {
+  interruptions: List<Interruption> = [
+    Interruption { after_turns: 4, outage: :crash(a) },
+    Interruption { after_turns: 4, outage: :crash(b) },
+    Interruption { after_turns: 0, outage: :cut(road) },
+  ]
+  expect action_of("read c kiln\n  after 4 crash a b\n  after 0 cut west east")
+    == :read(Operation { sender: c, furnace: "kiln", interruptions })
+}
+
+test "mistakes in an `after` line" {
+  expect mistake_in("after 1 crash a") == "5: `after` has to follow a read or a write"
+  expect mistake_in("crash b\nafter 1 crash a") == "6: `after` has to follow a read or a write"
+  rest = each("", "1", "-1 crash a", "99999999999999999999 crash a", "1 restart a")
+  expect mistake_in("read a kiln\nafter {rest}")
+    == "6: expected `after TURNS crash ...` or `after TURNS cut ...`"
 }
