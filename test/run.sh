@@ -40,3 +40,7 @@ expect_text err 'no such file or folder'
 
 expect_exit 0 "$PROGRAM" --help
 expect_text out usage
+
+expect_exit 0 "$PROGRAM" "$(dirname "$0")/../examples/foundry.txt"
+expect_text out 'writes             1                 1                 0        1'
+expect_text out 'reads              2                 0                 1        1'
