@@ -5,6 +5,30 @@ import ./replica { Replica }
 import ./tally { Tally }
 
 pub type Building { pub readonly scheme: Scheme, pub readonly nodes: List<Node> }
+  claim every seat, node in @nodes { node.seat == seat and node.scheme == @scheme }
+
+  // Only a dead computer has a ghost.
+  claim every node in @nodes {
+    every ghost in node.ghosts { ghost < @nodes.size and @nodes[ghost].state is :dead }
+  }
+
+  claim has_its_ghosts(@nodes)
+
+pub spec fn is_voting(node: Node) -> Bool { has_vote(node.state, :writing) }
+
+pub spec fn dead_in(nodes: [Node]) -> Int { nodes.count(node => node.state is :dead) }
+
+// With ghosts, the first voter has as many as there are dead computers. Nobody else has any.
+spec fn has_its_ghosts(nodes: [Node]) -> Bool {
+  every seat, node in nodes {
+    node.ghosts.size
+      == if node.scheme is :ghosts and nodes.find_where(is_voting) == seat {
+        dead_in(nodes)
+      } else {
+        0
+      }
+  }
+}
 
 pub fn Building.new(scheme: Scheme, seats: Size) -> Building {
   Building { scheme, nodes: List.filled_by(seats, seat => Node(scheme, seat)) }
@@ -14,6 +38,15 @@ fn call_roll(nodes: [Node]) -> List<State?> { nodes.map(node => node.answer_roll
 
 // This has to follow every change of a node's state.
 fn assign_ghosts(edit nodes: List<Node>) {
+  require every seat, node in nodes { node.seat == seat }
+  claim nodes.size == (old nodes).size
+  claim every seat, node in nodes { node.matches_but_for_ghosts((old nodes)[seat]) }
+  claim every node in nodes {
+    every ghost in node.ghosts { ghost < nodes.size and nodes[ghost].state is :dead }
+  }
+
+  claim has_its_ghosts(nodes)
+
   roll = call_roll(nodes)
   for edit node in nodes { node.hear_roll(roll) }
 }

@@ -29,7 +29,12 @@ pub data Reply { entry: Entry, ghosts: Size }
 // The merged contents of some real copies, and how many those were.
 pub data Survey { replica: Replica, copies: Size }
 
-pub fn majority_of(computers: Size) -> Size { computers / 2 + 1 }
+pub fn majority_of(computers: Size) -> Size {
+  // Any two majorities overlap, and no smaller number has that property.
+  claim 2 * result > computers and 2 * (result - 1) <= computers
+
+  computers / 2 + 1
+}
 
 // A node's seat is its position in its building, and each of its ghosts is a neighbor's seat.
 pub type Node {
@@ -42,6 +47,13 @@ pub type Node {
 
 pub fn Node.new(scheme: Scheme, seat: Size) -> Node {
   Node { scheme, seat, state: :ready, replica: Replica(), ghosts: [] }
+}
+
+pub spec fn Node.matches_but_for_ghosts(self, other: Node) -> Bool {
+  @scheme == other.scheme
+    and @seat == other.seat
+    and @state == other.state
+    and identical(@replica, other.replica)
 }
 
 // Only the replica survives.
@@ -59,12 +71,20 @@ pub fn Node.answer_roll(self) -> State? {
   if @state is :dead { none } else { @state }
 }
 
-fn is_voter(answer: State?) -> Bool { answer is some(state) and has_vote(state, :writing) }
+pub fn is_voter(answer: State?) -> Bool { answer is some(state) and has_vote(state, :writing) }
 
 // `roll` has each seat's answer to a roll call of this node's own building. That network can't
 // split, so a silent seat is dead. Silence from another building proves nothing, and is never part
 // of a roll. The first voter hosts all the ghosts, so that no seat gets two.
 pub fn Node.hear_roll(edit self, roll: [State?]) {
+  claim @matches_but_for_ghosts(old self)
+  claim every ghost in @ghosts { ghost < roll.size and roll[ghost] is none }
+  claim if @scheme is :ghosts and roll.find_where(is_voter) == @seat {
+    @ghosts.size == roll.count(answer => answer is none)
+  } else {
+    @ghosts.is_empty()
+  }
+
   @ghosts = []
   if @scheme is not :ghosts or roll.find_where(is_voter) != @seat { return }
 
@@ -95,6 +115,13 @@ pub fn Node.is_recovering(self) -> Bool { @state is :restarted | :rejoined }
 // The second half, which also stands in for the first. The survey is of computers that vote on
 // writes, so if they're a majority, one of them has each confirmed write.
 pub fn Node.catch_up(edit self, survey: Survey, computers: Size) {
+  // A node becomes ready only with all that a majority holds.
+  claim if @state != old @state {
+    2 * survey.copies > computers and every slot: Slot {
+      @replica.get(slot).version >= survey.replica.get(slot).version
+    }
+  }
+
   if @is_recovering() and survey.copies >= majority_of(computers) {
     @replica.merge(survey.replica)
     @state = :ready
@@ -103,6 +130,10 @@ pub fn Node.catch_up(edit self, survey: Survey, computers: Size) {
 
 // A running node stores what it's sent even if it has no vote, since its neighbors may rely on it.
 pub fn Node.receive(edit self, request: Request) -> Reply? {
+  claim if request.purpose is :reading and result is some(reply) {
+    @state is :ready and reply.ghosts == 0
+  }
+
   if @state is :dead { return none }
   if request.entry is some(entry) { @replica.keep(request.slot, entry) }
   if not has_vote(@state, request.purpose) { return none }

@@ -14,6 +14,11 @@ pub fn Tally.add(edit self, other: Tally) {
 }
 
 pub fn Tally.has_quorum(self, purpose: Purpose, computers: Size) -> Bool {
+  claim if purpose is :reading { result == (2 * @copies > computers) }
+  claim if purpose is :writing {
+    result == (@copies > 0 and 2 * (@copies + @ghosts) > computers)
+  }
+
   match purpose {
     :reading => @copies >= majority_of(computers)
     :writing => @copies >= 1 and @copies + @ghosts >= majority_of(computers)
