@@ -1,7 +1,7 @@
 // The simulated network inside one building. It can't split, so whatever is sent on it reaches
 // every computer there that's running. It knows nothing of links or of other buildings.
-import ./node { Node, Request, Scheme, State, Survey, has_vote }
-import ./replica { Replica }
+import ./node { Node, Purpose, Request, Scheme, State, Survey, has_vote }
+import ./replica { Entry, Replica, Slot }
 import ./tally { Tally }
 
 pub type Building { pub readonly scheme: Scheme, pub readonly nodes: List<Node> }
@@ -18,6 +18,10 @@ pub spec fn is_voting(node: Node) -> Bool { has_vote(node.state, :writing) }
 
 pub spec fn dead_in(nodes: [Node]) -> Int { nodes.count(node => node.state is :dead) }
 
+pub spec fn voters_in(nodes: [Node], purpose: Purpose) -> Int {
+  nodes.count(node => has_vote(node.state, purpose))
+}
+
 // With ghosts, the first voter has as many as there are dead computers. Nobody else has any.
 spec fn has_its_ghosts(nodes: [Node]) -> Bool {
   every seat, node in nodes {
@@ -30,7 +34,54 @@ spec fn has_its_ghosts(nodes: [Node]) -> Bool {
   }
 }
 
+// Whether the node has this version of the slot, or a newer one.
+pub spec fn has_version(node: Node, slot: Slot, version: Int) -> Bool {
+  node.replica.get(slot).version >= version
+}
+
+// How many of the building's votes can't be cast without showing this version, or a newer one.
+// With ghosts that's all of them or none, since any voter may come to vote for its neighbors.
+pub spec fn Building.backing(self, slot: Slot, version: Int) -> Int {
+  claim 0 <= result <= @nodes.size
+
+  match @scheme {
+    :ghosts => if is_vouched_for(@nodes, slot, version) { @nodes.size } else { 0 }
+    :majority => @nodes.count(node => has_version(node, slot, version))
+  }
+}
+
+spec fn is_vouched_for(nodes: [Node], slot: Slot, version: Int) -> Bool {
+  (any node in nodes { has_version(node, slot, version) })
+    and every node in nodes { not is_voting(node) or has_version(node, slot, version) }
+}
+
+spec fn is_on_disk(nodes: [Node], slot: Slot, entry: Entry) -> Bool {
+  entry.version > 0 and any node in nodes { node.replica.get(slot) == entry }
+}
+
+// Whether a real copy, running or not, holds this entry. A blank one doesn't count.
+pub spec fn Building.stores(self, slot: Slot, entry: Entry) -> Bool {
+  is_on_disk(@nodes, slot, entry)
+}
+
+pub spec fn Building.keeps_backing_of(self, before: Building) -> Bool {
+  @nodes.size == before.nodes.size and every slot: Slot {
+    every version: Size { @backing(slot, version) >= before.backing(slot, version) }
+  }
+}
+
+pub spec fn Building.stores_nothing_new(self, before: Building) -> Bool {
+  every slot: Slot {
+    every entry: Entry { not @stores(slot, entry) or before.stores(slot, entry) }
+  }
+}
+
 pub fn Building.new(scheme: Scheme, seats: Size) -> Building {
+  claim result.nodes.size == seats
+  claim every slot: Slot {
+    every entry: Entry { not result.stores(slot, entry) }
+  }
+
   Building { scheme, nodes: List.filled_by(seats, seat => Node(scheme, seat)) }
 }
 
@@ -53,6 +104,16 @@ fn assign_ghosts(edit nodes: List<Node>) {
 
 // Merges the replicas of the computers that are running.
 fn pool_replicas(nodes: [Node]) -> Replica {
+  claim every slot: Slot {
+    every node in nodes {
+      node.state is :dead or result.get(slot).version >= node.replica.get(slot).version
+    }
+  }
+
+  claim every slot: Slot {
+    result.get(slot).version == 0 or is_on_disk(nodes, slot, result.get(slot))
+  }
+
   var pool = Replica()
   for node in nodes {
     if node.state is not :dead { pool.merge(node.replica) }
@@ -62,12 +123,16 @@ fn pool_replicas(nodes: [Node]) -> Replica {
 }
 
 pub fn Building.crash(edit self, seat: Size) {
+  claim @keeps_backing_of(old self) and @stores_nothing_new(old self)
+
   @nodes[seat].crash()
   assign_ghosts(edit @nodes)
 }
 
 // If this was the last computer that was missing, the others that were waiting rejoin too.
 pub fn Building.restart(edit self, seat: Size) {
+  claim @keeps_backing_of(old self) and @stores_nothing_new(old self)
+
   @nodes[seat].restart()
   roll = call_roll(@nodes)
   pool = pool_replicas(@nodes)
@@ -77,10 +142,50 @@ pub fn Building.restart(edit self, seat: Size) {
 
 // Broadcasts the request, and collects the replies.
 pub fn Building.deliver(edit self, request: Request) -> Tally {
+  spec votes = result.copies + result.ghosts
+  claim result.copies == voters_in(@nodes, request.purpose)
+  claim if request.purpose is :reading { result.ghosts == 0 }
+  claim result.newest.version == 0 or @stores(request.slot, result.newest)
+
+  // The votes that don't show a version are apart from those that back it.
+  claim every version: Size {
+    version <= result.newest.version or votes + @backing(request.slot, version) <= @nodes.size
+  }
+
+  claim if request.entry is some(entry) { @backing(request.slot, entry.version) >= votes }
+  claim @keeps_backing_of(old self)
+  claim every slot: Slot {
+    every entry: Entry {
+      not @stores(slot, entry) or (old self).stores(slot, entry) or request.carries(slot, entry)
+    }
+  }
+
   var tally = Tally()
-  for edit node in @nodes {
+  for at, edit node in @nodes {
+    invariant tally.ghosts == 0
+      or (@scheme is :ghosts
+        and tally.ghosts == dead_in(old @nodes)
+        and (old @nodes).find_where(is_voting) is some(host)
+        and host < at)
+    invariant tally.ghosts == 0 or tally.copies > 0
+    invariant every seat in 0..at {
+      not has_vote(@nodes[seat].state, request.purpose)
+        or @nodes[seat].replica.get(request.slot).version <= tally.newest.version
+    }
+
     if node.receive(request) is some(reply) {
       tally.add(Tally { copies: 1, ghosts: reply.ghosts, newest: reply.entry })
+    }
+  }
+
+  prove tally.copies == voters_in(@nodes, request.purpose)
+  prove dead_in(@nodes) == dead_in(old @nodes)
+  proof voters_are_apart(self, request.purpose, request.slot, tally.newest.version)
+  prove if request.entry is some(entry) {
+    @backing(request.slot, entry.version) >= tally.copies + tally.ghosts
+  } by {
+    if request.entry is some(entry) {
+      voters_back(self, request.purpose, request.slot, entry.version)
     }
   }
 
@@ -89,15 +194,92 @@ pub fn Building.deliver(edit self, request: Request) -> Tally {
 
 // Adds the replica of each computer that votes on writes. Ghosts have nothing to add.
 pub fn Building.answer_survey(self, edit survey: Survey) {
-  for node in @nodes {
+  claim every slot: Slot {
+    every version: Size {
+      version <= survey.version_of(slot)
+        or survey.copies - old survey.copies + @backing(slot, version) <= @nodes.size
+    }
+  }
+
+  claim every slot: Slot { survey.version_of(slot) >= (old survey).version_of(slot) }
+  claim every slot: Slot {
+    survey.replica.get(slot) == (old survey).replica.get(slot)
+      or @stores(slot, survey.replica.get(slot))
+  }
+
+  for at, node in @nodes {
+    invariant survey.copies == old survey.copies + voters_in(@nodes[..at], :writing)
+    invariant every slot: Slot {
+      every seat in 0..at {
+        not is_voting(@nodes[seat])
+          or @nodes[seat].replica.get(slot).version <= survey.version_of(slot)
+      }
+    }
+
     if has_vote(node.state, :writing) {
       survey.replica.merge(node.replica)
       survey.copies += 1
     }
   }
+
+  prove every slot: Slot {
+    every version: Size {
+      version <= survey.version_of(slot)
+        or voters_in(@nodes, :writing) + @backing(slot, version) <= @nodes.size
+    }
+  } by {
+    voters_are_apart(self, :writing, slot, survey.version_of(slot))
+  }
 }
 
 pub fn Building.catch_up(edit self, survey: Survey, computers: Size) {
+  claim @nodes.size == (old @nodes).size
+  claim every slot: Slot {
+    every version: Size {
+      if version <= survey.version_of(slot) or 2 * survey.copies <= computers {
+        @backing(slot, version) >= (old self).backing(slot, version)
+      }
+    }
+  }
+
+  claim every slot: Slot {
+    every entry: Entry {
+      not @stores(slot, entry)
+        or (old self).stores(slot, entry)
+        or entry == survey.replica.get(slot)
+    }
+  }
+
   for edit node in @nodes { node.catch_up(survey, computers) }
   assign_ghosts(edit @nodes)
+}
+
+// If no voter has more than `newest`, the building can't both vote and back a later version.
+proof fn voters_are_apart(building: Building, purpose: Purpose, slot: Slot, newest: Int) {
+  require every node in building.nodes {
+    not has_vote(node.state, purpose) or not has_version(node, slot, newest + 1)
+  }
+
+  spec voters = voters_in(building.nodes, purpose)
+  claim voters + dead_in(building.nodes) <= building.nodes.size
+  claim every version: Size {
+    version <= newest or voters + building.backing(slot, version) <= building.nodes.size
+  }
+
+  claim every version: Size {
+    if version > newest and voters > 0 and building.scheme is :ghosts {
+      building.backing(slot, version) == 0
+    }
+  }
+}
+
+// If every running computer has the version, then all the votes that the building can cast back it.
+proof fn voters_back(building: Building, purpose: Purpose, slot: Slot, version: Int) {
+  require every node in building.nodes { node.state is :dead or has_version(node, slot, version) }
+
+  spec voters = voters_in(building.nodes, purpose)
+  claim building.backing(slot, version) >= voters
+  claim if voters > 0 and building.scheme is :ghosts {
+    building.backing(slot, version) == building.nodes.size
+  }
 }

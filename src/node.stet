@@ -23,11 +23,17 @@ pub table has_vote(state: State, purpose: Purpose) -> Bool {
 // Asks what a slot holds. If there's an entry, the node stores that first.
 pub data Request { purpose: Purpose, slot: Slot, entry: Entry? = none }
 
+pub spec fn Request.carries(self, slot: Slot, entry: Entry) -> Bool {
+  @slot == slot and @entry == entry
+}
+
 // A node's vote, and the votes of the ghosts that it hosts. A ghost adds no data to it.
 pub data Reply { entry: Entry, ghosts: Size }
 
 // The merged contents of some real copies, and how many those were.
 pub data Survey { replica: Replica, copies: Size }
+
+pub spec fn Survey.version_of(self, slot: Slot) -> Int { @replica.get(slot).version }
 
 pub fn majority_of(computers: Size) -> Size {
   // Any two majorities overlap, and no smaller number has that property.
@@ -44,6 +50,8 @@ pub type Node {
   pub readonly replica: Replica,
   pub readonly ghosts: List<Size>,
 }
+  // Catching up is the only way to become ready.
+  claim every method except [catch_up] { @state is not :ready or old @state is :ready }
 
 pub fn Node.new(scheme: Scheme, seat: Size) -> Node {
   Node { scheme, seat, state: :ready, replica: Replica(), ghosts: [] }
