@@ -65,22 +65,17 @@ pub spec fn Building.stores(self, slot: Slot, entry: Entry) -> Bool {
 }
 
 pub spec fn Building.keeps_backing_of(self, before: Building) -> Bool {
-  @nodes.size == before.nodes.size and every slot: Slot {
-    every version: Size { @backing(slot, version) >= before.backing(slot, version) }
-  }
+  @nodes.size == before.nodes.size
+    and every slot: Slot, version: Size { @backing(slot, version) >= before.backing(slot, version) }
 }
 
 pub spec fn Building.stores_nothing_new(self, before: Building) -> Bool {
-  every slot: Slot {
-    every entry: Entry { not @stores(slot, entry) or before.stores(slot, entry) }
-  }
+  every slot: Slot, entry: Entry { not @stores(slot, entry) or before.stores(slot, entry) }
 }
 
 pub fn Building.new(scheme: Scheme, seats: Size) -> Building {
   claim result.nodes.size == seats
-  claim every slot: Slot {
-    every entry: Entry { not result.stores(slot, entry) }
-  }
+  claim every slot: Slot, entry: Entry { not result.stores(slot, entry) }
 
   Building { scheme, nodes: List.filled_by(seats, seat => Node(scheme, seat)) }
 }
@@ -154,10 +149,8 @@ pub fn Building.deliver(edit self, request: Request) -> Tally {
 
   claim if request.entry is some(entry) { @backing(request.slot, entry.version) >= votes }
   claim @keeps_backing_of(old self)
-  claim every slot: Slot {
-    every entry: Entry {
-      not @stores(slot, entry) or (old self).stores(slot, entry) or request.carries(slot, entry)
-    }
+  claim every slot: Slot, entry: Entry {
+    not @stores(slot, entry) or (old self).stores(slot, entry) or request.carries(slot, entry)
   }
 
   var tally = Tally()
@@ -194,11 +187,9 @@ pub fn Building.deliver(edit self, request: Request) -> Tally {
 
 // Adds the replica of each computer that votes on writes. Ghosts have nothing to add.
 pub fn Building.answer_survey(self, edit survey: Survey) {
-  claim every slot: Slot {
-    every version: Size {
-      version <= survey.version_of(slot)
-        or survey.copies - old survey.copies + @backing(slot, version) <= @nodes.size
-    }
+  claim every slot: Slot, version: Size {
+    version <= survey.version_of(slot)
+      or survey.copies - old survey.copies + @backing(slot, version) <= @nodes.size
   }
 
   claim every slot: Slot { survey.version_of(slot) >= (old survey).version_of(slot) }
@@ -222,11 +213,9 @@ pub fn Building.answer_survey(self, edit survey: Survey) {
     }
   }
 
-  prove every slot: Slot {
-    every version: Size {
-      version <= survey.version_of(slot)
-        or voters_in(@nodes, :writing) + @backing(slot, version) <= @nodes.size
-    }
+  prove every slot: Slot, version: Size {
+    version <= survey.version_of(slot)
+      or voters_in(@nodes, :writing) + @backing(slot, version) <= @nodes.size
   } by {
     voters_are_apart(self, :writing, slot, survey.version_of(slot))
   }
@@ -234,20 +223,14 @@ pub fn Building.answer_survey(self, edit survey: Survey) {
 
 pub fn Building.catch_up(edit self, survey: Survey, computers: Size) {
   claim @nodes.size == (old @nodes).size
-  claim every slot: Slot {
-    every version: Size {
-      if version <= survey.version_of(slot) or 2 * survey.copies <= computers {
-        @backing(slot, version) >= (old self).backing(slot, version)
-      }
+  claim every slot: Slot, version: Size {
+    if version <= survey.version_of(slot) or 2 * survey.copies <= computers {
+      @backing(slot, version) >= (old self).backing(slot, version)
     }
   }
 
-  claim every slot: Slot {
-    every entry: Entry {
-      not @stores(slot, entry)
-        or (old self).stores(slot, entry)
-        or entry == survey.replica.get(slot)
-    }
+  claim every slot: Slot, entry: Entry {
+    not @stores(slot, entry) or (old self).stores(slot, entry) or entry == survey.replica.get(slot)
   }
 
   for edit node in @nodes { node.catch_up(survey, computers) }

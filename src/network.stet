@@ -2,7 +2,7 @@
 import ./building { Building }
 import ./links { Link, Links }
 import ./node { Node, Request, Scheme, Survey }
-import ./replica { Replica }
+import ./replica { Entry, Replica, Slot }
 import ./tally { Tally }
 import ./timeline { Timeline }
 
@@ -16,9 +16,47 @@ pub type Network {
   pub readonly computers: Size,
   links: Links,
 }
+  claim @computers == seats_in(@buildings)
+
+spec fn seats_in(buildings: [Building]) -> Int { buildings.sum(building => building.nodes.size) }
+
+spec fn backing_in(buildings: [Building], slot: Slot, version: Size) -> Int {
+  buildings.sum(building => building.backing(slot, version))
+}
+
+// A version is safe if no quorum can form without showing it, or a newer one.
+pub spec fn Network.is_safe(self, slot: Slot, version: Size) -> Bool {
+  2 * backing_in(@buildings, slot, version) > @computers
+}
+
+// Whether a real copy, running or not, holds this entry.
+pub spec fn Network.stores(self, slot: Slot, entry: Entry) -> Bool {
+  any building in @buildings { building.stores(slot, entry) }
+}
+
+pub spec fn Network.keeps_safe(self, before: Network) -> Bool {
+  every slot: Slot, version: Size { not before.is_safe(slot, version) or @is_safe(slot, version) }
+}
+
+pub spec fn Network.stores_nothing_new(self, before: Network) -> Bool {
+  every slot: Slot, entry: Entry { not @stores(slot, entry) or before.stores(slot, entry) }
+}
+
+pub spec fn Network.stores_only(self, before: Network, request: Request) -> Bool {
+  every slot: Slot, entry: Entry {
+    not @stores(slot, entry) or before.stores(slot, entry) or request.carries(slot, entry)
+  }
+}
+
+spec fn each_keeps_backing(now: [Building], before: [Building]) -> Bool {
+  now.size == before.size and every at in 0..now.size { now[at].keeps_backing_of(before[at]) }
+}
 
 // `sizes` has the number of computers in each building. They all start out running and blank.
 pub fn Network.new(scheme: Scheme, sizes: [Size], links: [Link]) -> Network {
+  claim result.computers == sizes.sum()
+  claim every slot: Slot, entry: Entry { not result.stores(slot, entry) }
+
   Network {
     buildings: sizes.map(seats => Building(scheme, seats)),
     computers: sizes.sum(),
@@ -31,17 +69,31 @@ pub fn Network.node_at(self, address: Address) -> read Node {
 }
 
 pub fn Network.strike(edit self, outage: Outage) {
+  claim each_keeps_backing(@buildings, old @buildings) and @computers == old @computers
+  claim @keeps_safe(old self) by { backing_grows(@buildings, old @buildings) }
+  claim @stores_nothing_new(old self)
+
   match outage {
     :crash(address) => @buildings[address.building].crash(address.seat)
     :cut(link) => @links.cut(link)
   }
 }
 
+fn Network.strike_all(edit self, outages: [Outage]) {
+  claim each_keeps_backing(@buildings, old @buildings) and @computers == old @computers
+  claim @stores_nothing_new(old self)
+
+  for outage in outages { @strike(outage) }
+}
+
 // Only a repair can bring a majority within reach, so that's when computers try to catch up.
 pub fn Network.repair(edit self, repair: Repair) {
+  claim @keeps_safe(old self) and @stores_nothing_new(old self)
+
   match repair {
     :restart(address) => {
       @buildings[address.building].restart(address.seat)
+      proof backing_grows(@buildings, old @buildings)
       @catch_up_around(address.building)
     }
     :mend(link) => {
@@ -52,8 +104,24 @@ pub fn Network.repair(edit self, repair: Repair) {
 }
 
 fn Network.survey(self, origin: Size) -> Survey {
+  // A survey of a majority has every safe version.
+  claim every slot: Slot, version: Size {
+    if 2 * result.copies > @computers and @is_safe(slot, version) {
+      result.version_of(slot) >= version
+    }
+  }
+
+  claim every slot: Slot {
+    result.version_of(slot) == 0 or @stores(slot, result.replica.get(slot))
+  }
+
   var survey = Survey { replica: Replica(), copies: 0 }
   for at, building in @buildings {
+    invariant every slot: Slot, version: Size {
+      version <= survey.version_of(slot)
+        or survey.copies + backing_in(@buildings[..at], slot, version) <= seats_in(@buildings[..at])
+    }
+
     if @links.connects(origin, at) { building.answer_survey(edit survey) }
   }
 
@@ -62,8 +130,18 @@ fn Network.survey(self, origin: Size) -> Survey {
 
 // Every computer that `origin` can reach would get the same survey, so they share one.
 fn Network.catch_up_around(edit self, origin: Size) {
+  claim @keeps_safe(old self) and @stores_nothing_new(old self)
+
   survey = @survey(origin)
   for at in 0..@buildings.size {
+    invariant @computers == old @computers and @computers == seats_in(@buildings)
+    invariant @keeps_safe(old self) and @stores_nothing_new(old self)
+    invariant every slot: Slot, version: Size {
+      if (old self).is_safe(slot, version) {
+        backing_in(@buildings, slot, version) >= backing_in(old @buildings, slot, version)
+      }
+    }
+
     if @links.connects(origin, at) { @buildings[at].catch_up(survey, @computers) }
   }
 }
@@ -75,12 +153,54 @@ pub fn Network.send_round(
   request: Request,
   edit timeline: Timeline,
 ) -> Tally {
+  spec is_quorum = 2 * (result.copies + result.ghosts) > old @computers
+  claim @computers == old @computers
+  claim if request.purpose is :reading { result.ghosts == 0 }
+  claim result.newest.version == 0
+    or (old self).stores(request.slot, result.newest)
+    or request.carries(request.slot, result.newest)
+
+  // A quorum shows every safe version, and makes safe what it stores.
+  claim every version: Size {
+    if is_quorum and (old self).is_safe(request.slot, version) { result.newest.version >= version }
+  }
+
+  claim if is_quorum and request.entry is some(entry) { @is_safe(request.slot, entry.version) }
+  claim @keeps_safe(old self) by { backing_grows(@buildings, old @buildings) }
+  claim @stores_only(old self, request)
+
   var tally = Tally()
   for at in 0..@buildings.size {
-    for outage in timeline.begin_turn() { @strike(outage) }
+    invariant @computers == old @computers and @computers == seats_in(@buildings)
+    invariant each_keeps_backing(@buildings, old @buildings)
+    invariant @stores_only(old self, request)
+    invariant tally.newest.version == 0
+      or (old self).stores(request.slot, tally.newest)
+      or request.carries(request.slot, tally.newest)
+    invariant every version: Size {
+      version <= tally.newest.version
+        or tally.copies + tally.ghosts + backing_in((old @buildings)[..at], request.slot, version)
+          <= seats_in((old @buildings)[..at])
+    }
+
+    invariant if request.entry is some(entry) {
+      backing_in(@buildings[..at], request.slot, entry.version) >= tally.copies + tally.ghosts
+    }
+
+    spec calm = @buildings
+    @strike_all(timeline.begin_turn())
+    proof backing_grows(@buildings[..at], calm[..at])
     if @node_at(sender).state is :dead { return Tally() }
     if @links.connects(sender.building, at) { tally.add(@buildings[at].deliver(request)) }
   }
 
   tally
+}
+
+proof fn backing_grows(now: [Building], before: [Building]) {
+  require each_keeps_backing(now, before)
+  claim seats_in(now) == seats_in(before)
+  claim every slot: Slot, version: Size {
+    backing_in(now, slot, version) >= backing_in(before, slot, version)
+  }
 }
