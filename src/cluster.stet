@@ -18,9 +18,32 @@ pub type ReadOutcome =
   | found(Entry)  // This is blank if the furnace has no schedule.
   | refused(Obstacle)
 
-pub type Cluster { pub readonly network: Network }
+pub data Written { slot: Slot, entry: Entry }
+
+// The two histories are only for the claims, which say what a user can rely on.
+pub type Cluster {
+  pub readonly network: Network,
+  sent: ProofOnly<List<Written>> = proof_only([]),     // each write that wasn't refused, in order
+  settled: ProofOnly<List<Written>> = proof_only([]),  // each entry that was confirmed or read
+}
+  // A later write has a higher version.
+  claim every later in 0..@sent.size, earlier in 0..later {
+    @sent[earlier].entry.version < @sent[later].entry.version
+  }
+  claim every written in @sent { @network.is_safe(:counter, written.entry.version) }
+  claim every written in @settled { @network.is_safe(written.slot, written.entry.version) }
+
+  // No copy holds a schedule that nobody wrote, or whose write was refused.
+  claim every slot: Slot, entry: Entry {
+    slot is :counter or not @network.stores(slot, entry) or @sent.has(Written { slot, entry })
+  }
+
+  claim every method { (old @settled).is_prefix_of(@settled) }
+  claim every method except [write] { @sent == old @sent }
 
 pub fn Cluster.new(scheme: Scheme, sizes: [Size], links: [Link]) -> Cluster {
+  claim result.sent.is_empty() and result.settled.is_empty()
+
   Cluster { network: Network(scheme, sizes, links) }
 }
 
@@ -34,6 +57,22 @@ fn gather_quorum(
   request: Request,
   edit timeline: Timeline,
 ) -> Tally {
+  claim network.keeps_safe(old network) and network.stores_only(old network, request)
+  claim if succeeds {
+    every version: Size {
+      not (old network).is_safe(request.slot, version) or result.newest.version >= version
+    }
+  }
+
+  claim if succeeds and request.entry is some(entry) {
+    network.is_safe(request.slot, entry.version)
+  }
+
+  claim if succeeds and result.newest.version > 0 {
+    (old network).stores(request.slot, result.newest)
+      or request.carries(request.slot, result.newest)
+  }
+
   tally = network.send_round(sender, request, edit timeline)
   if network.node_at(sender).state is :dead { fail Obstacle.down }
   if not tally.has_quorum(request.purpose, network.computers) {
@@ -46,6 +85,16 @@ fn gather_quorum(
 // A quorum learns the version before any schedule carries it. Otherwise a write that was left in
 // doubt could outrank a later one that was confirmed.
 fn reserve_version(edit network: Network, sender: Address, edit timeline: Timeline) -> Size {
+  claim if succeeds { result > 0 and network.is_safe(:counter, result) }
+  claim if succeeds {
+    every taken: Size { not (old network).is_safe(:counter, taken) or result > taken }
+  }
+
+  claim network.keeps_safe(old network)
+  claim every slot: Slot, entry: Entry {
+    slot is :counter or not network.stores(slot, entry) or (old network).stores(slot, entry)
+  }
+
   lookup = Request { purpose: :writing, slot: :counter }
   version = gather_quorum(edit network, sender, lookup, edit timeline).newest.version + 1
   reservation = Request { ..lookup, entry: Entry { version, text: "" } }
@@ -60,21 +109,46 @@ pub fn Cluster.write(
   text: Str,
   edit timeline: Timeline,
 ) -> WriteOutcome {
+  claim if result is :refused(_) {
+    @sent == old @sent
+  } else {
+    @sent.size == (old @sent).size + 1
+      and (old @sent).is_prefix_of(@sent)
+      and @sent.last() is some(written)
+      and written.slot == :schedule(furnace)
+      and written.entry.text == text
+  }
+
+  claim if result is :confirmed(_, _) { @sent.last() is some(written) and @settled.has(written) }
+
   version = reserve_version(edit @network, sender, edit timeline) catch obstacle {
     return :refused(obstacle)
   }
 
+  spec written = Written { slot: :schedule(furnace), entry: Entry { version, text } }
+  @sent = proof_only(@sent + [written])
   store = Request { purpose: :writing, slot: :schedule(furnace), entry: Entry { version, text } }
   tally = gather_quorum(edit @network, sender, store, edit timeline) catch obstacle {
     return :in_doubt(obstacle)
   }
 
+  @settled = proof_only(@settled + [written])
   :confirmed(tally.copies, tally.ghosts)
 }
 
 // The newest entry may be from a write that's in doubt. It's stored on a quorum before it's shown,
 // so that no later read can go back on it.
 fn read_slot(edit network: Network, sender: Address, slot: Slot, edit timeline: Timeline) -> Entry {
+  claim if succeeds {
+    every version: Size {
+      not (old network).is_safe(slot, version) or result.version >= version
+    }
+  }
+
+  claim if succeeds { network.is_safe(slot, result.version) }
+  claim if succeeds { result.version == 0 or (old network).stores(slot, result) }
+  claim network.keeps_safe(old network) and network.stores_nothing_new(old network)
+
   lookup = Request { purpose: :reading, slot }
   entry = gather_quorum(edit network, sender, lookup, edit timeline).newest
   _ = gather_quorum(edit network, sender, Request { ..lookup, entry }, edit timeline)
@@ -87,10 +161,23 @@ pub fn Cluster.read(
   furnace: Str,
   edit timeline: Timeline,
 ) -> ReadOutcome {
+  // A read finds nothing older than what was confirmed or read before, and only what was written.
+  claim if result is :found(entry) {
+    every earlier in old @settled {
+      earlier.slot != :schedule(furnace) or entry.version >= earlier.entry.version
+    }
+  }
+
+  claim if result is :found(entry) {
+    spec found = Written { slot: :schedule(furnace), entry }
+    @settled.has(found) and (entry.version == 0 or @sent.has(found))
+  }
+
   if @network.node_at(sender).is_recovering() { return :refused(:catching_up) }
   entry = read_slot(edit @network, sender, :schedule(furnace), edit timeline) catch obstacle {
     return :refused(obstacle)
   }
 
+  @settled = proof_only(@settled + [Written { slot: :schedule(furnace), entry }])
   :found(entry)
 }
