@@ -34,6 +34,8 @@ spec fn has_its_ghosts(nodes: [Node]) -> Bool {
   }
 }
 
+pub spec fn Building.ready_count(self) -> Int { @nodes.count(node => node.state is :ready) }
+
 // Whether the node has this version of the slot, or a newer one.
 pub spec fn has_version(node: Node, slot: Slot, version: Int) -> Bool {
   node.replica.get(slot).version >= version
@@ -119,6 +121,7 @@ fn pool_replicas(nodes: [Node]) -> Replica {
 
 pub fn Building.crash(edit self, seat: Size) {
   claim @keeps_backing_of(old self) and @stores_nothing_new(old self)
+  claim @ready_count() <= (old self).ready_count()
 
   @nodes[seat].crash()
   assign_ghosts(edit @nodes)
@@ -127,6 +130,8 @@ pub fn Building.crash(edit self, seat: Size) {
 // If this was the last computer that was missing, the others that were waiting rejoin too.
 pub fn Building.restart(edit self, seat: Size) {
   claim @keeps_backing_of(old self) and @stores_nothing_new(old self)
+  claim @nodes[seat].state is not :ready
+  claim every at, node in @nodes { node.state is not :ready or (old @nodes)[at].state is :ready }
 
   @nodes[seat].restart()
   roll = call_roll(@nodes)
@@ -139,7 +144,8 @@ pub fn Building.restart(edit self, seat: Size) {
 pub fn Building.deliver(edit self, request: Request) -> Tally {
   spec votes = result.copies + result.ghosts
   claim result.copies == voters_in(@nodes, request.purpose)
-  claim if request.purpose is :reading { result.ghosts == 0 }
+  claim if request.purpose is :reading { result.ghosts == 0 and result.copies == @ready_count() }
+  claim @ready_count() == (old self).ready_count()
   claim result.newest.version == 0 or @stores(request.slot, result.newest)
 
   // The votes that don't show a version are apart from those that back it.
@@ -223,6 +229,13 @@ pub fn Building.answer_survey(self, edit survey: Survey) {
 
 pub fn Building.catch_up(edit self, survey: Survey, computers: Size) {
   claim @nodes.size == (old @nodes).size
+  claim every seat, node in @nodes {
+    if node.state is :ready and (old @nodes)[seat].state is not :ready {
+      2 * survey.copies > computers
+        and every slot: Slot { has_version(node, slot, survey.version_of(slot)) }
+    }
+  }
+
   claim every slot: Slot, version: Size {
     if version <= survey.version_of(slot) or 2 * survey.copies <= computers {
       @backing(slot, version) >= (old self).backing(slot, version)

@@ -1,6 +1,6 @@
 // Reads and writes, as the computer that's asked carries them out.
 import ./links { Link }
-import ./network { Address, Network, Outage, Repair }
+import ./network { Address, Network, Outage, Repair, ready_in, safe_is_stored }
 import ./node { Request, Scheme, has_vote }
 import ./replica { Entry, Slot }
 import ./tally { Tally }
@@ -58,6 +58,10 @@ fn gather_quorum(
   edit timeline: Timeline,
 ) -> Tally {
   claim network.keeps_safe(old network) and network.stores_only(old network, request)
+  claim if succeeds and request.purpose is :reading {
+    2 * ready_in(old network.buildings) > old network.computers
+  }
+
   claim if succeeds {
     every version: Size {
       not (old network).is_safe(request.slot, version) or result.newest.version >= version
@@ -119,7 +123,11 @@ pub fn Cluster.write(
       and written.entry.text == text
   }
 
-  claim if result is :confirmed(_, _) { @sent.last() is some(written) and @settled.has(written) }
+  claim if result is :confirmed(_, _) {
+    @sent.last() is some(written)
+      and @settled.has(written)
+      and @network.stores(written.slot, written.entry)
+  }
 
   version = reserve_version(edit @network, sender, edit timeline) catch obstacle {
     return :refused(obstacle)
@@ -130,6 +138,11 @@ pub fn Cluster.write(
   store = Request { purpose: :writing, slot: :schedule(furnace), entry: Entry { version, text } }
   tally = gather_quorum(edit @network, sender, store, edit timeline) catch obstacle {
     return :in_doubt(obstacle)
+  }
+
+  proof safe_is_stored(@network, written.slot, version)
+  prove every entry: Entry {
+    not @network.stores(written.slot, entry) or entry.version < version or entry == written.entry
   }
 
   @settled = proof_only(@settled + [written])
@@ -146,6 +159,7 @@ fn read_slot(edit network: Network, sender: Address, slot: Slot, edit timeline: 
   }
 
   claim if succeeds { network.is_safe(slot, result.version) }
+  claim if succeeds { 2 * ready_in(old network.buildings) > old network.computers }
   claim if succeeds { result.version == 0 or (old network).stores(slot, result) }
   claim network.keeps_safe(old network) and network.stores_nothing_new(old network)
 
@@ -161,6 +175,11 @@ pub fn Cluster.read(
   furnace: Str,
   edit timeline: Timeline,
 ) -> ReadOutcome {
+  // A read needs most of the real computers to be running and caught up, whatever ghosts there are.
+  claim if result is :found(_) {
+    2 * ready_in(old @network.buildings) > old @network.computers
+  }
+
   // A read finds nothing older than what was confirmed or read before, and only what was written.
   claim if result is :found(entry) {
     every earlier in old @settled {

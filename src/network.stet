@@ -1,5 +1,5 @@
 // The simulated foundry: its buildings, the links between them, and what goes wrong with both.
-import ./building { Building }
+import ./building { Building, has_version }
 import ./links { Link, Links }
 import ./node { Node, Request, Scheme, Survey }
 import ./replica { Entry, Replica, Slot }
@@ -24,6 +24,16 @@ spec fn backing_in(buildings: [Building], slot: Slot, version: Size) -> Int {
   buildings.sum(building => building.backing(slot, version))
 }
 
+pub spec fn ready_in(buildings: [Building]) -> Int {
+  buildings.sum(building => building.ready_count())
+}
+
+spec fn each_has_no_more_ready(now: [Building], before: [Building]) -> Bool {
+  every at in 0..now.size {
+    at < before.size and now[at].ready_count() <= before[at].ready_count()
+  }
+}
+
 // A version is safe if no quorum can form without showing it, or a newer one.
 pub spec fn Network.is_safe(self, slot: Slot, version: Size) -> Bool {
   2 * backing_in(@buildings, slot, version) > @computers
@@ -32,6 +42,12 @@ pub spec fn Network.is_safe(self, slot: Slot, version: Size) -> Bool {
 // Whether a real copy, running or not, holds this entry.
 pub spec fn Network.stores(self, slot: Slot, entry: Entry) -> Bool {
   any building in @buildings { building.stores(slot, entry) }
+}
+
+pub spec fn Network.is_matched_by(self, node: Node) -> Bool {
+  every slot: Slot, version: Size {
+    not @is_safe(slot, version) or has_version(node, slot, version)
+  }
 }
 
 pub spec fn Network.keeps_safe(self, before: Network) -> Bool {
@@ -70,6 +86,7 @@ pub fn Network.node_at(self, address: Address) -> read Node {
 
 pub fn Network.strike(edit self, outage: Outage) {
   claim each_keeps_backing(@buildings, old @buildings) and @computers == old @computers
+  claim each_has_no_more_ready(@buildings, old @buildings)
   claim @keeps_safe(old self) by { backing_grows(@buildings, old @buildings) }
   claim @stores_nothing_new(old self)
 
@@ -81,6 +98,7 @@ pub fn Network.strike(edit self, outage: Outage) {
 
 fn Network.strike_all(edit self, outages: [Outage]) {
   claim each_keeps_backing(@buildings, old @buildings) and @computers == old @computers
+  claim each_has_no_more_ready(@buildings, old @buildings)
   claim @stores_nothing_new(old self)
 
   for outage in outages { @strike(outage) }
@@ -88,6 +106,13 @@ fn Network.strike_all(edit self, outages: [Outage]) {
 
 // Only a repair can bring a majority within reach, so that's when computers try to catch up.
 pub fn Network.repair(edit self, repair: Repair) {
+  // A computer that becomes ready has every safe version.
+  claim every at, building in @buildings, seat, node in building.nodes {
+    spec was_ready = (old @buildings)[at].nodes[seat].state is :ready
+      and not (repair is :restart(address) and address.building == at and address.seat == seat)
+    if node.state is :ready and not was_ready { (old self).is_matched_by(node) }
+  }
+
   claim @keeps_safe(old self) and @stores_nothing_new(old self)
 
   match repair {
@@ -131,6 +156,13 @@ fn Network.survey(self, origin: Size) -> Survey {
 // Every computer that `origin` can reach would get the same survey, so they share one.
 fn Network.catch_up_around(edit self, origin: Size) {
   claim @keeps_safe(old self) and @stores_nothing_new(old self)
+  claim @buildings.size == (old @buildings).size
+  claim every at, building in @buildings { building.nodes.size == (old @buildings)[at].nodes.size }
+  claim every at, building in @buildings, seat, node in building.nodes {
+    if node.state is :ready and (old @buildings)[at].nodes[seat].state is not :ready {
+      (old self).is_matched_by(node)
+    }
+  }
 
   survey = @survey(origin)
   for at in 0..@buildings.size {
@@ -155,7 +187,10 @@ pub fn Network.send_round(
 ) -> Tally {
   spec is_quorum = 2 * (result.copies + result.ghosts) > old @computers
   claim @computers == old @computers
-  claim if request.purpose is :reading { result.ghosts == 0 }
+  claim if request.purpose is :reading {
+    result.ghosts == 0 and result.copies <= ready_in(old @buildings)
+  }
+
   claim result.newest.version == 0
     or (old self).stores(request.slot, result.newest)
     or request.carries(request.slot, result.newest)
@@ -173,6 +208,8 @@ pub fn Network.send_round(
   for at in 0..@buildings.size {
     invariant @computers == old @computers and @computers == seats_in(@buildings)
     invariant each_keeps_backing(@buildings, old @buildings)
+    invariant each_has_no_more_ready(@buildings, old @buildings)
+    invariant if request.purpose is :reading { tally.copies <= ready_in((old @buildings)[..at]) }
     invariant @stores_only(old self, request)
     invariant tally.newest.version == 0
       or (old self).stores(request.slot, tally.newest)
@@ -203,4 +240,14 @@ proof fn backing_grows(now: [Building], before: [Building]) {
   claim every slot: Slot, version: Size {
     backing_in(now, slot, version) >= backing_in(before, slot, version)
   }
+}
+
+// Ghosts alone can't make a version safe: some real copy has it, or a newer one.
+pub proof fn safe_is_stored(network: Network, slot: Slot, version: Size) {
+  require network.is_safe(slot, version), version > 0
+  claim any building in network.buildings, node in building.nodes {
+    has_version(node, slot, version) and network.stores(slot, node.replica.get(slot))
+  }
+
+  prove any building in network.buildings { building.backing(slot, version) > 0 }
 }
