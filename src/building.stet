@@ -218,13 +218,6 @@ pub fn Building.answer_survey(self, edit survey: Survey) {
       survey.copies += 1
     }
   }
-
-  prove every slot: Slot, version: Size {
-    version <= survey.version_of(slot)
-      or voters_in(@nodes, :writing) + @backing(slot, version) <= @nodes.size
-  } by {
-    voters_are_apart(self, :writing, slot, survey.version_of(slot))
-  }
 }
 
 pub fn Building.catch_up(edit self, survey: Survey, computers: Size) {

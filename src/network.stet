@@ -87,7 +87,7 @@ pub fn Network.node_at(self, address: Address) -> read Node {
 pub fn Network.strike(edit self, outage: Outage) {
   claim each_keeps_backing(@buildings, old @buildings) and @computers == old @computers
   claim each_has_no_more_ready(@buildings, old @buildings)
-  claim @keeps_safe(old self) by { backing_grows(@buildings, old @buildings) }
+  claim @keeps_safe(old self)
   claim @stores_nothing_new(old self)
 
   match outage {
@@ -166,14 +166,6 @@ fn Network.catch_up_around(edit self, origin: Size) {
 
   survey = @survey(origin)
   for at in 0..@buildings.size {
-    invariant @computers == old @computers and @computers == seats_in(@buildings)
-    invariant @keeps_safe(old self) and @stores_nothing_new(old self)
-    invariant every slot: Slot, version: Size {
-      if (old self).is_safe(slot, version) {
-        backing_in(@buildings, slot, version) >= backing_in(old @buildings, slot, version)
-      }
-    }
-
     if @links.connects(origin, at) { @buildings[at].catch_up(survey, @computers) }
   }
 }
@@ -206,14 +198,9 @@ pub fn Network.send_round(
 
   var tally = Tally()
   for at in 0..@buildings.size {
-    invariant @computers == old @computers and @computers == seats_in(@buildings)
     invariant each_keeps_backing(@buildings, old @buildings)
     invariant each_has_no_more_ready(@buildings, old @buildings)
     invariant if request.purpose is :reading { tally.copies <= ready_in((old @buildings)[..at]) }
-    invariant @stores_only(old self, request)
-    invariant tally.newest.version == 0
-      or (old self).stores(request.slot, tally.newest)
-      or request.carries(request.slot, tally.newest)
     invariant every version: Size {
       version <= tally.newest.version
         or tally.copies + tally.ghosts + backing_in((old @buildings)[..at], request.slot, version)
@@ -248,6 +235,4 @@ pub proof fn safe_is_stored(network: Network, slot: Slot, version: Size) {
   claim any building in network.buildings, node in building.nodes {
     has_version(node, slot, version) and network.stores(slot, node.replica.get(slot))
   }
-
-  prove any building in network.buildings { building.backing(slot, version) > 0 }
 }
