@@ -21,3 +21,19 @@
 6. A write that was refused never shows up later.
 7. The comparison is fair: both ways of voting meet the same outages, and neither refuses an
    operation that it has the votes for.
+
+## Other rules
+- A scenario with a mistake isn't played at all, and only its first mistake is reported.
+- Names are case-sensitive words. A furnace needn't be declared, and one that was never written has
+  no schedule, which is a successful read.
+- Buildings have no links but those that are listed. Traffic passes through a building even if all
+  of its computers are dead.
+- Restarting a running computer reboots it. Crashing a dead one, cutting a cut link or mending a
+  working one does nothing.
+- The computers on one line crash or restart one after another. The report lists only those that
+  stand differently at the end of the step.
+- A computer that hasn't caught up refuses to run a read, but will run a write.
+- An `after` outage that its operation ends too soon to meet strikes as soon as that has ended.
+- A write that's in doubt counts as a failure in the totals. It never outranks a later write.
+- Recovery takes no time: it happens as soon as a restart or a mend allows it.
+- The report shows a tab in the scenario's text as a space, and other control characters as U+FFFD.

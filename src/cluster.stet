@@ -1,7 +1,7 @@
 // Reads and writes, as the computer that's asked carries them out.
 import ./links { Link }
 import ./network { Address, Network, Outage, Repair, ready_in, safe_is_stored }
-import ./node { Request, Scheme, has_vote }
+import ./node { Request, Scheme }
 import ./replica { Entry, Slot }
 import ./tally { Tally }
 import ./timeline { Timeline }
