@@ -1,5 +1,5 @@
 import random
-import ./model { Model }
+import ./model { Model, Reading }
 import ./timeline { Interruption }
 
 type Seats = Int where 1 <= it <= 4
@@ -33,17 +33,13 @@ fn Trial.pick_link(edit self) -> Link {
   Link.between(@rng.below(buildings), @rng.below(buildings))
 }
 
-// Picks an outage, and applies it to the model alone.
-fn Trial.pick_outage(edit self) -> Outage {
-  if @rng.chance(0.6) {
-    computer = @pick_computer()
-    @model.crash(computer)
-    return :crash(@addresses[computer])
-  }
+fn Trial.pick_address(edit self) -> Address {
+  computer = @pick_computer()
+  @addresses[computer]
+}
 
-  link = @pick_link()
-  @model.set_link(link.low, link.high, false)
-  :cut(link)
+fn Trial.pick_outage(edit self) -> Outage {
+  if @rng.chance(0.6) { :crash(@pick_address()) } else { :cut(@pick_link()) }
 }
 
 fn Trial.repair_something(edit self) {
@@ -91,6 +87,7 @@ test "every read, write and ghost is as the model says" (scheme: Scheme, sizes: 
     match trial.rng.below(5) {
       0 => {
         outage = trial.pick_outage()
+        trial.model.strike(outage)
         trial.cluster.strike(outage)
       }
       1 => {
@@ -112,15 +109,43 @@ test "every read, write and ghost is as the model says" (scheme: Scheme, sizes: 
   }
 }
 
-// Up to three outages, at any turn of a write or just after it.
-fn Trial.pick_timeline(edit self) -> Timeline {
+// Up to three outages, in no order, at any turn of a write or just after it.
+fn Trial.pick_plan(edit self) -> List<Interruption> {
   var interruptions = List<Interruption>()
   for _ in 0..@rng.below(4) {
     after_turns = @rng.between(0, 3 * @cluster.network.buildings.size)
     interruptions.push(Interruption { after_turns, outage: @pick_outage() })
   }
 
-  Timeline(interruptions)
+  interruptions
+}
+
+fn reading_of(outcome: ReadOutcome) -> Reading {
+  match outcome {
+    :found(entry) => :found(entry.text)
+    :refused(obstacle) => :refused(obstacle)
+  }
+}
+
+test "an interrupted operation ends as the model says" (scheme: Scheme, sizes: Sizes, seed: Int) {
+  var trial = Trial(scheme, sizes, seed)
+  for step in 0..60 {
+    sender = trial.pick_address()
+    furnace = furnaces[trial.rng.below(furnaces.size)]
+    plan = trial.pick_plan()
+    var timeline = Timeline(plan)
+    if trial.rng.chance(0.5) {
+      outcome = trial.cluster.write(sender, furnace, "plan {step}", edit timeline)
+      expect outcome == trial.model.write(sender, furnace, "plan {step}", plan)
+    } else {
+      outcome = trial.cluster.read(sender, furnace, edit timeline)
+      expect reading_of(outcome) == trial.model.read(sender, furnace, plan)
+    }
+
+    for outage in timeline.leftovers() { trial.cluster.strike(outage) }
+    trial.expect_the_same_ghosts()
+    for _ in 0..trial.rng.below(10) { trial.repair_something() }
+  }
 }
 
 test "a read never goes back, however operations are interrupted" (
@@ -131,9 +156,10 @@ test "a read never goes back, however operations are interrupted" (
   // What a read may find: the last schedule that was confirmed or read, then later ones in doubt.
   var allowed: List<Text> = [""], trial = Trial(scheme, sizes, seed)
   for step in 0..200 {
-    computer = trial.pick_computer()
-    sender = trial.addresses[computer]
-    var timeline = trial.pick_timeline()
+    sender = trial.pick_address()
+    plan = trial.pick_plan()
+    for planned in plan { trial.model.strike(planned.outage) }
+    var timeline = Timeline(plan)
     if trial.rng.chance(0.5) {
       match trial.cluster.write(sender, "kiln", "plan {step}", edit timeline) {
         :confirmed(_, _) => allowed = ["plan {step}"]
@@ -182,4 +208,23 @@ test "a write that's in doubt stays once it has been read" {
   expect cluster.read_kiln(first) == "doubtful"
   cluster.strike(:crash(first))
   expect cluster.read_kiln(second) == "doubtful"
+}
+
+// A write from the first of two buildings, which needs both. The second has turns 1, 3 and 5.
+fn write_with_a_cut(after_turns: Size) -> WriteOutcome {
+  road = Link.between(0, 1)
+  var cluster = Cluster(each(Scheme.all), [1, 1], [road])
+  var timeline = Timeline([
+    Interruption { after_turns: 9, outage: :crash(first) },
+    Interruption { after_turns, outage: :cut(road) },
+    Interruption { after_turns: 8, outage: :crash(second) },
+  ])
+  cluster.write(first, "kiln", "hot", edit timeline)
+}
+
+test "an outage strikes at its own turn, wherever it's listed" {
+  expect write_with_a_cut(3) == :refused(:too_few_votes(1))
+  expect write_with_a_cut(4) == :in_doubt(:too_few_votes(1))
+  expect write_with_a_cut(5) == :in_doubt(:too_few_votes(1))
+  expect write_with_a_cut(6) == :confirmed(2, 0)
 }

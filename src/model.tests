@@ -1,4 +1,13 @@
-// A plain model of who may vote, with no messages and no replicas, to compare the cluster with.
+// A plain model of the README's rules, with no messages, version counter or hosts, to compare the
+// program with. It shares the program's types for inputs and outcomes, but none of its code.
+import ./cluster { Obstacle, WriteOutcome }
+import ./network { Address, Outage }
+import ./timeline { Interruption }
+
+// `text` is empty if the furnace has no schedule.
+pub type Reading = found(text: Text) | refused(Obstacle)
+
+data Write { furnace: Text, text: Text }
 
 pub type Model {
   has_ghosts: Bool,
@@ -7,6 +16,8 @@ pub type Model {
   is_running: List<Bool>,
   may_write: List<Bool>,
   may_read: List<Bool>,
+  writes: List<Write>,       // those that weren't refused, in order
+  has_seen: List<Set<Int>>,  // for each computer, the positions in `writes` that have reached it
 }
 
 // Computers are numbered through the buildings in order. There are no links at first.
@@ -21,6 +32,8 @@ pub fn Model.new(has_ghosts: Bool, sizes: [Size]) -> Model {
     is_running: everyone,
     may_write: everyone,
     may_read: everyone,
+    writes: [],
+    has_seen: List.filled(building_of.size, Set<Int>()),
   }
 }
 
@@ -69,14 +82,28 @@ pub fn Model.ghosts(self, from: Int) -> Int {
   @within_reach(from).count(other => @has_ghost(other))
 }
 
+fn Model.seen_by(self, computers: [Int]) -> Set<Int> {
+  var seen = Set<Int>()
+  for computer in computers { seen.add_all(@has_seen[computer]) }
+  seen
+}
+
 fn Model.recover(edit self) {
-  for computer in @computers().filter(each_one => @is_running[each_one]) {
-    is_whole = @housed_with(computer).all(other => @is_running[other])
-    if not @has_ghosts or is_whole or @has_voting_neighbor(computer) { @may_write[computer] = true }
+  for computer in @computers()
+      .filter(each_one => @is_running[each_one] and not @may_write[each_one]) {
+    running = @housed_with(computer).filter(other => @is_running[other])
+    if not @has_ghosts or running == @housed_with(computer) or @has_voting_neighbor(computer) {
+      @has_seen[computer] = @seen_by(running)
+      @may_write[computer] = true
+    }
   }
 
-  for computer in @computers().filter(each_one => @is_running[each_one]) {
-    if @is_majority(@writers(computer)) {
+  // They all catch up at once, so none copies from another that has only just got its vote.
+  before = self
+  for computer in @computers().filter(each_one => @is_catching_up(each_one)) {
+    writers = @within_reach(computer).filter(other => before.may_write[other])
+    if @is_majority(writers.size) {
+      @has_seen[computer].add_all(before.seen_by(writers))
       @may_write[computer] = true
       @may_read[computer] = true
     }
@@ -100,4 +127,87 @@ pub fn Model.set_link(edit self, a: Int, b: Int, is_working: Bool) {
   @is_linked[a][b] = is_working
   @is_linked[b][a] = is_working
   @recover()
+}
+
+fn Model.computer_at(self, address: Address) -> Int {
+  @building_of.count(building => building < address.building) + address.seat
+}
+
+pub fn Model.strike(edit self, outage: Outage) {
+  match outage {
+    :crash(address) => @crash(@computer_at(address))
+    :cut(link) => @set_link(link.low, link.high, false)
+  }
+}
+
+// A read or a write that's under way, and the number of turns that it has had.
+data Attempt { from: Int, is_read: Bool, plan: List<Interruption>, turns: Int = 0 }
+
+data Quorum { voters: List<Int> = [], ghosts: Size = 0 }
+
+// Fails with an Obstacle unless the round gets a majority. `carried` is a position in `writes`.
+fn Model.round(edit self, edit attempt: Attempt, carried: Int? = none) -> Quorum {
+  var quorum = Quorum {}
+  for building in 0..@is_linked.size {
+    for planned in attempt.plan {
+      if planned.after_turns == attempt.turns { @strike(planned.outage) }
+    }
+
+    attempt.turns += 1
+    if @is_down(attempt.from) { fail Obstacle.down }
+    for computer in @within_reach(attempt.from).filter(other => @building_of[other] == building) {
+      if @is_running[computer] and carried is some(write) { @has_seen[computer].add(write) }
+      may_vote = if attempt.is_read { @may_read[computer] } else { @may_write[computer] }
+      if may_vote { quorum.voters.push(computer) }
+      if not attempt.is_read and @has_ghost(computer) { quorum.ghosts += 1 }
+    }
+  }
+
+  votes = quorum.voters.size + quorum.ghosts
+  if not @is_majority(votes) { fail Obstacle.too_few_votes(votes) }
+  quorum
+}
+
+fn Model.finish(edit self, attempt: Attempt) {
+  for planned in attempt.plan {
+    if planned.after_turns >= attempt.turns { @strike(planned.outage) }
+  }
+}
+
+fn Model.try_write(edit self, edit attempt: Attempt, write: Write) -> WriteOutcome {
+  for _ in 0..2 {
+    _ = @round(edit attempt) catch obstacle { return :refused(obstacle) }
+  }
+
+  @writes.push(write)
+  quorum = @round(edit attempt, @writes.size - 1) catch obstacle { return :in_doubt(obstacle) }
+  :confirmed(quorum.voters.size, quorum.ghosts)
+}
+
+pub fn Model.write(
+  edit self,
+  sender: Address,
+  furnace: Str,
+  text: Str,
+  plan: [Interruption],
+) -> WriteOutcome {
+  var attempt = Attempt { from: @computer_at(sender), is_read: false, plan }
+  outcome = @try_write(edit attempt, Write { furnace, text })
+  @finish(attempt)
+  outcome
+}
+
+fn Model.try_read(edit self, edit attempt: Attempt, furnace: Str) -> Reading {
+  if @is_catching_up(attempt.from) { return :refused(:catching_up) }
+  quorum = @round(edit attempt) catch obstacle { return :refused(obstacle) }
+  latest = @seen_by(quorum.voters).keys().filter(write => @writes[write].furnace == furnace).max()
+  _ = @round(edit attempt, latest) catch obstacle { return :refused(obstacle) }
+  :found(if latest is some(write) { @writes[write].text } else { "" })
+}
+
+pub fn Model.read(edit self, sender: Address, furnace: Str, plan: [Interruption]) -> Reading {
+  var attempt = Attempt { from: @computer_at(sender), is_read: true, plan }
+  outcome = @try_read(edit attempt, furnace)
+  @finish(attempt)
+  outcome
 }
