@@ -1,9 +1,6 @@
 import random
-import ./model { Model, Reading }
+import ./model { Model, Reading, Seats, Sizes }
 import ./timeline { Interruption }
-
-type Seats = Int where 1 <= it <= 4
-type Sizes = List<Seats> where 1 <= it.size <= 4
 
 const furnaces: List<Text> = ["kiln", "ladle"]
 

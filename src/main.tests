@@ -1,5 +1,7 @@
 // These tests run the real main on a simulated machine.
 import server/scenarios { CommandResult, run_command, write_file }
+import ./model { Sizes }
+import ./sample { Sample }
 
 const layout = "building west: a b c\nbuilding east: d e\nlink west east\n"
 
@@ -138,6 +140,45 @@ test "outages in the middle of an operation, and one that it ends too soon to me
     writes             0                 0                 0        1
     reads              1                 0                 0        1
     """)
+}
+
+test "an outage strikes both ways, even where its operation was refused first" with scenarios {
+  steps = """
+    crash b c e
+    write a kiln 1450 C
+      after 5 crash d
+    """
+  expect_report(steps, """
+    4: crash b c e
+        with ghosts     b c: dead, ghost on a
+        with ghosts     e: dead, ghost on d
+        plain majority  b c e: dead
+    5: write a kiln 1450 C
+    6: after 5 crash d
+        with ghosts     confirmed by 1 copy and 2 ghosts
+        with ghosts     d e: dead
+        plain majority  refused: 2 votes, 3 needed
+        plain majority  d: dead
+
+    succeeded  both ways  only with ghosts  only by majority  neither
+    writes             0                 1                 0        0
+    reads              0                 0                 0        0
+    """)
+}
+
+fn expect_its_report(sample: Sample) {
+  with_tool(() => {
+    expect run_command("", input: sample.scenario) == CommandResult { stdout: sample.report }
+  })
+}
+
+test "a drawn scenario gets the model's report and totals" (sizes: Sizes, seed: Int)
+    with scenarios {
+  expect_its_report(Sample(sizes.map(seats => Size(seats)), 60, seed))
+}
+
+test "a layout with no steps gets only the totals" with scenarios {
+  expect_its_report(Sample([2, 1], 0, 1))
 }
 
 test "a schedule can't send control characters to the terminal" with scenarios {

@@ -4,6 +4,10 @@ import ./cluster { Obstacle, WriteOutcome }
 import ./network { Address, Outage }
 import ./timeline { Interruption }
 
+// The layouts that tests draw: the number of computers in each building.
+pub type Seats = Int where 1 <= it <= 4
+pub type Sizes = List<Seats> where 1 <= it.size <= 4
+
 // `text` is empty if the furnace has no schedule.
 pub type Reading = found(text: Text) | refused(Obstacle)
 
@@ -37,7 +41,11 @@ pub fn Model.new(has_ghosts: Bool, sizes: [Size]) -> Model {
   }
 }
 
-fn Model.computers(self) -> List<Int> { List.filled_by(@building_of.size, computer => computer) }
+pub fn Model.buildings(self) -> Int { @is_linked.size }
+
+pub fn Model.computers(self) -> List<Int> {
+  List.filled_by(@building_of.size, computer => computer)
+}
 
 fn Model.housed_with(self, computer: Int) -> List<Int> {
   @computers().filter(other => @building_of[other] == @building_of[computer])
@@ -68,6 +76,15 @@ pub fn Model.is_down(self, computer: Int) -> Bool { not @is_running[computer] }
 
 pub fn Model.is_catching_up(self, computer: Int) -> Bool {
   @is_running[computer] and not @may_read[computer]
+}
+
+// In the report's words.
+pub fn Model.standing(self, computer: Int) -> Text {
+  if @may_read[computer] { return "caught up" }
+  if @may_write[computer] { return "voting on writes, not caught up" }
+  if @is_running[computer] { return "running, no vote yet" }
+  if not @has_ghost(computer) { return "dead" }
+  "dead, ghost on c{@housed_with(computer).filter(other => @may_write[other])[0]}"
 }
 
 pub fn Model.readers(self, from: Int) -> Int {
@@ -148,7 +165,7 @@ data Quorum { voters: List<Int> = [], ghosts: Size = 0 }
 // Fails with an Obstacle unless the round gets a majority. `carried` is a position in `writes`.
 fn Model.round(edit self, edit attempt: Attempt, carried: Int? = none) -> Quorum {
   var quorum = Quorum {}
-  for building in 0..@is_linked.size {
+  for building in 0..@buildings() {
     for planned in attempt.plan {
       if planned.after_turns == attempt.turns { @strike(planned.outage) }
     }

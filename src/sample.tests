@@ -1,0 +1,231 @@
+// Draws the text of a scenario, and works out from the model the report that it should get.
+import random
+import ./cluster { Obstacle, WriteOutcome }
+import ./links { Link }
+import ./model { Model, Reading }
+import ./network { Address, Outage }
+import ./timeline { Interruption }
+
+pub type Sample {
+  pub readonly scenario: Text = "",
+  pub readonly report: Text = "",
+  rng: random.Rng,
+  addresses: List<Address> = [],
+  links: List<Link> = [],
+  models: List<Model>,  // with ghosts, and then without
+  line_number: Int = 0,
+  successes: List<(Text, Bool, Bool)> = [],  // each operation's kind, and how each model fared
+}
+
+fn names_of(computers: [Int]) -> Text { computers.map(computer => "c{computer}").join(" ") }
+
+fn Sample.pick(edit self, choices: [Str]) -> Text { choices[@rng.below(choices.size)] }
+
+// Adds a line to the scenario, with some of what a reader has to skip.
+fn Sample.add_line(edit self, line: Str) {
+  if @rng.chance(0.2) {
+    skipped = @pick(["", " \t", "# crash c0", "  #"])
+    @scenario.add("{skipped}\n")
+    @line_number += 1
+  }
+
+  indent = @pick(["", "  ", "\t"])
+  ending = @pick(["\n", " \n", "\r\n"])
+  @scenario.add("{indent}{line}{ending}")
+  @line_number += 1
+}
+
+fn Sample.add_step_line(edit self, line: Str) {
+  @add_line(line)
+  @report.add("{@line_number}: {line}\n")
+}
+
+fn Sample.name_ends(edit self, link: Link) -> Text {
+  if @rng.chance(0.5) { "b{link.low} b{link.high}" } else { "b{link.high} b{link.low}" }
+}
+
+// Some pairs of buildings have no link, so the foundry may be split from the start.
+fn Sample.add_layout(edit self, sizes: [Size]) {
+  for building, seats in sizes {
+    @add_line(
+      "building b{building}: {names_of(List.filled_by(seats, seat => @addresses.size + seat))}"
+    )
+    for seat in 0..seats { @addresses.push(Address { building, seat }) }
+    for other in 0..building {
+      if @rng.chance(0.3) { continue }
+      link = Link { low: other, high: building }
+      @links.push(link)
+      for edit model in @models { model.set_link(other, building, true) }
+      ends = @name_ends(link)
+      @add_line("link {ends}")
+    }
+  }
+}
+
+// The same computer may come up twice.
+fn Sample.pick_computers(edit self, most: Int) -> List<Int> {
+  count = @rng.between(1, most)
+  List.filled_by(count, _ => @rng.below(@addresses.size))
+}
+
+// Adds a `crash` or a `cut` line, which begins with `prefix`.
+fn Sample.add_outage_line(edit self, prefix: Str) -> List<Outage> {
+  if @rng.chance(0.4) and @rng.choice(@links) is some(link) {
+    ends = @name_ends(link)
+    @add_step_line("{prefix}cut {ends}")
+    return [:cut(link)]
+  }
+
+  computers = @pick_computers(2)
+  @add_step_line("{prefix}crash {names_of(computers)}")
+  computers.map(computer => Outage.crash(@addresses[computer]))
+}
+
+fn Sample.add_outages(edit self) {
+  for outage in @add_outage_line("") {
+    for edit model in @models { model.strike(outage) }
+  }
+}
+
+fn Sample.add_repairs(edit self) {
+  if @rng.chance(0.4) and @rng.choice(@links) is some(link) {
+    ends = @name_ends(link)
+    @add_step_line("mend {ends}")
+    for edit model in @models { model.set_link(link.low, link.high, true) }
+    return
+  }
+
+  // Most of the dead restart, or few operations would succeed.
+  var computers = @pick_computers(1)
+  for computer in 0..@addresses.size {
+    if @models[0].is_down(computer) and @rng.chance(0.6) { computers.push(computer) }
+  }
+
+  @rng.shuffle(edit computers)
+  @add_step_line("restart {names_of(computers)}")
+  for edit model in @models {
+    for computer in computers { model.restart(computer) }
+  }
+}
+
+fn Sample.add_after_lines(edit self) -> List<Interruption> {
+  var plan = List<Interruption>()
+  while @rng.chance(0.45) {
+    after_turns = @rng.between(0, 3 * @models[0].buildings() + 1)
+    for outage in @add_outage_line("after {after_turns} ") {
+      plan.push(Interruption { after_turns, outage })
+    }
+  }
+
+  plan
+}
+
+fn Sample.explain(self, obstacle: Obstacle) -> Text {
+  needed = @addresses.size / 2 + 1
+  match obstacle {
+    :down => "that computer is down"
+    :catching_up => "that computer hasn't caught up"
+    :too_few_votes(1) => "1 vote, {needed} needed"
+    :too_few_votes(votes) => "{votes} votes, {needed} needed"
+  }
+}
+
+fn Sample.describe_write(self, outcome: WriteOutcome) -> Text {
+  match outcome {
+    :confirmed(copies, ghosts) => {
+      real = if copies == 1 { "1 copy" } else { "{copies} copies" }
+      match ghosts {
+        0 => "confirmed by {real}"
+        1 => "confirmed by {real} and 1 ghost"
+        else => "confirmed by {real} and {ghosts} ghosts"
+      }
+    }
+    :refused(obstacle) => "refused: {@explain(obstacle)}"
+    :in_doubt(obstacle) => "in doubt: {@explain(obstacle)}"
+  }
+}
+
+fn Sample.describe_read(self, reading: Reading) -> Text {
+  match reading {
+    :found(text) => if text.is_empty() { "found no schedule" } else { "found \"{text}\"" }
+    :refused(obstacle) => "refused: {@explain(obstacle)}"
+  }
+}
+
+// This and `add_read` return how the operation ended in each model.
+fn Sample.add_write(edit self, computer: Int, furnace: Str) -> List<Text> {
+  text = "{@line_number} °C,  heat #2"
+  @add_step_line("write c{computer} {furnace} {text}")
+  plan = @add_after_lines()
+  haunted = @models[0].write(@addresses[computer], furnace, text, plan)
+  plain = @models[1].write(@addresses[computer], furnace, text, plan)
+  @successes.push(("writes", haunted is :confirmed(_, _), plain is :confirmed(_, _)))
+  [@describe_write(haunted), @describe_write(plain)]
+}
+
+fn Sample.add_read(edit self, computer: Int, furnace: Str) -> List<Text> {
+  @add_step_line("read c{computer} {furnace}")
+  plan = @add_after_lines()
+  haunted = @models[0].read(@addresses[computer], furnace, plan)
+  plain = @models[1].read(@addresses[computer], furnace, plan)
+  @successes.push(("reads", haunted is :found(_), plain is :found(_)))
+  [@describe_read(haunted), @describe_read(plain)]
+}
+
+fn changes_between(before: Model, after: Model) -> List<Text> {
+  changed = after.computers().filter(at => after.standing(at) != before.standing(at))
+  var lines = List<Text>()
+  for computer in changed {
+    standing = after.standing(computer)
+    alike = changed.filter(other => after.standing(other) == standing)
+    lines.push_unique("{names_of(alike)}: {standing}")
+  }
+
+  lines
+}
+
+fn Sample.add_step(edit self) {
+  before = @models
+  computer = @rng.below(@addresses.size)
+  furnace = @pick(["kiln", "Kiln"])
+  var endings = List<Text>()
+  match @rng.below(8) {
+    0 | 1 => endings = @add_write(computer, furnace)
+    2 | 3 => endings = @add_read(computer, furnace)
+    4 => @add_outages()
+    else => @add_repairs()
+  }
+
+  var lines = List.filled_by(2, side => changes_between(before[side], @models[side]))
+  for side, ending in endings { lines[side].insert(0, ending) }
+  if lines[0] == lines[1] {
+    for line in lines[0] { @report.add("    both            {line}\n") }
+  } else {
+    for line in lines[0] { @report.add("    with ghosts     {line}\n") }
+    for line in lines[1] { @report.add("    plain majority  {line}\n") }
+  }
+}
+
+fn Sample.add_totals(edit self) {
+  @report.add("succeeded  both ways  only with ghosts  only by majority  neither\n")
+  columns = [(true, true, 11), (true, false, 18), (false, true, 18), (false, false, 9)]
+  for kind in ["writes", "reads"] {
+    @report.add(kind.pad_end(9))
+    for (haunted, plain, width) in columns {
+      total = @successes.count(success => success == (kind, haunted, plain))
+      @report.add("{total}".pad_start(width))
+    }
+
+    @report.add("\n")
+  }
+}
+
+// `sizes` has the number of computers in each building.
+pub fn Sample.new(sizes: [Size], steps: Size, seed: Int) -> Sample {
+  var sample = Sample { rng: random.new(seed), models: [Model(true, sizes), Model(false, sizes)] }
+  sample.add_layout(sizes)
+  for _ in 0..steps { sample.add_step() }
+  if steps > 0 { sample.report.add("\n") }
+  sample.add_totals()
+  sample
+}
