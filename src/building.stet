@@ -75,6 +75,13 @@ pub spec fn Building.stores_nothing_new(self, before: Building) -> Bool {
   every slot: Slot, entry: Entry { not @stores(slot, entry) or before.stores(slot, entry) }
 }
 
+// Each computer has died, or is in the state that it was.
+pub spec fn Building.nobody_recovered_since(self, before: Building) -> Bool {
+  @nodes.size == before.nodes.size and every seat, node in @nodes {
+    node.state is :dead or node.state == before.nodes[seat].state
+  }
+}
+
 pub fn Building.new(scheme: Scheme, seats: Size) -> Building {
   claim result.nodes.size == seats
   claim every slot: Slot, entry: Entry { not result.stores(slot, entry) }
@@ -122,6 +129,7 @@ fn pool_replicas(nodes: [Node]) -> Replica {
 pub fn Building.crash(edit self, seat: Size) {
   claim @keeps_backing_of(old self) and @stores_nothing_new(old self)
   claim @ready_count() <= (old self).ready_count()
+  claim @nobody_recovered_since(old self)
 
   @nodes[seat].crash()
   assign_ghosts(edit @nodes)
@@ -146,6 +154,7 @@ pub fn Building.deliver(edit self, request: Request) -> Tally {
   claim result.copies == voters_in(@nodes, request.purpose)
   claim if request.purpose is :reading { result.ghosts == 0 and result.copies == @ready_count() }
   claim @ready_count() == (old self).ready_count()
+  claim @nobody_recovered_since(old self)
   claim result.newest.version == 0 or @stores(request.slot, result.newest)
 
   // The votes that don't show a version are apart from those that back it.

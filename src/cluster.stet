@@ -1,4 +1,5 @@
 // Reads and writes, as the computer that's asked carries them out.
+import ./building { has_version }
 import ./links { Link }
 import ./network { Address, Network, Outage, Repair, ready_in, safe_is_stored }
 import ./node { Request, Scheme }
@@ -40,6 +41,7 @@ pub type Cluster {
 
   claim every method { (old @settled).is_prefix_of(@settled) }
   claim every method except [write] { @sent == old @sent }
+  claim every method except [repair] { @network.nobody_recovered_since(old @network) }
 
 pub fn Cluster.new(scheme: Scheme, sizes: [Size], links: [Link]) -> Cluster {
   claim result.sent.is_empty() and result.settled.is_empty()
@@ -49,7 +51,18 @@ pub fn Cluster.new(scheme: Scheme, sizes: [Size], links: [Link]) -> Cluster {
 
 pub fn Cluster.strike(edit self, outage: Outage) { @network.strike(outage) }
 
-pub fn Cluster.repair(edit self, repair: Repair) { @network.repair(repair) }
+pub fn Cluster.repair(edit self, repair: Repair) {
+  // A computer that becomes ready has all that was confirmed or read, or something newer.
+  claim every at, building in @network.buildings, seat, node in building.nodes {
+    spec was_ready = (old @network).buildings[at].nodes[seat].state is :ready
+      and not (repair is :restart(address) and address.building == at and address.seat == seat)
+    if node.state is :ready and not was_ready {
+      every written in @settled { has_version(node, written.slot, written.entry.version) }
+    }
+  }
+
+  @network.repair(repair)
+}
 
 fn gather_quorum(
   edit network: Network,
@@ -58,6 +71,8 @@ fn gather_quorum(
   edit timeline: Timeline,
 ) -> Tally {
   claim network.keeps_safe(old network) and network.stores_only(old network, request)
+  claim network.nobody_recovered_since(old network)
+  claim if succeeds { network.node_at(sender).state is not :dead }
   claim if succeeds and request.purpose is :reading {
     2 * ready_in(old network.buildings) > old network.computers
   }
@@ -94,7 +109,7 @@ fn reserve_version(edit network: Network, sender: Address, edit timeline: Timeli
     every taken: Size { not (old network).is_safe(:counter, taken) or result > taken }
   }
 
-  claim network.keeps_safe(old network)
+  claim network.keeps_safe(old network) and network.nobody_recovered_since(old network)
   claim every slot: Slot, entry: Entry {
     slot is :counter or not network.stores(slot, entry) or (old network).stores(slot, entry)
   }
@@ -162,6 +177,8 @@ fn read_slot(edit network: Network, sender: Address, slot: Slot, edit timeline: 
   claim if succeeds { 2 * ready_in(old network.buildings) > old network.computers }
   claim if succeeds { result.version == 0 or (old network).stores(slot, result) }
   claim network.keeps_safe(old network) and network.stores_nothing_new(old network)
+  claim network.nobody_recovered_since(old network)
+  claim if succeeds { network.node_at(sender).state is not :dead }
 
   lookup = Request { purpose: :reading, slot }
   entry = gather_quorum(edit network, sender, lookup, edit timeline).newest
@@ -175,6 +192,11 @@ pub fn Cluster.read(
   furnace: Str,
   edit timeline: Timeline,
 ) -> ReadOutcome {
+  // The computer that answers had caught up before it was asked, and is still running.
+  claim if result is :found(_) {
+    (old @network).node_at(sender).state is :ready and @network.node_at(sender).state is :ready
+  }
+
   // A read needs most of the real computers to be running and caught up, whatever ghosts there are.
   claim if result is :found(_) {
     2 * ready_in(old @network.buildings) > old @network.computers

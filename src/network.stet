@@ -68,6 +68,11 @@ spec fn each_keeps_backing(now: [Building], before: [Building]) -> Bool {
   now.size == before.size and every at in 0..now.size { now[at].keeps_backing_of(before[at]) }
 }
 
+pub spec fn Network.nobody_recovered_since(self, before: Network) -> Bool {
+  @buildings.size == before.buildings.size
+    and every at, building in @buildings { building.nobody_recovered_since(before.buildings[at]) }
+}
+
 // `sizes` has the number of computers in each building. They all start out running and blank.
 pub fn Network.new(scheme: Scheme, sizes: [Size], links: [Link]) -> Network {
   claim result.computers == sizes.sum()
@@ -89,6 +94,7 @@ pub fn Network.strike(edit self, outage: Outage) {
   claim each_has_no_more_ready(@buildings, old @buildings)
   claim @keeps_safe(old self)
   claim @stores_nothing_new(old self)
+  claim @nobody_recovered_since(old self)
 
   match outage {
     :crash(address) => @buildings[address.building].crash(address.seat)
@@ -100,6 +106,7 @@ fn Network.strike_all(edit self, outages: [Outage]) {
   claim each_keeps_backing(@buildings, old @buildings) and @computers == old @computers
   claim each_has_no_more_ready(@buildings, old @buildings)
   claim @stores_nothing_new(old self)
+  claim @nobody_recovered_since(old self)
 
   for outage in outages { @strike(outage) }
 }
@@ -195,6 +202,7 @@ pub fn Network.send_round(
   claim if is_quorum and request.entry is some(entry) { @is_safe(request.slot, entry.version) }
   claim @keeps_safe(old self) by { backing_grows(@buildings, old @buildings) }
   claim @stores_only(old self, request)
+  claim @nobody_recovered_since(old self)
 
   var tally = Tally()
   for at in 0..@buildings.size {
