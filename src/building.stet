@@ -75,6 +75,10 @@ pub spec fn Building.stores_nothing_new(self, before: Building) -> Bool {
   every slot: Slot, entry: Entry { not @stores(slot, entry) or before.stores(slot, entry) }
 }
 
+pub spec fn Building.is_dead(self, seat: Size) -> Bool {
+  seat < @nodes.size and @nodes[seat].state is :dead
+}
+
 // Each computer has died, or is in the state that it was.
 pub spec fn Building.nobody_recovered_since(self, before: Building) -> Bool {
   @nodes.size == before.nodes.size and every seat, node in @nodes {
@@ -130,6 +134,9 @@ pub fn Building.crash(edit self, seat: Size) {
   claim @keeps_backing_of(old self) and @stores_nothing_new(old self)
   claim @ready_count() <= (old self).ready_count()
   claim @nobody_recovered_since(old self)
+  claim every other: Size {
+    @is_dead(other) == (other == seat or (old self).is_dead(other))
+  }
 
   @nodes[seat].crash()
   assign_ghosts(edit @nodes)
@@ -155,6 +162,7 @@ pub fn Building.deliver(edit self, request: Request) -> Tally {
   claim if request.purpose is :reading { result.ghosts == 0 and result.copies == @ready_count() }
   claim @ready_count() == (old self).ready_count()
   claim @nobody_recovered_since(old self)
+  claim every seat: Size { @is_dead(seat) == (old self).is_dead(seat) }
   claim result.newest.version == 0 or @stores(request.slot, result.newest)
 
   // The votes that don't show a version are apart from those that back it.

@@ -72,6 +72,7 @@ fn gather_quorum(
 ) -> Tally {
   claim network.keeps_safe(old network) and network.stores_only(old network, request)
   claim network.nobody_recovered_since(old network)
+  claim network.kept_to_plan(old network, old timeline, timeline)
   claim if succeeds { network.node_at(sender).state is not :dead }
   claim if succeeds and request.purpose is :reading {
     2 * ready_in(old network.buildings) > old network.computers
@@ -110,6 +111,7 @@ fn reserve_version(edit network: Network, sender: Address, edit timeline: Timeli
   }
 
   claim network.keeps_safe(old network) and network.nobody_recovered_since(old network)
+  claim network.kept_to_plan(old network, old timeline, timeline)
   claim every slot: Slot, entry: Entry {
     slot is :counter or not network.stores(slot, entry) or (old network).stores(slot, entry)
   }
@@ -128,6 +130,7 @@ pub fn Cluster.write(
   text: Str,
   edit timeline: Timeline,
 ) -> WriteOutcome {
+  claim @network.kept_to_plan(old @network, old timeline, timeline)
   claim if result is :refused(_) {
     @sent == old @sent
   } else {
@@ -178,6 +181,7 @@ fn read_slot(edit network: Network, sender: Address, slot: Slot, edit timeline: 
   claim if succeeds { result.version == 0 or (old network).stores(slot, result) }
   claim network.keeps_safe(old network) and network.stores_nothing_new(old network)
   claim network.nobody_recovered_since(old network)
+  claim network.kept_to_plan(old network, old timeline, timeline)
   claim if succeeds { network.node_at(sender).state is not :dead }
 
   lookup = Request { purpose: :reading, slot }
@@ -192,6 +196,8 @@ pub fn Cluster.read(
   furnace: Str,
   edit timeline: Timeline,
 ) -> ReadOutcome {
+  claim @network.kept_to_plan(old @network, old timeline, timeline)
+
   // The computer that answers had caught up before it was asked, and is still running.
   claim if result is :found(_) {
     (old @network).node_at(sender).state is :ready and @network.node_at(sender).state is :ready

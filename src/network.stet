@@ -73,6 +73,22 @@ pub spec fn Network.nobody_recovered_since(self, before: Network) -> Bool {
     and every at, building in @buildings { building.nobody_recovered_since(before.buildings[at]) }
 }
 
+// Whether that computer is dead, or that link isn't working.
+pub spec fn Network.suffers(self, outage: Outage) -> Bool {
+  match outage {
+    :crash(address) =>
+      address.building < @buildings.size and @buildings[address.building].is_dead(address.seat)
+    :cut(link) => not @links.working.has(link)
+  }
+}
+
+// Whether the new outages are just those that were planned for the turns between the two timelines.
+pub spec fn Network.kept_to_plan(self, before: Network, start: Timeline, end: Timeline) -> Bool {
+  end.plan == start.plan and end.turns >= start.turns and every outage: Outage {
+    @suffers(outage) == (before.suffers(outage) or start.brings(outage, start.turns, end.turns))
+  }
+}
+
 // `sizes` has the number of computers in each building. They all start out running and blank.
 pub fn Network.new(scheme: Scheme, sizes: [Size], links: [Link]) -> Network {
   claim result.computers == sizes.sum()
@@ -95,6 +111,9 @@ pub fn Network.strike(edit self, outage: Outage) {
   claim @keeps_safe(old self)
   claim @stores_nothing_new(old self)
   claim @nobody_recovered_since(old self)
+  claim every other: Outage {
+    @suffers(other) == (other == outage or (old self).suffers(other))
+  }
 
   match outage {
     :crash(address) => @buildings[address.building].crash(address.seat)
@@ -107,6 +126,9 @@ fn Network.strike_all(edit self, outages: [Outage]) {
   claim each_has_no_more_ready(@buildings, old @buildings)
   claim @stores_nothing_new(old self)
   claim @nobody_recovered_since(old self)
+  claim every other: Outage {
+    @suffers(other) == (outages.has(other) or (old self).suffers(other))
+  }
 
   for outage in outages { @strike(outage) }
 }
@@ -204,8 +226,15 @@ pub fn Network.send_round(
   claim @stores_only(old self, request)
   claim @nobody_recovered_since(old self)
 
+  // Each outage strikes at its turn, and a round has a turn for each building unless its sender
+  // dies.
+  claim @kept_to_plan(old self, old timeline, timeline)
+  claim @suffers(:crash(sender)) or timeline.turns == old timeline.turns + @buildings.size
+
   var tally = Tally()
   for at in 0..@buildings.size {
+    invariant timeline.turns == old timeline.turns + at
+    invariant @kept_to_plan(old self, old timeline, timeline)
     invariant each_keeps_backing(@buildings, old @buildings)
     invariant each_has_no_more_ready(@buildings, old @buildings)
     invariant if request.purpose is :reading { tally.copies <= ready_in((old @buildings)[..at]) }
