@@ -88,6 +88,7 @@ pub spec fn Building.nobody_recovered_since(self, before: Building) -> Bool {
 
 pub fn Building.new(scheme: Scheme, seats: Size) -> Building {
   claim result.nodes.size == seats
+  claim every seat: Size { not result.is_dead(seat) }
   claim every slot: Slot, entry: Entry { not result.stores(slot, entry) }
 
   Building { scheme, nodes: List.filled_by(seats, seat => Node(scheme, seat)) }
@@ -147,6 +148,9 @@ pub fn Building.restart(edit self, seat: Size) {
   claim @keeps_backing_of(old self) and @stores_nothing_new(old self)
   claim @nodes[seat].state is not :ready
   claim every at, node in @nodes { node.state is not :ready or (old @nodes)[at].state is :ready }
+  claim every other: Size {
+    @is_dead(other) == (other != seat and (old self).is_dead(other))
+  }
 
   @nodes[seat].restart()
   roll = call_roll(@nodes)
@@ -239,6 +243,7 @@ pub fn Building.answer_survey(self, edit survey: Survey) {
 
 pub fn Building.catch_up(edit self, survey: Survey, computers: Size) {
   claim @nodes.size == (old @nodes).size
+  claim every seat: Size { @is_dead(seat) == (old self).is_dead(seat) }
   claim every seat, node in @nodes {
     if node.state is :ready and (old @nodes)[seat].state is not :ready {
       2 * survey.copies > computers

@@ -49,7 +49,13 @@ pub fn Cluster.new(scheme: Scheme, sizes: [Size], links: [Link]) -> Cluster {
   Cluster { network: Network(scheme, sizes, links) }
 }
 
-pub fn Cluster.strike(edit self, outage: Outage) { @network.strike(outage) }
+pub fn Cluster.strike(edit self, outage: Outage) {
+  claim every other: Outage {
+    @network.suffers(other) == (other == outage or (old @network).suffers(other))
+  }
+
+  @network.strike(outage)
+}
 
 pub fn Cluster.repair(edit self, repair: Repair) {
   // A computer that becomes ready has all that was confirmed or read, or something newer.
@@ -59,6 +65,10 @@ pub fn Cluster.repair(edit self, repair: Repair) {
     if node.state is :ready and not was_ready {
       every written in @settled { has_version(node, written.slot, written.entry.version) }
     }
+  }
+
+  claim every outage: Outage {
+    @network.suffers(outage) == ((old @network).suffers(outage) and not repair.ends(outage))
   }
 
   @network.repair(repair)

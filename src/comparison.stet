@@ -2,6 +2,7 @@
 import printf
 import unicode
 import ./cluster { Cluster, Obstacle, ReadOutcome, WriteOutcome }
+import ./network { Outage, Repair }
 import ./node { Scheme, majority_of }
 import ./scenario { Action, Scenario, Step }
 import ./standing { describe_changes, standings_of }
@@ -57,7 +58,38 @@ fn judge_read(outcome: ReadOutcome, computers: Size) -> Verdict {
   Verdict { succeeded: outcome is :found(_), lines: [line] }
 }
 
+fn strike_all(edit cluster: Cluster, outages: [Outage]) {
+  claim every outage: Outage {
+    cluster.network.suffers(outage)
+      == (outages.has(outage) or (old cluster.network).suffers(outage))
+  }
+
+  for outage in outages { cluster.strike(outage) }
+}
+
+fn repair_all(edit cluster: Cluster, repairs: [Repair]) {
+  claim every outage: Outage {
+    cluster.network.suffers(outage)
+      == ((old cluster.network).suffers(outage)
+        and every repair in repairs { not repair.ends(outage) })
+  }
+
+  for at, repair in repairs {
+    invariant every outage: Outage {
+      cluster.network.suffers(outage)
+        == ((old cluster.network).suffers(outage)
+          and every done in 0..at { not repairs[done].ends(outage) })
+    }
+
+    cluster.repair(repair)
+  }
+}
+
 fn perform(edit cluster: Cluster, action: Action) -> Verdict {
+  claim every outage: Outage {
+    cluster.network.suffers(outage) == action.leaves(outage, (old cluster.network).suffers(outage))
+  }
+
   computers = cluster.network.computers
   var timeline = Timeline(action.interruptions())
   verdict = match action {
@@ -70,16 +102,16 @@ fn perform(edit cluster: Cluster, action: Action) -> Verdict {
       judge_read(outcome, computers)
     }
     :strike(outages) => {
-      for outage in outages { cluster.strike(outage) }
+      strike_all(edit cluster, outages)
       Verdict {}
     }
     :repair(repairs) => {
-      for repair in repairs { cluster.repair(repair) }
+      repair_all(edit cluster, repairs)
       Verdict {}
     }
   }
 
-  for outage in timeline.leftovers() { cluster.strike(outage) }
+  strike_all(edit cluster, timeline.leftovers())
   verdict
 }
 
@@ -89,6 +121,25 @@ fn play(edit cluster: Cluster, action: Action, names: [List<Text>]) -> Verdict {
   var verdict = perform(edit cluster, action)
   verdict.lines.append(describe_changes(before, standings_of(cluster.network), names))
   verdict
+}
+
+// One foundry, with ghosts and without.
+type Contest { haunted: Cluster, plain: Cluster }
+  // Between steps, the same computers are dead in both, and the same links are cut.
+  claim every outage: Outage {
+    @haunted.network.suffers(outage) == @plain.network.suffers(outage)
+  }
+
+fn Contest.new(scenario: Scenario) -> Contest {
+  sizes = scenario.computers.map(names => Size(names.size))
+  Contest {
+    haunted: Cluster(:ghosts, sizes, scenario.links),
+    plain: Cluster(:majority, sizes, scenario.links),
+  }
+}
+
+fn Contest.play_both(edit self, action: Action, names: [List<Text>]) -> (Verdict, Verdict) {
+  (play(edit @haunted, action, names), play(edit @plain, action, names))
 }
 
 // The scenario's own words end up in these lines, so they may hold anything.
@@ -116,13 +167,10 @@ fn summarize(writes: Score, reads: Score) -> Text {
 
 // Passes the report to `print` a step at a time.
 pub fn compare<E>(scenario: Scenario, print: fn(Str) fails E) {
-  sizes = scenario.computers.map(names => Size(names.size))
-  var haunted = Cluster(:ghosts, sizes, scenario.links)
-  var plain = Cluster(:majority, sizes, scenario.links)
+  var contest = Contest(scenario)
   var writes = Score {}, reads = Score {}
   for step in scenario.steps {
-    with_ghosts = play(edit haunted, step.action, scenario.computers)
-    with_majority = play(edit plain, step.action, scenario.computers)
+    (with_ghosts, with_majority) = contest.play_both(step.action, scenario.computers)
     match step.action {
       :write(_, _) => writes.record(with_ghosts.succeeded, with_majority.succeeded)
       :read(_) => reads.record(with_ghosts.succeeded, with_majority.succeeded)

@@ -11,6 +11,13 @@ pub data Address { building: Size, seat: Size }
 pub type Outage = crash(Address) | cut(Link)
 pub type Repair = restart(Address) | mend(Link)
 
+pub spec fn Repair.ends(self, outage: Outage) -> Bool {
+  match self {
+    :restart(address) => outage == :crash(address)
+    :mend(link) => outage == :cut(link)
+  }
+}
+
 pub type Network {
   pub readonly buildings: List<Building>,
   pub readonly computers: Size,
@@ -93,6 +100,9 @@ pub spec fn Network.kept_to_plan(self, before: Network, start: Timeline, end: Ti
 pub fn Network.new(scheme: Scheme, sizes: [Size], links: [Link]) -> Network {
   claim result.computers == sizes.sum()
   claim every slot: Slot, entry: Entry { not result.stores(slot, entry) }
+  claim every outage: Outage {
+    result.suffers(outage) == (outage is :cut(link) and not links.has(link))
+  }
 
   Network {
     buildings: sizes.map(seats => Building(scheme, seats)),
@@ -143,6 +153,9 @@ pub fn Network.repair(edit self, repair: Repair) {
   }
 
   claim @keeps_safe(old self) and @stores_nothing_new(old self)
+  claim every outage: Outage {
+    @suffers(outage) == ((old self).suffers(outage) and not repair.ends(outage))
+  }
 
   match repair {
     :restart(address) => {
@@ -185,6 +198,7 @@ fn Network.survey(self, origin: Size) -> Survey {
 // Every computer that `origin` can reach would get the same survey, so they share one.
 fn Network.catch_up_around(edit self, origin: Size) {
   claim @keeps_safe(old self) and @stores_nothing_new(old self)
+  claim every outage: Outage { @suffers(outage) == (old self).suffers(outage) }
   claim @buildings.size == (old @buildings).size
   claim every at, building in @buildings { building.nodes.size == (old @buildings)[at].nodes.size }
   claim every at, building in @buildings, seat, node in building.nodes {

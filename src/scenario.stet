@@ -18,6 +18,17 @@ pub fn Action.interruptions(self) -> List<Interruption> {
   }
 }
 
+// Whether an outage is in force after this action. How the action turns out has no say in that.
+pub spec fn Action.leaves(self, outage: Outage, was_in_force: Bool) -> Bool {
+  match self {
+    :write(operation, _) | :read(operation) => {
+      was_in_force or any planned in operation.interruptions { planned.outage == outage }
+    }
+    :strike(outages) => was_in_force or outages.has(outage)
+    :repair(repairs) => was_in_force and every repair in repairs { not repair.ends(outage) }
+  }
+}
+
 pub data Line { number: Size, text: Text }
 
 // A step has a line of its own, and then any `after` lines.
