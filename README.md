@@ -91,12 +91,24 @@ sequence of outages and repairs, including outages in the middle of an operation
 - A read succeeds only if more than half of the real computers are running and caught up.
 - When a write is confirmed, at least one real copy holds it.
 - Only a dead computer has a ghost, and its host is in the same building.
-- A restarted computer's copy counts toward no read until it has caught up, and at that moment it
-  has every confirmed write, or a later one for the same furnace.
+- A restarted computer answers no read, and its copy counts toward none, until it has caught up. At
+  that moment it has every schedule that was confirmed or read, or a later one for the same furnace.
+- Two buildings can reach each other if and only if a route of working links joins them.
+- An `after` outage strikes just before its turn, or else when its operation has ended.
+- Both ways of voting meet the same outages. After each step, the dead computers and cut links are
+  just those that the steps have named and not repaired, however each operation turned out.
 
 The simulation runs one operation at a time, a restart or a mend never falls inside one, and a
-message to a building reaches all of its running computers at once. The proofs depend on that.
+message to a building reaches all of its running computers at once. The proofs depend on that. They
+begin at the steps that the parser gives, end at each step's outcome, and don't rule out a panic.
 
-These are only tested: that an operation succeeds whenever it has the votes, and which buildings can
-reach each other (both against a plain model, on random layouts and outages); that both ways of
-voting meet the same outages; reading the scenario; and the report and its totals.
+These are only tested, by examples and against a plain model (src/model.tests) on random layouts of
+up to four buildings with up to four computers each:
+
+- That an operation succeeds whenever it has the votes, when an interrupted one is refused or in
+  doubt, and whether a later read finds a write that was in doubt.
+- That a restarted computer gets its vote back, and catches up, as soon as it can.
+- Reading the scenario, and the report and its totals. Random scenarios go through the command as
+  text, and the whole report has to be the model's (src/sample.tests).
+
+Mistakes in a scenario are tested by examples alone.
