@@ -94,7 +94,9 @@ sequence of outages and repairs, including outages in the middle of an operation
 - A restarted computer answers no read, and its copy counts toward none, until it has caught up. At
   that moment it has every schedule that was confirmed or read, or a later one for the same furnace.
 - Two buildings can reach each other if and only if a route of working links joins them.
-- An `after` outage strikes just before its turn, or else when its operation has ended.
+- No request or reply of a read or a write crosses a cut link, and a computer that's catching up
+  copies nothing across one. A cut leaves every computer, copy and ghost as it was.
+ just before its turn, or else when its operation has ended.
 - Both ways of voting meet the same outages. After each step, the dead computers and cut links are
   just those that the steps have named and not repaired, however each operation turned out.
 

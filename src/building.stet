@@ -86,6 +86,11 @@ pub spec fn Building.nobody_recovered_since(self, before: Building) -> Bool {
   }
 }
 
+pub spec fn Building.has_disks_of(self, before: Building) -> Bool {
+  @nodes.size == before.nodes.size
+    and every seat, node in @nodes { identical(node.replica, before.nodes[seat].replica) }
+}
+
 pub fn Building.new(scheme: Scheme, seats: Size) -> Building {
   claim result.nodes.size == seats
   claim every seat: Size { not result.is_dead(seat) }
@@ -133,6 +138,7 @@ fn pool_replicas(nodes: [Node]) -> Replica {
 
 pub fn Building.crash(edit self, seat: Size) {
   claim @keeps_backing_of(old self) and @stores_nothing_new(old self)
+  claim @has_disks_of(old self)
   claim @ready_count() <= (old self).ready_count()
   claim @nobody_recovered_since(old self)
   claim every other: Size {

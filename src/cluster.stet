@@ -54,6 +54,9 @@ pub fn Cluster.strike(edit self, outage: Outage) {
     @network.suffers(other) == (other == outage or (old @network).suffers(other))
   }
 
+  // A cut leaves every computer, copy and ghost as it was.
+  claim if outage is :cut(_) { identical(@network.buildings, old @network.buildings) }
+
   @network.strike(outage)
 }
 

@@ -1,5 +1,5 @@
 // The simulated foundry: its buildings, the links between them, and what goes wrong with both.
-import ./building { Building, has_version }
+import ./building { Building, has_version, voters_in }
 import ./links { Link, Links }
 import ./node { Node, Request, Scheme, Survey }
 import ./replica { Entry, Replica, Slot }
@@ -49,6 +49,24 @@ pub spec fn Network.is_safe(self, slot: Slot, version: Size) -> Bool {
 // Whether a real copy, running or not, holds this entry.
 pub spec fn Network.stores(self, slot: Slot, entry: Entry) -> Bool {
   any building in @buildings { building.stores(slot, entry) }
+}
+
+// Whether a building that `origin` has a route to holds this entry.
+spec fn is_within_reach(
+  buildings: [Building],
+  links: Links,
+  origin: Int,
+  slot: Slot,
+  entry: Entry,
+) -> Bool {
+  any at, building in buildings { links.has_route(origin, at) and building.stores(slot, entry) }
+}
+
+// Whether each building got all that it holds from itself, or from one that it has a route to.
+spec fn Network.copied_only_along_routes(self, before: Network) -> Bool {
+  every at, building in @buildings, slot: Slot, entry: Entry {
+    not building.stores(slot, entry) or is_within_reach(before.buildings, @links, at, slot, entry)
+  }
 }
 
 pub spec fn Network.is_matched_by(self, node: Node) -> Bool {
@@ -121,6 +139,7 @@ pub fn Network.strike(edit self, outage: Outage) {
   claim @keeps_safe(old self)
   claim @stores_nothing_new(old self)
   claim @nobody_recovered_since(old self)
+  claim every at, building in @buildings { building.has_disks_of((old @buildings)[at]) }
   claim every other: Outage {
     @suffers(other) == (other == outage or (old self).suffers(other))
   }
@@ -136,6 +155,7 @@ fn Network.strike_all(edit self, outages: [Outage]) {
   claim each_has_no_more_ready(@buildings, old @buildings)
   claim @stores_nothing_new(old self)
   claim @nobody_recovered_since(old self)
+  claim every at, building in @buildings { building.has_disks_of((old @buildings)[at]) }
   claim every other: Outage {
     @suffers(other) == (outages.has(other) or (old self).suffers(other))
   }
@@ -153,6 +173,7 @@ pub fn Network.repair(edit self, repair: Repair) {
   }
 
   claim @keeps_safe(old self) and @stores_nothing_new(old self)
+  claim @copied_only_along_routes(old self)
   claim every outage: Outage {
     @suffers(outage) == ((old self).suffers(outage) and not repair.ends(outage))
   }
@@ -182,6 +203,11 @@ fn Network.survey(self, origin: Size) -> Survey {
     result.version_of(slot) == 0 or @stores(slot, result.replica.get(slot))
   }
 
+  claim every slot: Slot {
+    result.version_of(slot) == 0
+      or is_within_reach(@buildings, @links, origin, slot, result.replica.get(slot))
+  }
+
   var survey = Survey { replica: Replica(), copies: 0 }
   for at, building in @buildings {
     invariant every slot: Slot, version: Size {
@@ -198,6 +224,7 @@ fn Network.survey(self, origin: Size) -> Survey {
 // Every computer that `origin` can reach would get the same survey, so they share one.
 fn Network.catch_up_around(edit self, origin: Size) {
   claim @keeps_safe(old self) and @stores_nothing_new(old self)
+  claim @copied_only_along_routes(old self)
   claim every outage: Outage { @suffers(outage) == (old self).suffers(outage) }
   claim @buildings.size == (old @buildings).size
   claim every at, building in @buildings { building.nodes.size == (old @buildings)[at].nodes.size }
@@ -211,6 +238,26 @@ fn Network.catch_up_around(edit self, origin: Size) {
   for at in 0..@buildings.size {
     if @links.connects(origin, at) { @buildings[at].catch_up(survey, @computers) }
   }
+}
+
+// Takes a request to one building, and brings back its replies.
+fn Network.carry(edit self, from: Size, to: Size, request: Request) -> Tally {
+  // Neither the request nor a reply crosses a cut link.
+  claim every sides: List<Size> {
+    if sides.get(from) != sides.get(to)
+        and every link in @links.working { not link.crosses(sides) } {
+      identical(self, old self) and result == Tally()
+    }
+  }
+
+  // Where there's a route, every computer that has a vote is heard.
+  claim if @links.has_route(from, to) {
+    result.copies == voters_in(@buildings[to].nodes, request.purpose)
+  }
+
+  claim every at, building in @buildings { at == to or identical(building, (old @buildings)[at]) }
+
+  if @links.connects(from, to) { @buildings[to].deliver(request) } else { Tally() }
 }
 
 // Sends the request to each building in turn, and counts the replies of those that it reaches.
@@ -245,6 +292,9 @@ pub fn Network.send_round(
   claim @kept_to_plan(old self, old timeline, timeline)
   claim @suffers(:crash(sender)) or timeline.turns == old timeline.turns + @buildings.size
 
+  // No message gets around `carry`.
+  claim never uses Building.deliver except [Network.carry]
+
   var tally = Tally()
   for at in 0..@buildings.size {
     invariant timeline.turns == old timeline.turns + at
@@ -266,7 +316,7 @@ pub fn Network.send_round(
     @strike_all(timeline.begin_turn())
     proof backing_grows(@buildings[..at], calm[..at])
     if @node_at(sender).state is :dead { return Tally() }
-    if @links.connects(sender.building, at) { tally.add(@buildings[at].deliver(request)) }
+    tally.add(@carry(sender.building, at, request))
   }
 
   tally
