@@ -93,7 +93,9 @@ sequence of outages and repairs, including outages in the middle of an operation
 - Only a dead computer has a ghost, and its host is in the same building.
 - A restarted computer answers no read, and its copy counts toward none, until it has caught up. At
   that moment it has every schedule that was confirmed or read, or a later one for the same furnace.
-- Two buildings can reach each other if and only if a route of working links joins them.
+- An operation fails only because the computer that was asked is dead, or hasn't caught up for a
+  read, or because a round's votes weren't a majority.
+ reach each other if and only if a route of working links joins them.
 - No request or reply of a read or a write crosses a cut link, and a computer that's catching up
   copies nothing across one. A cut leaves every computer, copy and ghost as it was.
  just before its turn, or else when its operation has ended.

@@ -169,6 +169,7 @@ pub fn Building.restart(edit self, seat: Size) {
 pub fn Building.deliver(edit self, request: Request) -> Tally {
   spec votes = result.copies + result.ghosts
   claim result.copies == voters_in(@nodes, request.purpose)
+  claim result.ghosts == 0 or result.copies > 0
   claim if request.purpose is :reading { result.ghosts == 0 and result.copies == @ready_count() }
   claim @ready_count() == (old self).ready_count()
   claim @nobody_recovered_since(old self)

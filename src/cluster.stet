@@ -10,6 +10,16 @@ import ./timeline { Timeline }
 // Why an operation stopped: the state of the computer that was asked, or the votes that it got.
 pub type Obstacle = down | catching_up | too_few_votes(Size)
 
+spec fn Obstacle.is_real(self, network: Network, sender: Address) -> Bool {
+  match self {
+    :down => network.suffers(:crash(sender))
+    :catching_up => network.buildings.get(sender.building) is some(building)
+      and building.nodes.get(sender.seat) is some(node)
+      and node.state is :restarted | :rejoined
+    :too_few_votes(votes) => 2 * votes <= network.computers
+  }
+}
+
 pub type WriteOutcome =
   | confirmed(copies: Size, ghosts: Size)
   | refused(Obstacle)   // The schedule was never sent.
@@ -86,6 +96,10 @@ fn gather_quorum(
   claim network.keeps_safe(old network) and network.stores_only(old network, request)
   claim network.nobody_recovered_since(old network)
   claim network.kept_to_plan(old network, old timeline, timeline)
+  claim if fails Obstacle(obstacle) {
+    obstacle is not :catching_up and obstacle.is_real(network, sender)
+  }
+
   claim if succeeds { network.node_at(sender).state is not :dead }
   claim if succeeds and request.purpose is :reading {
     2 * ready_in(old network.buildings) > old network.computers
@@ -125,6 +139,10 @@ fn reserve_version(edit network: Network, sender: Address, edit timeline: Timeli
 
   claim network.keeps_safe(old network) and network.nobody_recovered_since(old network)
   claim network.kept_to_plan(old network, old timeline, timeline)
+  claim if fails Obstacle(obstacle) {
+    obstacle is not :catching_up and obstacle.is_real(network, sender)
+  }
+
   claim every slot: Slot, entry: Entry {
     slot is :counter or not network.stores(slot, entry) or (old network).stores(slot, entry)
   }
@@ -158,6 +176,11 @@ pub fn Cluster.write(
     @sent.last() is some(written)
       and @settled.has(written)
       and @network.stores(written.slot, written.entry)
+  }
+
+  // A write fails only if its computer is dead, or a round has no majority.
+  claim if result is :refused(obstacle) | :in_doubt(obstacle) {
+    obstacle is not :catching_up and obstacle.is_real(@network, sender)
   }
 
   version = reserve_version(edit @network, sender, edit timeline) catch obstacle {
@@ -195,6 +218,10 @@ fn read_slot(edit network: Network, sender: Address, slot: Slot, edit timeline: 
   claim network.keeps_safe(old network) and network.stores_nothing_new(old network)
   claim network.nobody_recovered_since(old network)
   claim network.kept_to_plan(old network, old timeline, timeline)
+  claim if fails Obstacle(obstacle) {
+    obstacle is not :catching_up and obstacle.is_real(network, sender)
+  }
+
   claim if succeeds { network.node_at(sender).state is not :dead }
 
   lookup = Request { purpose: :reading, slot }
@@ -232,6 +259,8 @@ pub fn Cluster.read(
     spec found = Written { slot: :schedule(furnace), entry }
     @settled.has(found) and (entry.version == 0 or @sent.has(found))
   }
+
+  claim if result is :refused(obstacle) { obstacle.is_real(@network, sender) }
 
   if @network.node_at(sender).is_recovering() { return :refused(:catching_up) }
   entry = read_slot(edit @network, sender, :schedule(furnace), edit timeline) catch obstacle {

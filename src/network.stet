@@ -269,6 +269,7 @@ pub fn Network.send_round(
 ) -> Tally {
   spec is_quorum = 2 * (result.copies + result.ghosts) > old @computers
   claim @computers == old @computers
+  claim result.ghosts == 0 or result.copies > 0
   claim if request.purpose is :reading {
     result.ghosts == 0 and result.copies <= ready_in(old @buildings)
   }
