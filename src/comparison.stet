@@ -74,15 +74,7 @@ fn repair_all(edit cluster: Cluster, repairs: [Repair]) {
         and every repair in repairs { not repair.ends(outage) })
   }
 
-  for at, repair in repairs {
-    invariant every outage: Outage {
-      cluster.network.suffers(outage)
-        == ((old cluster.network).suffers(outage)
-          and every done in 0..at { not repairs[done].ends(outage) })
-    }
-
-    cluster.repair(repair)
-  }
+  for repair in repairs { cluster.repair(repair) }
 }
 
 fn perform(edit cluster: Cluster, action: Action) -> Verdict {

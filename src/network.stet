@@ -302,6 +302,8 @@ pub fn Network.send_round(
     invariant @kept_to_plan(old self, old timeline, timeline)
     invariant each_keeps_backing(@buildings, old @buildings)
     invariant each_has_no_more_ready(@buildings, old @buildings)
+
+    // Outages only take readers away, so each that's counted was ready when the round began.
     invariant if request.purpose is :reading { tally.copies <= ready_in((old @buildings)[..at]) }
     invariant every version: Size {
       version <= tally.newest.version

@@ -41,7 +41,6 @@ pub fn Timeline.begin_turn(edit self) -> List<Outage> {
 
   var due = List<Outage>()
   while @pending.last() is some(next) and next.after_turns <= @turns {
-    invariant @pending.is_prefix_of(old @pending)
     invariant every at in @pending.size..(old @pending).size { due.has((old @pending)[at].outage) }
 
     due.push(next.outage)
