@@ -293,8 +293,9 @@ pub fn Network.send_round(
   claim @kept_to_plan(old self, old timeline, timeline)
   claim @suffers(:crash(sender)) or timeline.turns == old timeline.turns + @buildings.size
 
-  // No message gets around `carry`.
+  // Every message goes through `carry`, and starts from the sender's building.
   claim never uses Building.deliver except [Network.carry]
+  claim before Network.carry(_, from, _, _) { from == sender.building }
 
   var tally = Tally()
   for at in 0..@buildings.size {
