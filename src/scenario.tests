@@ -43,6 +43,11 @@ test "mistakes in the layout" {
   expect mistake_in("crash a\nlink west yard") == "6: the layout has to come before everything else"
 }
 
+test "a comment after a building's computers doesn't add computers" {
+  expect mistake_in("building shed: e {each("# the old shed", "#spare")}")
+    == "5: a comment needs a line of its own"
+}
+
 test "mistakes in the steps" {
   expect mistake_in("crash") == "5: expected `crash COMPUTER...`"
   expect mistake_in("restart a z") == "5: there's no computer named z"
