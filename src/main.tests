@@ -177,6 +177,22 @@ test "a drawn scenario gets the model's report and totals" (sizes: Sizes, seed: 
   expect_its_report(Sample(sizes.map(seats => Size(seats)), 60, seed))
 }
 
+fn line_of_mistake(text: Str) -> Size? {
+  _ = scenario.parse(text) catch mistake { return mistake.line_number }
+  none
+}
+
+// A write is left out, since its schedule is the rest of its line.
+test "a comment at the end of a line is a mistake on that line" (sizes: Sizes, seed: Int) {
+  sample = Sample(sizes.map(seats => Size(seats)), 10, seed)
+  lines = sample.scenario.lines()
+  for at, line in lines {
+    if line.is_blank() or line.contains("#") or line.contains("write") { continue }
+
+    expect line_of_mistake("{lines[..at + 1].join("\n")} # see the log") == at + 1
+  }
+}
+
 test "a layout with no steps gets only the totals" with scenarios {
   expect_its_report(Sample([2, 1], 0, 1))
 }
