@@ -47,7 +47,8 @@ option or input that can't be read, and 3 if output was lost.
 
 ## Scenarios
 
-The layout comes first. Blank lines, and lines that begin with `#`, are skipped.
+The layout comes first. Blank lines, and lines that begin with `#`, are skipped. A comment can't
+share a line with anything else, and a computer's name can't begin with `#`.
 
 | Line | Meaning |
 |-|-|

@@ -78,6 +78,10 @@ fn Parser.add_building(edit self, operands: Str) {
   building = @computers.size
   var names = List<Text>()
   for computer in members.words() {
+    if computer.starts_with("#") {
+      fail Problem { message: "a comment needs a line of its own" }
+    }
+
     if @addresses.has(computer) {
       fail Problem { message: "there's already a computer named {computer}" }
     }
