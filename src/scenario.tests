@@ -32,6 +32,13 @@ test "each kind of step" {
   expect action_of("mend east west") == :repair([:mend(road)])
 }
 
+test "a no-break space parts words, as any other space does" {
+  expect action_of("write b kiln\u{a0}1450 C")
+    == :write(Operation { sender: b, furnace: "kiln" }, "1450 C")
+  expect action_of("read c kiln\u{a0}") == :read(Operation { sender: c, furnace: "kiln" })
+  expect parse("building west: a\u{a0}b c \u{a0}").computers == [["a", "b", "c"]]
+}
+
 test "mistakes in the layout" {
   expect parse("# nothing") fails Mistake { line_number: none, .. }
   expect mistake_in(each("building shed", "building shed:", "building : e", "building a b: e"))
