@@ -24,8 +24,8 @@
 
 ## Other rules
 - A scenario with a mistake isn't played at all, and only its first mistake is reported.
-- Names are case-sensitive words. A furnace needn't be declared, and one that was never written has
-  no schedule, which is a successful read.
+- Names are case-sensitive words, and any Unicode space parts them. A furnace needn't be declared,
+  and one that was never written has no schedule, which is a successful read.
 - Buildings have no links but those that are listed. Traffic passes through a building even if all
   of its computers are dead.
 - Restarting a running computer reboots it. Crashing a dead one, cutting a cut link or mending a

@@ -29,8 +29,8 @@ fn Sample.add_line(edit self, line: Str) {
     @line_number += 1
   }
 
-  indent = @pick(["", "  ", "\t"])
-  ending = @pick(["\n", " \n", "\r\n"])
+  indent = @pick(["", "  ", "\t", "\u{3000}"])
+  ending = @pick(["\n", " \n", "\r\n", " \u{a0}\n"])
   @scenario.add("{indent}{line}{ending}")
   @line_number += 1
 }

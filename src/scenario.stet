@@ -1,4 +1,5 @@
 // Reads a scenario: a layout, and then what happens to it, a line at a time.
+import unicode
 import ./links { Link }
 import ./network { Address, Outage, Repair }
 import ./timeline { Interruption }
@@ -54,8 +55,8 @@ type Parser {
 
 // Returns the first word, and what follows it.
 fn split_word(text: Str) -> (Str, Str) {
-  word = text.words().first() else ""
-  (word, text.trim()[word.size..].trim())
+  (word, rest) = unicode.split_prefix_where(unicode.trim(text), char => not char.is_space())
+  (word, unicode.trim(rest))
 }
 
 fn Parser.address_of(self, name: Str) -> Address {
@@ -69,15 +70,15 @@ fn Parser.building_named(self, name: Str) -> Size {
 fn Parser.add_building(edit self, operands: Str) {
   form = "building NAME: COMPUTER..."
   (label, some(members)) = operands.cut(':') else fail expected(form)
-  [name] = label.words().list() else fail expected(form)
-  if members.is_blank() { fail expected(form) }
+  [name] = unicode.words(label) else fail expected(form)
+  names = unicode.words(members)
+  if names.is_empty() { fail expected(form) }
   if @buildings.has(name) {
     fail Problem { message: "there's already a building named {name}" }
   }
 
   building = @computers.size
-  var names = List<Text>()
-  for computer in members.words() {
+  for seat, computer in names {
     if computer.starts_with("#") {
       fail Problem { message: "a comment needs a line of its own" }
     }
@@ -86,16 +87,15 @@ fn Parser.add_building(edit self, operands: Str) {
       fail Problem { message: "there's already a computer named {computer}" }
     }
 
-    @addresses[computer] = Address { building, seat: names.size }
-    names.push(computer)
+    @addresses[computer] = Address { building, seat }
   }
 
   @buildings[name] = building
-  @computers.push(names)
+  @computers.push(names.map(computer => "{computer}"))
 }
 
 fn Parser.parse_pair(self, verb: Str, operands: Str) -> Link {
-  [a, b] = operands.words().list() else fail expected("{verb} BUILDING BUILDING")
+  [a, b] = unicode.words(operands) else fail expected("{verb} BUILDING BUILDING")
   link = Link.between(@building_named(a), @building_named(b))
   if a == b {
     fail Problem { message: "a link joins two different buildings" }
@@ -112,7 +112,7 @@ fn Parser.parse_link(self, verb: Str, operands: Str) -> Link {
 
 fn Parser.parse_computers(self, verb: Str, operands: Str) -> List<Address> {
   if operands.is_empty() { fail expected("{verb} COMPUTER...") }
-  operands.words().list().map(name => @address_of(name))
+  unicode.words(operands).map(name => @address_of(name))
 }
 
 fn Parser.parse_action(self, verb: Str, operands: Str) -> Action {
@@ -124,7 +124,7 @@ fn Parser.parse_action(self, verb: Str, operands: Str) -> Action {
       :write(Operation { sender: @address_of(computer), furnace }, schedule)
     }
     "read" => {
-      [computer, furnace] = operands.words().list() else fail expected("read COMPUTER FURNACE")
+      [computer, furnace] = unicode.words(operands) else fail expected("read COMPUTER FURNACE")
       :read(Operation { sender: @address_of(computer), furnace })
     }
     "crash" => :strike(@parse_computers(verb, operands).map(address => Outage.crash(address)))
@@ -172,7 +172,7 @@ fn Parser.add_line(edit self, line: Line) {
 pub fn parse(text: Str) -> Scenario {
   var parser = Parser {}
   for index, untrimmed in text.trim_prefix("\u{feff}").lines() {
-    line = Line { number: index + 1, text: untrimmed.trim() }
+    line = Line { number: index + 1, text: unicode.trim(untrimmed) }
     if line.text.is_empty() or line.text.starts_with("#") { continue }
     parser.add_line(line) catch problem {
       fail Mistake { line_number: line.number, message: problem.message }
