@@ -1,6 +1,6 @@
 // The simulated network inside one building. It can't split, so whatever is sent on it reaches
 // every computer there that's running. It knows nothing of links or of other buildings.
-import ./node { Node, Purpose, Request, Scheme, State, Survey, has_vote }
+import ./node { Node, Purpose, Request, Roll, Scheme, Survey, has_vote }
 import ./replica { Entry, Replica, Slot }
 import ./tally { Tally }
 
@@ -99,7 +99,12 @@ pub fn Building.new(scheme: Scheme, seats: Size) -> Building {
   Building { scheme, nodes: List.filled_by(seats, seat => Node(scheme, seat)) }
 }
 
-fn call_roll(nodes: [Node]) -> List<State?> { nodes.map(node => node.answer_roll()) }
+fn call_roll(nodes: [Node]) -> Roll {
+  claim (result.first_voter is not none) == any node in nodes { is_voting(node) }
+  claim result.is_full == every node in nodes { node.state is not :dead }
+
+  Roll(nodes.map(node => node.answer_roll()))
+}
 
 // This has to follow every change of a node's state.
 fn assign_ghosts(edit nodes: List<Node>) {

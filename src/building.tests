@@ -1,3 +1,4 @@
+import ./node { State }
 import ./replica { Entry, Slot }
 
 const kiln: Slot = :schedule("kiln")

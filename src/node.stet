@@ -81,37 +81,56 @@ pub fn Node.answer_roll(self) -> State? {
 
 pub fn is_voter(answer: State?) -> Bool { answer is some(state) and has_vote(state, :writing) }
 
-// `roll` has each seat's answer to a roll call of this node's own building. That network can't
-// split, so a silent seat is dead. Silence from another building proves nothing, and is never part
-// of a roll. The first voter hosts all the ghosts, so that no seat gets two.
-pub fn Node.hear_roll(edit self, roll: [State?]) {
+// Each seat's answer to a roll call of one building. That network can't split, so a silent seat is
+// dead. Silence from another building proves nothing, and is never part of a roll. Every node there
+// would draw the same conclusions, so they're drawn once.
+pub type Roll {
+  pub readonly answers: List<State?>,
+  pub readonly first_voter: Int?,
+  pub readonly is_full: Bool,
+}
+  claim @first_voter == @answers.find_where(is_voter)
+  claim @is_full == @answers.all(answer => answer is not none)
+
+pub fn Roll.new(take answers: List<State?>) -> Roll {
+  claim result.answers == answers
+
+  Roll {
+    first_voter: answers.find_where(is_voter),
+    is_full: answers.all(answer => answer is not none),
+    answers,
+  }
+}
+
+// The first voter hosts all the ghosts, so that no seat gets two.
+pub fn Node.hear_roll(edit self, roll: Roll) {
   claim @matches_but_for_ghosts(old self)
-  claim every ghost in @ghosts { ghost < roll.size and roll[ghost] is none }
-  claim if @scheme is :ghosts and roll.find_where(is_voter) == @seat {
-    @ghosts.size == roll.count(answer => answer is none)
+  claim every ghost in @ghosts { ghost < roll.answers.size and roll.answers[ghost] is none }
+  claim if @scheme is :ghosts and roll.first_voter == @seat {
+    @ghosts.size == roll.answers.count(answer => answer is none)
   } else {
     @ghosts.is_empty()
   }
 
   @ghosts = []
-  if @scheme is not :ghosts or roll.find_where(is_voter) != @seat { return }
+  if @scheme is not :ghosts or roll.first_voter != @seat { return }
 
-  for seat, answer in roll {
+  for seat, answer in roll.answers {
     if answer is none { @ghosts.push(seat) }
   }
 }
 
 // A ghost's vote always leaves with its host's, after every running neighbor has stored the write.
 // So a neighbor that still votes has all such writes, and so has the building as a whole.
-fn can_rejoin(scheme: Scheme, roll: [State?]) -> Bool {
+fn can_rejoin(scheme: Scheme, roll: Roll) -> Bool {
   match scheme {
-    :ghosts => roll.any(is_voter) or roll.all(answer => answer is not none)
+    :ghosts => roll.first_voter is not none or roll.is_full
     :majority => true
   }
 }
 
 // The first half of recovery. `neighbors` merges the replicas of all who answered the roll.
-pub fn Node.rejoin(edit self, roll: [State?], neighbors: Replica) {
+pub fn Node.rejoin(edit self, roll: Roll, neighbors: Replica) {
   if @state is :restarted and can_rejoin(@scheme, roll) {
     @replica.merge(neighbors)
     @state = :rejoined

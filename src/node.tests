@@ -10,7 +10,7 @@ fn hot_replica() -> Replica {
 
 fn ghosts_hosted(scheme: Scheme, seat: Size, roll: List<State?>) -> List<Size> {
   var node = Node(scheme, seat)
-  node.hear_roll(roll)
+  node.hear_roll(Roll(roll))
   node.ghosts
 }
 
@@ -23,7 +23,7 @@ test "the first voter hosts a ghost for each silent neighbor" {
 
 test "a ghost votes on a write, but not on a read" {
   var node = Node(:ghosts, 0)
-  node.hear_roll([:ready, none])
+  node.hear_roll(Roll([:ready, none]))
   expect node.receive(Request { purpose: :writing, slot: kiln, entry: hot() })
     == Reply { entry: hot(), ghosts: 1 }
   expect node.receive(Request { purpose: :reading, slot: kiln })
@@ -32,7 +32,7 @@ test "a ghost votes on a write, but not on a read" {
 
 test "a dead node stores nothing, and its ghosts die with it" {
   var node = Node(:ghosts, 0)
-  node.hear_roll([:ready, none])
+  node.hear_roll(Roll([:ready, none]))
   node.crash()
   expect node.receive(Request { purpose: :writing, slot: kiln, entry: hot() }) is none
   expect node.replica.get(kiln).version == 0 and node.ghosts.is_empty()
@@ -41,7 +41,7 @@ test "a dead node stores nothing, and its ghosts die with it" {
 fn state_after_roll(scheme: Scheme, roll: List<State?>) -> State {
   var node = Node(scheme, 0)
   node.restart()
-  node.rejoin(roll, Replica())
+  node.rejoin(Roll(roll), Replica())
   node.state
 }
 
@@ -58,7 +58,7 @@ test "a restarted node answers no read until it has copied from a majority" {
   node.restart()
   expect node.receive(lookup) is none
 
-  node.rejoin([:restarted], Replica())
+  node.rejoin(Roll([:restarted]), Replica())
   node.catch_up(Survey { replica: hot_replica(), copies: 2 }, 4)
   expect node.receive(lookup) is none
 
