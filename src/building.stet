@@ -13,6 +13,17 @@ pub type Building { pub readonly scheme: Scheme, pub readonly nodes: List<Node> 
   }
 
   claim has_its_ghosts(@nodes)
+  claim misses_no_ghost(@nodes)
+
+  // A restarted computer gets its vote back as soon as it may.
+  claim must_wait(@scheme, @nodes) or every node in @nodes { node.state is not :restarted }
+
+// With ghosts, a dead computer may be the only one with the last write, unless another still votes.
+spec fn must_wait(scheme: Scheme, nodes: [Node]) -> Bool {
+  scheme is :ghosts
+    and (any node in nodes { node.state is :dead })
+    and every node in nodes { not is_voting(node) }
+}
 
 pub spec fn is_voting(node: Node) -> Bool { has_vote(node.state, :writing) }
 
@@ -31,6 +42,13 @@ spec fn has_its_ghosts(nodes: [Node]) -> Bool {
       } else {
         0
       }
+  }
+}
+
+// A host has a ghost for every dead neighbor, and so it can't have two for any.
+spec fn misses_no_ghost(nodes: [Node]) -> Bool {
+  every host in nodes, seat, node in nodes {
+    host.ghosts.is_empty() or node.state is not :dead or host.ghosts.has(seat)
   }
 }
 
@@ -116,6 +134,7 @@ fn assign_ghosts(edit nodes: List<Node>) {
   }
 
   claim has_its_ghosts(nodes)
+  claim misses_no_ghost(nodes)
 
   roll = call_roll(nodes)
   for edit node in nodes { node.hear_roll(roll) }
@@ -141,6 +160,38 @@ fn pool_replicas(nodes: [Node]) -> Replica {
   pool
 }
 
+// Each restarted computer copies from its running neighbors and rejoins, unless they have to wait.
+fn rejoin_all(scheme: Scheme, edit nodes: List<Node>) {
+  proved require every node in nodes { node.scheme == scheme }
+  claim nodes.size == (old nodes).size
+  claim every at, node in nodes { node.seat == (old nodes)[at].seat and node.scheme == scheme }
+  claim every at, node in nodes {
+    if (old nodes)[at].state is :restarted and not must_wait(scheme, old nodes) {
+      node.state is :rejoined
+    } else {
+      identical(node, (old nodes)[at])
+    }
+  }
+
+  claim every slot: Slot, entry: Entry {
+    not is_on_disk(nodes, slot, entry) or is_on_disk(old nodes, slot, entry)
+  }
+
+  claim every at, node in nodes, slot: Slot {
+    has_version(node, slot, (old nodes)[at].replica.get(slot).version)
+  }
+
+  claim every at, node in nodes, neighbor in old nodes, slot: Slot {
+    node.state == (old nodes)[at].state
+      or neighbor.state is :dead
+      or has_version(node, slot, neighbor.replica.get(slot).version)
+  }
+
+  roll = call_roll(nodes)
+  pool = pool_replicas(nodes)
+  for edit node in nodes { node.rejoin(roll, pool) }
+}
+
 pub fn Building.crash(edit self, seat: Size) {
   claim @keeps_backing_of(old self) and @stores_nothing_new(old self)
   claim @has_disks_of(old self)
@@ -164,9 +215,7 @@ pub fn Building.restart(edit self, seat: Size) {
   }
 
   @nodes[seat].restart()
-  roll = call_roll(@nodes)
-  pool = pool_replicas(@nodes)
-  for edit node in @nodes { node.rejoin(roll, pool) }
+  rejoin_all(@scheme, edit @nodes)
   assign_ghosts(edit @nodes)
 }
 
@@ -274,6 +323,14 @@ pub fn Building.catch_up(edit self, survey: Survey, computers: Size) {
   }
 
   for edit node in @nodes { node.catch_up(survey, computers) }
+  prove every at, node in @nodes {
+    if 2 * survey.copies > computers and (old @nodes)[at].state is not :dead {
+      node.state is :ready
+    } else {
+      node.state == (old @nodes)[at].state
+    }
+  }
+
   assign_ghosts(edit @nodes)
 }
 

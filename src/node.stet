@@ -108,6 +108,7 @@ pub fn Node.hear_roll(edit self, roll: Roll) {
   claim every ghost in @ghosts { ghost < roll.answers.size and roll.answers[ghost] is none }
   claim if @scheme is :ghosts and roll.first_voter == @seat {
     @ghosts.size == roll.answers.count(answer => answer is none)
+      and every seat, answer in roll.answers { answer is not none or @ghosts.has(seat) }
   } else {
     @ghosts.is_empty()
   }
@@ -147,6 +148,13 @@ pub fn Node.catch_up(edit self, survey: Survey, computers: Size) {
     2 * survey.copies > computers and every slot: Slot {
       @replica.get(slot).version >= survey.replica.get(slot).version
     }
+  }
+
+  // It needs nothing more than that.
+  claim if old @state is :restarted | :rejoined and 2 * survey.copies > computers {
+    @state is :ready
+  } else {
+    identical(self, old self)
   }
 
   if @is_recovering() and survey.copies >= majority_of(computers) {
