@@ -54,6 +54,17 @@ spec fn misses_no_ghost(nodes: [Node]) -> Bool {
 
 pub spec fn Building.ready_count(self) -> Int { @nodes.count(node => node.state is :ready) }
 
+// The votes that the building can cast. With ghosts, one voter brings all of them to a write.
+pub spec fn Building.votes(self, purpose: Purpose) -> Int {
+  claim result >= 0
+
+  if @scheme is :ghosts and purpose is :writing and voters_in(@nodes, :writing) > 0 {
+    @nodes.size
+  } else {
+    voters_in(@nodes, purpose)
+  }
+}
+
 // Whether the node has this version of the slot, or a newer one.
 pub spec fn has_version(node: Node, slot: Slot, version: Int) -> Bool {
   node.replica.get(slot).version >= version
@@ -196,6 +207,7 @@ pub fn Building.crash(edit self, seat: Size) {
   claim @keeps_backing_of(old self) and @stores_nothing_new(old self)
   claim @has_disks_of(old self)
   claim @ready_count() <= (old self).ready_count()
+  claim every purpose: Purpose { @votes(purpose) <= (old self).votes(purpose) }
   claim @nobody_recovered_since(old self)
   claim every other: Size {
     @is_dead(other) == (other == seat or (old self).is_dead(other))
@@ -223,6 +235,8 @@ pub fn Building.restart(edit self, seat: Size) {
 pub fn Building.deliver(edit self, request: Request) -> Tally {
   spec votes = result.copies + result.ghosts
   claim result.copies == voters_in(@nodes, request.purpose)
+  claim votes == @votes(request.purpose)
+  claim every purpose: Purpose { @votes(purpose) == (old self).votes(purpose) }
   claim result.ghosts == 0 or result.copies > 0
   claim if request.purpose is :reading { result.ghosts == 0 and result.copies == @ready_count() }
   claim @ready_count() == (old self).ready_count()
@@ -243,11 +257,15 @@ pub fn Building.deliver(edit self, request: Request) -> Tally {
 
   var tally = Tally()
   for at, edit node in @nodes {
-    invariant tally.ghosts == 0
-      or (@scheme is :ghosts
-        and tally.ghosts == dead_in(old @nodes)
+    invariant if @scheme is :ghosts
+        and request.purpose is :writing
         and (old @nodes).find_where(is_voting) is some(host)
-        and host < at)
+        and host < at {
+      tally.ghosts == dead_in(old @nodes)
+    } else {
+      tally.ghosts == 0
+    }
+
     invariant tally.ghosts == 0 or tally.copies > 0
     invariant every seat in 0..at {
       not has_vote(@nodes[seat].state, request.purpose)
@@ -261,6 +279,8 @@ pub fn Building.deliver(edit self, request: Request) -> Tally {
 
   prove tally.copies == voters_in(@nodes, request.purpose)
   prove dead_in(@nodes) == dead_in(old @nodes)
+  prove every purpose: Purpose { voters_in(@nodes, purpose) == voters_in(old @nodes, purpose) }
+  proof each_votes_or_is_dead(self)
   proof voters_are_apart(self, request.purpose, request.slot, tally.newest.version)
   prove if request.entry is some(entry) {
     @backing(request.slot, entry.version) >= tally.copies + tally.ghosts
@@ -332,6 +352,12 @@ pub fn Building.catch_up(edit self, survey: Survey, computers: Size) {
   }
 
   assign_ghosts(edit @nodes)
+}
+
+// Nobody waits for a vote in a building that has a voter.
+proof fn each_votes_or_is_dead(building: Building) {
+  spec voters = voters_in(building.nodes, :writing)
+  claim voters == 0 or voters + dead_in(building.nodes) == building.nodes.size
 }
 
 // If no voter has more than `newest`, the building can't both vote and back a later version.

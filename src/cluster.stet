@@ -2,7 +2,7 @@
 import ./building { has_version }
 import ./links { Link }
 import ./network { Address, Network, Outage, Repair, ready_in, safe_is_stored }
-import ./node { Request, Scheme }
+import ./node { Purpose, Request, Scheme }
 import ./replica { Entry, Slot }
 import ./tally { Tally }
 import ./timeline { Timeline }
@@ -10,13 +10,16 @@ import ./timeline { Timeline }
 // Why an operation stopped: the state of the computer that was asked, or the votes that it got.
 pub type Obstacle = down | catching_up | too_few_votes(Size)
 
-spec fn Obstacle.is_real(self, network: Network, sender: Address) -> Bool {
+spec fn Obstacle.is_real(self, network: Network, sender: Address, purpose: Purpose) -> Bool {
   match self {
     :down => network.suffers(:crash(sender))
     :catching_up => network.buildings.get(sender.building) is some(building)
       and building.nodes.get(sender.seat) is some(node)
       and node.state is :restarted | :rejoined
-    :too_few_votes(votes) => 2 * votes <= network.computers
+    :too_few_votes(votes) => {
+      network.votes_within_reach(sender.building, purpose) <= votes
+        and 2 * votes <= network.computers
+    }
   }
 }
 
@@ -97,7 +100,7 @@ fn gather_quorum(
   claim network.nobody_recovered_since(old network)
   claim network.kept_to_plan(old network, old timeline, timeline)
   claim if fails Obstacle(obstacle) {
-    obstacle is not :catching_up and obstacle.is_real(network, sender)
+    obstacle is not :catching_up and obstacle.is_real(network, sender, request.purpose)
   }
 
   claim if succeeds { network.node_at(sender).state is not :dead }
@@ -140,7 +143,7 @@ fn reserve_version(edit network: Network, sender: Address, edit timeline: Timeli
   claim network.keeps_safe(old network) and network.nobody_recovered_since(old network)
   claim network.kept_to_plan(old network, old timeline, timeline)
   claim if fails Obstacle(obstacle) {
-    obstacle is not :catching_up and obstacle.is_real(network, sender)
+    obstacle is not :catching_up and obstacle.is_real(network, sender, :writing)
   }
 
   claim every slot: Slot, entry: Entry {
@@ -178,9 +181,9 @@ pub fn Cluster.write(
       and @network.stores(written.slot, written.entry)
   }
 
-  // A write fails only if its computer is dead, or a round has no majority.
+  // A write fails only if its computer is dead, or the votes within its reach aren't a majority.
   claim if result is :refused(obstacle) | :in_doubt(obstacle) {
-    obstacle is not :catching_up and obstacle.is_real(@network, sender)
+    obstacle is not :catching_up and obstacle.is_real(@network, sender, :writing)
   }
 
   version = reserve_version(edit @network, sender, edit timeline) catch obstacle {
@@ -219,7 +222,7 @@ fn read_slot(edit network: Network, sender: Address, slot: Slot, edit timeline: 
   claim network.nobody_recovered_since(old network)
   claim network.kept_to_plan(old network, old timeline, timeline)
   claim if fails Obstacle(obstacle) {
-    obstacle is not :catching_up and obstacle.is_real(network, sender)
+    obstacle is not :catching_up and obstacle.is_real(network, sender, :reading)
   }
 
   claim if succeeds { network.node_at(sender).state is not :dead }
@@ -260,7 +263,7 @@ pub fn Cluster.read(
     @settled.has(found) and (entry.version == 0 or @sent.has(found))
   }
 
-  claim if result is :refused(obstacle) { obstacle.is_real(@network, sender) }
+  claim if result is :refused(obstacle) { obstacle.is_real(@network, sender, :reading) }
 
   if @network.node_at(sender).is_recovering() { return :refused(:catching_up) }
   entry = read_slot(edit @network, sender, :schedule(furnace), edit timeline) catch obstacle {

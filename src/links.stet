@@ -63,8 +63,11 @@ pub fn Links.cut(edit self, link: Link) {
     @working.has(other) == (other != link and (old @working).has(other))
   }
 
+  claim every a: Int, b: Int { not @has_route(a, b) or (old self).has_route(a, b) }
+
   @working.swap_remove(link)
   @zones = find_zones(@zones.size, @working)
+  prove keeps_zones_whole(old @zones, @zones)
 }
 
 pub fn Links.mend(edit self, link: Link) {

@@ -1,7 +1,7 @@
 // The simulated foundry: its buildings, the links between them, and what goes wrong with both.
 import ./building { Building, has_version, voters_in }
 import ./links { Link, Links }
-import ./node { Node, Request, Scheme, Survey }
+import ./node { Node, Purpose, Request, Scheme, Survey }
 import ./replica { Entry, Replica, Slot }
 import ./tally { Tally }
 import ./timeline { Timeline }
@@ -98,6 +98,31 @@ pub spec fn Network.nobody_recovered_since(self, before: Network) -> Bool {
     and every at, building in @buildings { building.nobody_recovered_since(before.buildings[at]) }
 }
 
+// The votes that `origin` can get from the building `at`.
+spec fn Network.votes_from(self, origin: Int, at: Int, purpose: Purpose) -> Int {
+  if @buildings.get(at) is some(building) and @links.has_route(origin, at) {
+    building.votes(purpose)
+  } else {
+    0
+  }
+}
+
+// The votes that `origin` can get from the buildings before `end`.
+spec fn Network.votes_before(self, origin: Int, end: Int, purpose: Purpose) -> Int {
+  if end <= 0 { return 0 }
+  @votes_before(origin, end - 1, purpose) + @votes_from(origin, end - 1, purpose)
+}
+
+pub spec fn Network.votes_within_reach(self, origin: Int, purpose: Purpose) -> Int {
+  @votes_before(origin, @buildings.size, purpose)
+}
+
+spec fn Network.gained_no_votes_since(self, before: Network) -> Bool {
+  every origin: Int, at: Int, purpose: Purpose {
+    @votes_from(origin, at, purpose) <= before.votes_from(origin, at, purpose)
+  }
+}
+
 // Whether that computer is dead, or that link isn't working.
 pub spec fn Network.suffers(self, outage: Outage) -> Bool {
   match outage {
@@ -137,6 +162,7 @@ pub fn Network.strike(edit self, outage: Outage) {
   claim each_keeps_backing(@buildings, old @buildings) and @computers == old @computers
   claim each_has_no_more_ready(@buildings, old @buildings)
   claim @keeps_safe(old self)
+  claim @gained_no_votes_since(old self)
   claim @stores_nothing_new(old self)
   claim @nobody_recovered_since(old self)
   claim every at, building in @buildings { building.has_disks_of((old @buildings)[at]) }
@@ -153,6 +179,7 @@ pub fn Network.strike(edit self, outage: Outage) {
 fn Network.strike_all(edit self, outages: [Outage]) {
   claim each_keeps_backing(@buildings, old @buildings) and @computers == old @computers
   claim each_has_no_more_ready(@buildings, old @buildings)
+  claim @gained_no_votes_since(old self)
   claim @stores_nothing_new(old self)
   claim @nobody_recovered_since(old self)
   claim every at, building in @buildings { building.has_disks_of((old @buildings)[at]) }
@@ -250,7 +277,9 @@ fn Network.carry(edit self, from: Size, to: Size, request: Request) -> Tally {
     }
   }
 
-  // Where there's a route, every computer that has a vote is heard.
+  // Where there's a route, every computer that has a vote is heard, and so is every ghost.
+  claim result.copies + result.ghosts == @votes_from(from, to, request.purpose)
+  claim @gained_no_votes_since(old self)
   claim if @links.has_route(from, to) {
     result.copies == voters_in(@buildings[to].nodes, request.purpose)
   }
@@ -293,6 +322,10 @@ pub fn Network.send_round(
   claim @kept_to_plan(old self, old timeline, timeline)
   claim @suffers(:crash(sender)) or timeline.turns == old timeline.turns + @buildings.size
 
+  // It gets every vote that's still within reach when it ends.
+  claim @suffers(:crash(sender))
+    or result.copies + result.ghosts >= @votes_within_reach(sender.building, request.purpose)
+
   // Every message goes through `carry`, and starts from the sender's building.
   claim never uses Building.deliver except [Network.carry]
   claim before Network.carry(_, from, _, _) { from == sender.building }
@@ -303,6 +336,7 @@ pub fn Network.send_round(
     invariant @kept_to_plan(old self, old timeline, timeline)
     invariant each_keeps_backing(@buildings, old @buildings)
     invariant each_has_no_more_ready(@buildings, old @buildings)
+    invariant tally.copies + tally.ghosts >= @votes_before(sender.building, at, request.purpose)
 
     // Outages only take readers away, so each that's counted was ready when the round began.
     invariant if request.purpose is :reading { tally.copies <= ready_in((old @buildings)[..at]) }
@@ -316,11 +350,12 @@ pub fn Network.send_round(
       backing_in(@buildings[..at], request.slot, entry.version) >= tally.copies + tally.ghosts
     }
 
-    spec calm = @buildings
+    spec calm = self
     @strike_all(timeline.begin_turn())
-    proof backing_grows(@buildings[..at], calm[..at])
+    proof backing_grows(@buildings[..at], calm.buildings[..at])
     if @node_at(sender).state is :dead { return Tally() }
     tally.add(@carry(sender.building, at, request))
+    proof votes_shrink(self, calm, sender.building, at, request.purpose)
   }
 
   tally
@@ -332,6 +367,13 @@ proof fn backing_grows(now: [Building], before: [Building]) {
   claim every slot: Slot, version: Size {
     backing_in(now, slot, version) >= backing_in(before, slot, version)
   }
+}
+
+proof fn votes_shrink(now: Network, before: Network, origin: Int, end: Int, purpose: Purpose) {
+  require now.gained_no_votes_since(before)
+  claim now.votes_before(origin, end, purpose) <= before.votes_before(origin, end, purpose)
+
+  if end > 0 { votes_shrink(now, before, origin, end - 1, purpose) }
 }
 
 // Ghosts alone can't make a version safe: some real copy has it, or a newer one.
