@@ -186,6 +186,8 @@ pub fn Cluster.write(
     obstacle is not :catching_up and obstacle.is_real(@network, sender, :writing)
   }
 
+  claim before Network.send_round(_, from, _, _) { from == sender }
+
   version = reserve_version(edit @network, sender, edit timeline) catch obstacle {
     return :refused(obstacle)
   }
@@ -249,6 +251,11 @@ pub fn Cluster.read(
   // A read needs most of the real computers to be running and caught up, whatever ghosts there are.
   claim if result is :found(_) {
     2 * ready_in(old @network.buildings) > old @network.computers
+  }
+
+  // Each of its rounds is a read's, so none counts a ghost or a copy that hasn't caught up.
+  claim before Network.send_round(_, from, request, _) {
+    from == sender and request.purpose is :reading
   }
 
   // A read finds nothing older than what was confirmed or read before, and only what was written.

@@ -2,9 +2,9 @@
 import printf
 import unicode
 import ./cluster { Cluster, Obstacle, ReadOutcome, WriteOutcome }
-import ./network { Outage, Repair }
+import ./network { Address, Outage, Repair }
 import ./node { Scheme, majority_of }
-import ./scenario { Action, Scenario, Step }
+import ./scenario { Action, Operation, Scenario, Step }
 import ./standing { describe_changes, standings_of }
 import ./timeline { Timeline }
 
@@ -77,9 +77,27 @@ fn repair_all(edit cluster: Cluster, repairs: [Repair]) {
   for repair in repairs { cluster.repair(repair) }
 }
 
+spec fn asks_for(operation: Operation, sender: Address, furnace: Str, timeline: Timeline) -> Bool {
+  sender == operation.sender
+    and furnace == operation.furnace
+    and timeline.turns == 0
+    and timeline.plan == operation.interruptions
+}
+
 fn perform(edit cluster: Cluster, action: Action) -> Verdict {
   claim every outage: Outage {
     cluster.network.suffers(outage) == action.leaves(outage, (old cluster.network).suffers(outage))
+  }
+
+  // The operation is the one that the step asks for.
+  claim before Cluster.write(_, sender, furnace, text, timeline) {
+    action is :write(operation, schedule)
+      and text == schedule
+      and asks_for(operation, sender, furnace, timeline)
+  }
+
+  claim before Cluster.read(_, sender, furnace, timeline) {
+    action is :read(operation) and asks_for(operation, sender, furnace, timeline)
   }
 
   computers = cluster.network.computers
