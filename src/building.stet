@@ -108,6 +108,10 @@ pub spec fn Building.is_dead(self, seat: Size) -> Bool {
   seat < @nodes.size and @nodes[seat].state is :dead
 }
 
+pub spec fn Building.has_caught_up(self) -> Bool {
+  every node in @nodes { node.state is :ready | :dead }
+}
+
 // Each computer has died, or is in the state that it was.
 pub spec fn Building.nobody_recovered_since(self, before: Building) -> Bool {
   @nodes.size == before.nodes.size and every seat, node in @nodes {
@@ -295,6 +299,7 @@ pub fn Building.deliver(edit self, request: Request) -> Tally {
 
 // Adds the replica of each computer that votes on writes. Ghosts have nothing to add.
 pub fn Building.answer_survey(self, edit survey: Survey) {
+  claim survey.copies == old survey.copies + voters_in(@nodes, :writing)
   claim every slot: Slot, version: Size {
     version <= survey.version_of(slot)
       or survey.copies - old survey.copies + @backing(slot, version) <= @nodes.size
@@ -324,6 +329,12 @@ pub fn Building.answer_survey(self, edit survey: Survey) {
 
 pub fn Building.catch_up(edit self, survey: Survey, computers: Size) {
   claim @nodes.size == (old @nodes).size
+  claim if 2 * survey.copies > computers {
+    @has_caught_up()
+  } else {
+    voters_in(@nodes, :writing) == voters_in(old @nodes, :writing)
+  }
+
   claim every seat: Size { @is_dead(seat) == (old self).is_dead(seat) }
   claim every seat, node in @nodes {
     if node.state is :ready and (old @nodes)[seat].state is not :ready {

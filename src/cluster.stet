@@ -83,6 +83,9 @@ pub fn Cluster.repair(edit self, repair: Repair) {
     }
   }
 
+  // Those that the repair can reach catch up at once, if they can reach a majority.
+  claim @network.is_recovered_around(repair.site())
+
   claim every outage: Outage {
     @network.suffers(outage) == ((old @network).suffers(outage) and not repair.ends(outage))
   }

@@ -18,6 +18,14 @@ pub spec fn Repair.ends(self, outage: Outage) -> Bool {
   }
 }
 
+// The building that it happens in, or one end of the link.
+pub spec fn Repair.site(self) -> Int {
+  match self {
+    :restart(address) => address.building
+    :mend(link) => link.low
+  }
+}
+
 pub type Network {
   pub readonly buildings: List<Building>,
   pub readonly computers: Size,
@@ -123,6 +131,30 @@ spec fn Network.gained_no_votes_since(self, before: Network) -> Bool {
   }
 }
 
+// The real computers that vote on writes in the building `at`, if `origin` has a route to it.
+spec fn Network.writers_in(self, origin: Int, at: Int) -> Int {
+  if @buildings.get(at) is some(building) and @links.has_route(origin, at) {
+    voters_in(building.nodes, :writing)
+  } else {
+    0
+  }
+}
+
+spec fn Network.writers_before(self, origin: Int, end: Int) -> Int {
+  if end <= 0 {
+    0
+  } else {
+    @writers_before(origin, end - 1) + @writers_in(origin, end - 1)
+  }
+}
+
+// Whether each running computer that `origin` reaches has caught up, or has no majority to ask.
+pub spec fn Network.is_recovered_around(self, origin: Int) -> Bool {
+  2 * @writers_before(origin, @buildings.size) <= @computers or every at, building in @buildings {
+    not @links.has_route(origin, at) or building.has_caught_up()
+  }
+}
+
 // Whether that computer is dead, or that link isn't working.
 pub spec fn Network.suffers(self, outage: Outage) -> Bool {
   match outage {
@@ -199,6 +231,7 @@ pub fn Network.repair(edit self, repair: Repair) {
     if node.state is :ready and not was_ready { (old self).is_matched_by(node) }
   }
 
+  claim @is_recovered_around(repair.site())
   claim @keeps_safe(old self) and @stores_nothing_new(old self)
   claim @copied_only_along_routes(old self)
   claim every outage: Outage {
@@ -219,6 +252,8 @@ pub fn Network.repair(edit self, repair: Repair) {
 }
 
 fn Network.survey(self, origin: Size) -> Survey {
+  claim result.copies == @writers_before(origin, @buildings.size)
+
   // A survey of a majority has every safe version.
   claim every slot: Slot, version: Size {
     if 2 * result.copies > @computers and @is_safe(slot, version) {
@@ -237,6 +272,7 @@ fn Network.survey(self, origin: Size) -> Survey {
 
   var survey = Survey { replica: Replica(), copies: 0 }
   for at, building in @buildings {
+    invariant survey.copies == @writers_before(origin, at)
     invariant every slot: Slot, version: Size {
       version <= survey.version_of(slot)
         or survey.copies + backing_in(@buildings[..at], slot, version) <= seats_in(@buildings[..at])
@@ -250,6 +286,12 @@ fn Network.survey(self, origin: Size) -> Survey {
 
 // Every computer that `origin` can reach would get the same survey, so they share one.
 fn Network.catch_up_around(edit self, origin: Size) {
+  claim @is_recovered_around(origin) by {
+    if 2 * (old self).writers_before(origin, @buildings.size) <= @computers {
+      writers_stay(self, old self, origin, @buildings.size)
+    }
+  }
+
   claim @keeps_safe(old self) and @stores_nothing_new(old self)
   claim @copied_only_along_routes(old self)
   claim every outage: Outage { @suffers(outage) == (old self).suffers(outage) }
@@ -263,6 +305,16 @@ fn Network.catch_up_around(edit self, origin: Size) {
 
   survey = @survey(origin)
   for at in 0..@buildings.size {
+    invariant if 2 * survey.copies > @computers {
+      every done in 0..at {
+        not @links.has_route(origin, done) or @buildings[done].has_caught_up()
+      }
+    } else {
+      every other: Int {
+        @writers_in(origin, other) == (old self).writers_in(origin, other)
+      }
+    }
+
     if @links.connects(origin, at) { @buildings[at].catch_up(survey, @computers) }
   }
 }
@@ -374,6 +426,13 @@ proof fn votes_shrink(now: Network, before: Network, origin: Int, end: Int, purp
   claim now.votes_before(origin, end, purpose) <= before.votes_before(origin, end, purpose)
 
   if end > 0 { votes_shrink(now, before, origin, end - 1, purpose) }
+}
+
+proof fn writers_stay(now: Network, before: Network, origin: Int, end: Int) {
+  require every at: Int { now.writers_in(origin, at) == before.writers_in(origin, at) }
+  claim now.writers_before(origin, end) == before.writers_before(origin, end)
+
+  if end > 0 { writers_stay(now, before, origin, end - 1) }
 }
 
 // Ghosts alone can't make a version safe: some real copy has it, or a newer one.
