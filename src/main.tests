@@ -1,4 +1,5 @@
 // These tests run the real main on a simulated machine.
+import random
 import server/scenarios { CommandResult, run_command, write_file }
 import ./model { Sizes }
 import ./sample { Sample }
@@ -175,6 +176,13 @@ fn expect_its_report(sample: Sample) {
 test "a drawn scenario gets the model's report and totals" (sizes: Sizes, seed: Int)
     with scenarios {
   expect_its_report(Sample(sizes.map(seats => Size(seats)), 60, seed))
+}
+
+test "a drawn scenario on a large layout gets the model's report" (seed: Int) with scenarios {
+  set_time_limit(120s)
+  var rng = random.new(seed)
+  buildings = rng.between(5, 7)
+  expect_its_report(Sample(List.filled_by(buildings, _ => Size(rng.between(1, 12))), 25, seed))
 }
 
 fn line_of_mistake(text: Str) -> Size? {

@@ -76,7 +76,7 @@ fn Sample.add_outage_line(edit self, prefix: Str) -> List<Outage> {
     return [:cut(link)]
   }
 
-  computers = @pick_computers(2)
+  computers = @pick_computers(max(2, @addresses.size / 3))
   @add_step_line("{prefix}crash {names_of(computers)}")
   computers.map(computer => Outage.crash(@addresses[computer]))
 }
