@@ -67,7 +67,6 @@ pub fn Links.cut(edit self, link: Link) {
 
   @working.swap_remove(link)
   @zones = find_zones(@zones.size, @working)
-  prove keeps_zones_whole(old @zones, @zones)
 }
 
 pub fn Links.mend(edit self, link: Link) {

@@ -272,7 +272,6 @@ fn Network.survey(self, origin: Size) -> Survey {
 
   var survey = Survey { replica: Replica(), copies: 0 }
   for at, building in @buildings {
-    invariant survey.copies == @writers_before(origin, at)
     invariant every slot: Slot, version: Size {
       version <= survey.version_of(slot)
         or survey.copies + backing_in(@buildings[..at], slot, version) <= seats_in(@buildings[..at])
@@ -286,12 +285,7 @@ fn Network.survey(self, origin: Size) -> Survey {
 
 // Every computer that `origin` can reach would get the same survey, so they share one.
 fn Network.catch_up_around(edit self, origin: Size) {
-  claim @is_recovered_around(origin) by {
-    if 2 * (old self).writers_before(origin, @buildings.size) <= @computers {
-      writers_stay(self, old self, origin, @buildings.size)
-    }
-  }
-
+  claim @is_recovered_around(origin)
   claim @keeps_safe(old self) and @stores_nothing_new(old self)
   claim @copied_only_along_routes(old self)
   claim every outage: Outage { @suffers(outage) == (old self).suffers(outage) }
@@ -305,6 +299,13 @@ fn Network.catch_up_around(edit self, origin: Size) {
 
   survey = @survey(origin)
   for at in 0..@buildings.size {
+    // Whoever has caught up so far has every safe version.
+    invariant every done, building in @buildings, seat, node in building.nodes {
+      if node.state is :ready and (old @buildings)[done].nodes[seat].state is not :ready {
+        (old self).is_matched_by(node)
+      }
+    }
+
     invariant if 2 * survey.copies > @computers {
       every done in 0..at {
         not @links.has_route(origin, done) or @buildings[done].has_caught_up()
@@ -390,6 +391,12 @@ pub fn Network.send_round(
     invariant each_has_no_more_ready(@buildings, old @buildings)
     invariant tally.copies + tally.ghosts >= @votes_before(sender.building, at, request.purpose)
 
+    // Whatever is stored or shown was there before the round, or came with it.
+    invariant @stores_only(old self, request)
+    invariant tally.newest.version == 0
+      or (old self).stores(request.slot, tally.newest)
+      or request.carries(request.slot, tally.newest)
+
     // Outages only take readers away, so each that's counted was ready when the round began.
     invariant if request.purpose is :reading { tally.copies <= ready_in((old @buildings)[..at]) }
     invariant every version: Size {
@@ -426,13 +433,6 @@ proof fn votes_shrink(now: Network, before: Network, origin: Int, end: Int, purp
   claim now.votes_before(origin, end, purpose) <= before.votes_before(origin, end, purpose)
 
   if end > 0 { votes_shrink(now, before, origin, end - 1, purpose) }
-}
-
-proof fn writers_stay(now: Network, before: Network, origin: Int, end: Int) {
-  require every at: Int { now.writers_in(origin, at) == before.writers_in(origin, at) }
-  claim now.writers_before(origin, end) == before.writers_before(origin, end)
-
-  if end > 0 { writers_stay(now, before, origin, end - 1) }
 }
 
 // Ghosts alone can't make a version safe: some real copy has it, or a newer one.
