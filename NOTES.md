@@ -1,15 +1,22 @@
 # Notes
 
 ## Open questions about the spec
-- **Where does a ghost run?** The spec doesn't say. Here a running neighbor confirms the death and
-  hosts the ghost, so a building whose computers are all dead has no ghosts.
+- **Where does a ghost run?** The spec doesn't say. Here a neighbor that votes confirms the death
+  and hosts the ghost, so a building has no ghosts if its computers are all dead or without a vote.
 - **What is a restarted computer to catch up from?** Here it's a majority of real copies. It may
   vote on writes sooner: once it has copied from a neighbor that votes, or from every computer in
   its building. Without that last way back, one power cut across the foundry would stop it for good.
+  It still does so if a computer in each building never comes back, where plain majority voting
+  carries on. The alternative is a way for an operator to give up on that computer's writes.
 - **How large are the quorums?** Here each computer has one vote, and reads and writes both need
   more than half of all votes, so that ghosts are the only difference between the two columns.
 - **Can operations overlap?** Here they can't. A crash or a cut may interrupt a read or a write, but
-  other operations, restarts and mended links wait until it has ended.
+  other operations, restarts and mended links wait until it has ended. The rules aren't safe
+  otherwise. Two writes at once can take the same version, and with ghosts, a computer that restarts
+  in the middle of a write can catch up without it and then help a read to miss it. Real computers
+  would need more rules for both.
+- **Should furnaces be declared?** Here they aren't, so a read of a misspelled one succeeds and
+  finds no schedule. So does one that only looks the same, as when an accent is encoded another way.
 
 ## Rules that must always hold
 1. A read never gives me an older schedule than one that was confirmed or read before, nor one that
@@ -24,6 +31,7 @@
 
 ## Other rules
 - A scenario with a mistake isn't played at all, and only its first mistake is reported.
+- A line ends with LF or CR LF. A CR by itself is a space, and doesn't end a comment or a schedule.
 - Names are case-sensitive words, and any Unicode space parts them. A furnace needn't be declared,
   and one that was never written has no schedule, which is a successful read.
 - Buildings have no links but those that are listed. Traffic passes through a building even if all

@@ -43,7 +43,8 @@ That prints each step under its line number, and then the totals:
     reads              1                 0                 0        0
 
 It exits with 0 however many operations were refused, 1 for a mistake in the scenario, 2 for a wrong
-option or input that can't be read, and 3 if output was lost.
+option or input that can't be read, and 3 if the report couldn't be written. A closed pipe, as with
+`| head`, ends it quietly with 141.
 
 ## Scenarios
 
@@ -89,17 +90,22 @@ sequence of outages and repairs, including outages in the middle of an operation
 
 - A read never finds an older schedule than one that was confirmed or read before. What it finds was
   written for that furnace, by a write that wasn't refused.
-- A read succeeds only if more than half of the real computers are running and caught up.
+- A read succeeds only if more than half of the real computers are running and caught up. No ghost
+  counts in either of its rounds.
 - When a write is confirmed, at least one real copy holds it.
-- Only a dead computer has a ghost, and its host is in the same building.
+- Only a dead computer has a ghost, and its host is in the same building. With ghosts, each dead
+  computer that has a voting neighbor has exactly one.
 - A restarted computer answers no read, and its copy counts toward none, until it has caught up. At
   that moment it has every schedule that was confirmed or read, or a later one for the same furnace.
+- A restarted computer goes without a vote only with ghosts, and only while a neighbor is dead and
+  none votes. If a restart or a mend leaves a majority of real computers that vote on writes within
+  reach of where it happened, every running computer within that reach has caught up.
 - An operation fails only because the computer that was asked is dead, or hasn't caught up for a
-  read, or because a round's votes weren't a majority.
- reach each other if and only if a route of working links joins them.
+  read, or because the votes still within its reach aren't a majority. Ghosts count for a write.
+- Two buildings reach each other if and only if a route of working links joins them.
 - No request or reply of a read or a write crosses a cut link, and a computer that's catching up
   copies nothing across one. A cut leaves every computer, copy and ghost as it was.
- just before its turn, or else when its operation has ended.
+- An `after` outage strikes just before its turn, or else when its operation has ended.
 - Both ways of voting meet the same outages. After each step, the dead computers and cut links are
   just those that the steps have named and not repaired, however each operation turned out.
 
@@ -108,12 +114,13 @@ message to a building reaches all of its running computers at once. The proofs d
 begin at the steps that the parser gives, end at each step's outcome, and don't rule out a panic.
 
 These are only tested, by examples and against a plain model (src/model.tests) on random layouts of
-up to four buildings with up to four computers each:
+up to seven buildings with up to twelve computers each:
 
-- That an operation succeeds whenever it has the votes, when an interrupted one is refused or in
-  doubt, and whether a later read finds a write that was in doubt.
-- That a restarted computer gets its vote back, and catches up, as soon as it can.
-- Reading the scenario, and the report and its totals. Random scenarios go through the command as
-  text, and the whole report has to be the model's (src/sample.tests).
+- Whether a write that fails is refused or in doubt, and whether a later read finds one in doubt.
+- The exact numbers of copies, ghosts and votes in the report.
+- That nothing but a restart or a mend within its reach could let a computer catch up.
+- Reading the scenario, and the report and its totals, including which way of voting is which.
+  Random scenarios go through the command as text, and the whole report has to be the model's
+  (src/sample.tests).
 
-Mistakes in a scenario are tested by examples alone.
+Mistakes in a scenario are tested by examples alone, except for a comment at the end of a line.
