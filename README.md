@@ -83,6 +83,23 @@ neighbor where plain majority voting would carry on. The end of examples/foundry
 src/node.stet and src/tally.stet have these rules, and src/cluster.stet has the rounds.
 src/building.stet, src/links.stet and src/network.stet simulate the network.
 
+## Limits
+
+These are the costs of choices that the owner has made.
+
+- **A voting neighbor hosts the ghost.** So a building has no ghosts if its computers are all dead or
+  without a vote.
+- **Operations don't overlap.** A crash or a cut may interrupt a read or a write, but other
+  operations, restarts and mended links wait until it has ended. The rules aren't safe otherwise. Two
+  writes at once can take the same version, and with ghosts, a computer that restarts in the middle of
+  a write can catch up without it and then help a read to miss it. Real computers would need more
+  rules for both.
+- **Furnaces aren't declared.** So a read of a misspelled one succeeds and finds no schedule. So does
+  one that only looks the same, as when an accent is encoded another way.
+- **A building that lost power waits for its dead,** unless it can catch up from other buildings. If
+  the whole foundry loses power and a computer in each building never comes back, ghosts stop for
+  good, where plain majority voting carries on. An operator has no way to give up on a computer.
+
 ## What's proved, and what's only tested
 
 These are proved of the simulated computers, under both ways of voting, for every layout and every
