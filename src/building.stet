@@ -327,9 +327,9 @@ pub fn Building.answer_survey(self, edit survey: Survey) {
   }
 }
 
-pub fn Building.catch_up(edit self, survey: Survey, computers: Size) {
+pub fn Building.catch_up(edit self, survey: Survey, read_quorum: Size) {
   claim @nodes.size == (old @nodes).size
-  claim if 2 * survey.copies > computers {
+  claim if survey.copies >= read_quorum {
     @has_caught_up()
   } else {
     voters_in(@nodes, :writing) == voters_in(old @nodes, :writing)
@@ -338,13 +338,13 @@ pub fn Building.catch_up(edit self, survey: Survey, computers: Size) {
   claim every seat: Size { @is_dead(seat) == (old self).is_dead(seat) }
   claim every seat, node in @nodes {
     if node.state is :ready and (old @nodes)[seat].state is not :ready {
-      2 * survey.copies > computers
+      survey.copies >= read_quorum
         and every slot: Slot { has_version(node, slot, survey.version_of(slot)) }
     }
   }
 
   claim every slot: Slot, version: Size {
-    if version <= survey.version_of(slot) or 2 * survey.copies <= computers {
+    if version <= survey.version_of(slot) or survey.copies < read_quorum {
       @backing(slot, version) >= (old self).backing(slot, version)
     }
   }
@@ -353,9 +353,9 @@ pub fn Building.catch_up(edit self, survey: Survey, computers: Size) {
     not @stores(slot, entry) or (old self).stores(slot, entry) or entry == survey.replica.get(slot)
   }
 
-  for edit node in @nodes { node.catch_up(survey, computers) }
+  for edit node in @nodes { node.catch_up(survey, read_quorum) }
   prove every at, node in @nodes {
-    if 2 * survey.copies > computers and (old @nodes)[at].state is not :dead {
+    if survey.copies >= read_quorum and (old @nodes)[at].state is not :dead {
       node.state is :ready
     } else {
       node.state == (old @nodes)[at].state

@@ -3,12 +3,20 @@ import ./building { has_version }
 import ./links { Link }
 import ./network { Address, Network, Outage, Repair, ready_in, safe_is_stored }
 import ./node { Purpose, Request, Scheme }
+import ./quorums { Quorums }
 import ./replica { Entry, Slot }
 import ./tally { Tally }
 import ./timeline { Timeline }
 
 // Why an operation stopped: the state of the computer that was asked, or the votes that it got.
-pub type Obstacle = down | catching_up | too_few_votes(Size)
+pub type Obstacle = down | catching_up | too_few_votes(votes: Size, needed: Size)
+
+spec fn may_need(quorums: Quorums, purpose: Purpose, needed: Int) -> Bool {
+  match purpose {
+    :writing => needed == quorums.write
+    :reading => needed == quorums.read or needed == max(quorums.read, quorums.write)
+  }
+}
 
 spec fn Obstacle.is_real(self, network: Network, sender: Address, purpose: Purpose) -> Bool {
   match self {
@@ -16,9 +24,9 @@ spec fn Obstacle.is_real(self, network: Network, sender: Address, purpose: Purpo
     :catching_up => network.buildings.get(sender.building) is some(building)
       and building.nodes.get(sender.seat) is some(node)
       and node.state is :restarted | :rejoined
-    :too_few_votes(votes) => {
-      network.votes_within_reach(sender.building, purpose) <= votes
-        and 2 * votes <= network.computers
+    :too_few_votes(votes, needed) => {
+      network.votes_within_reach(sender.building, purpose) <= votes < needed
+        and may_need(network.quorums, purpose, needed)
     }
   }
 }
@@ -52,14 +60,16 @@ pub type Cluster {
     slot is :counter or not @network.stores(slot, entry) or @sent.has(Written { slot, entry })
   }
 
+  claim every method { @network.quorums == old @network.quorums }
   claim every method { (old @settled).is_prefix_of(@settled) }
   claim every method except [write] { @sent == old @sent }
   claim every method except [repair] { @network.nobody_recovered_since(old @network) }
 
-pub fn Cluster.new(scheme: Scheme, sizes: [Size], links: [Link]) -> Cluster {
+pub fn Cluster.new(scheme: Scheme, quorums: Quorums, sizes: [Size], links: [Link]) -> Cluster {
   claim result.sent.is_empty() and result.settled.is_empty()
+  claim result.network.quorums == quorums
 
-  Cluster { network: Network(scheme, sizes, links) }
+  Cluster { network: Network(scheme, quorums, sizes, links) }
 }
 
 pub fn Cluster.strike(edit self, outage: Outage) {
@@ -83,7 +93,7 @@ pub fn Cluster.repair(edit self, repair: Repair) {
     }
   }
 
-  // Those that the repair can reach catch up at once, if they can reach a majority.
+  // Those that the repair can reach catch up at once, if they can reach a read quorum.
   claim @network.is_recovered_around(repair.site())
 
   claim every outage: Outage {
@@ -97,8 +107,10 @@ fn gather_quorum(
   edit network: Network,
   sender: Address,
   request: Request,
+  needed: Size,
   edit timeline: Timeline,
 ) -> Tally {
+  proved require may_need(network.quorums, request.purpose, needed)
   claim network.keeps_safe(old network) and network.stores_only(old network, request)
   claim network.nobody_recovered_since(old network)
   claim network.kept_to_plan(old network, old timeline, timeline)
@@ -107,9 +119,7 @@ fn gather_quorum(
   }
 
   claim if succeeds { network.node_at(sender).state is not :dead }
-  claim if succeeds and request.purpose is :reading {
-    2 * ready_in(old network.buildings) > old network.computers
-  }
+  claim if succeeds and request.purpose is :reading { ready_in(old network.buildings) >= needed }
 
   claim if succeeds {
     every version: Size {
@@ -117,7 +127,7 @@ fn gather_quorum(
     }
   }
 
-  claim if succeeds and request.entry is some(entry) {
+  claim if succeeds and needed >= network.quorums.write and request.entry is some(entry) {
     network.is_safe(request.slot, entry.version)
   }
 
@@ -128,8 +138,8 @@ fn gather_quorum(
 
   tally = network.send_round(sender, request, edit timeline)
   if network.node_at(sender).state is :dead { fail Obstacle.down }
-  if not tally.has_quorum(request.purpose, network.computers) {
-    fail Obstacle.too_few_votes(tally.copies + tally.ghosts)
+  if not tally.has_quorum(request.purpose, needed) {
+    fail Obstacle.too_few_votes(tally.copies + tally.ghosts, needed)
   }
 
   tally
@@ -153,10 +163,11 @@ fn reserve_version(edit network: Network, sender: Address, edit timeline: Timeli
     slot is :counter or not network.stores(slot, entry) or (old network).stores(slot, entry)
   }
 
+  needed = network.quorums.write
   lookup = Request { purpose: :writing, slot: :counter }
-  version = gather_quorum(edit network, sender, lookup, edit timeline).newest.version + 1
+  version = gather_quorum(edit network, sender, lookup, needed, edit timeline).newest.version + 1
   reservation = Request { ..lookup, entry: Entry { version, text: "" } }
-  _ = gather_quorum(edit network, sender, reservation, edit timeline)
+  _ = gather_quorum(edit network, sender, reservation, needed, edit timeline)
   version
 }
 
@@ -184,7 +195,8 @@ pub fn Cluster.write(
       and @network.stores(written.slot, written.entry)
   }
 
-  // A write fails only if its computer is dead, or the votes within its reach aren't a majority.
+  // A write fails only if its computer is dead, or the votes within its reach aren't a write
+  // quorum.
   claim if result is :refused(obstacle) | :in_doubt(obstacle) {
     obstacle is not :catching_up and obstacle.is_real(@network, sender, :writing)
   }
@@ -198,7 +210,8 @@ pub fn Cluster.write(
   spec written = Written { slot: :schedule(furnace), entry: Entry { version, text } }
   @sent = proof_only(@sent + [written])
   store = Request { purpose: :writing, slot: :schedule(furnace), entry: Entry { version, text } }
-  tally = gather_quorum(edit @network, sender, store, edit timeline) catch obstacle {
+  needed = @network.quorums.write
+  tally = gather_quorum(edit @network, sender, store, needed, edit timeline) catch obstacle {
     return :in_doubt(obstacle)
   }
 
@@ -211,8 +224,12 @@ pub fn Cluster.write(
   :confirmed(tally.copies, tally.ghosts)
 }
 
-// The newest entry may be from a write that's in doubt. It's stored on a quorum before it's shown,
-// so that no later read can go back on it.
+// The newest entry may be from a write that's in doubt. It's stored on a write quorum before it's
+// shown, so that no later read can go back on it.
+fn votes_to_show(newest: Entry, quorums: Quorums) -> Size {
+  if newest.version == 0 { quorums.read } else { max(quorums.read, quorums.write) }
+}
+
 fn read_slot(edit network: Network, sender: Address, slot: Slot, edit timeline: Timeline) -> Entry {
   claim if succeeds {
     every version: Size {
@@ -221,7 +238,7 @@ fn read_slot(edit network: Network, sender: Address, slot: Slot, edit timeline: 
   }
 
   claim if succeeds { network.is_safe(slot, result.version) }
-  claim if succeeds { 2 * ready_in(old network.buildings) > old network.computers }
+  claim if succeeds { ready_in(old network.buildings) >= network.quorums.read }
   claim if succeeds { result.version == 0 or (old network).stores(slot, result) }
   claim network.keeps_safe(old network) and network.stores_nothing_new(old network)
   claim network.nobody_recovered_since(old network)
@@ -233,8 +250,10 @@ fn read_slot(edit network: Network, sender: Address, slot: Slot, edit timeline: 
   claim if succeeds { network.node_at(sender).state is not :dead }
 
   lookup = Request { purpose: :reading, slot }
-  entry = gather_quorum(edit network, sender, lookup, edit timeline).newest
-  _ = gather_quorum(edit network, sender, Request { ..lookup, entry }, edit timeline)
+  quorums = network.quorums
+  entry = gather_quorum(edit network, sender, lookup, quorums.read, edit timeline).newest
+  needed = votes_to_show(entry, quorums)
+  _ = gather_quorum(edit network, sender, Request { ..lookup, entry }, needed, edit timeline)
   entry
 }
 
@@ -251,10 +270,8 @@ pub fn Cluster.read(
     (old @network).node_at(sender).state is :ready and @network.node_at(sender).state is :ready
   }
 
-  // A read needs most of the real computers to be running and caught up, whatever ghosts there are.
-  claim if result is :found(_) {
-    2 * ready_in(old @network.buildings) > old @network.computers
-  }
+  // A read needs a read quorum of real computers running and caught up, whatever ghosts there are.
+  claim if result is :found(_) { ready_in(old @network.buildings) >= @network.quorums.read }
 
   // Each of its rounds is a read's, so none counts a ghost or a copy that hasn't caught up.
   claim before Network.send_round(_, from, request, _) {

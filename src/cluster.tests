@@ -1,16 +1,25 @@
 import random
-import ./model { Model, Reading, Seats, Sizes }
+import ./model { Model, Reading, Seats, Sizes, draw_quorums, majorities }
 import ./timeline { Interruption }
 
 const furnaces: List<Text> = ["kiln", "ladle"]
+
+type Voting = plain_majority | ghosts_with_majorities | ghosts_with_any_quorums
 
 // A cluster, and the model that it should agree with.
 type Trial { cluster: Cluster, model: Model, addresses: List<Address>, rng: random.Rng }
 
 // Every two buildings start out linked.
-fn Trial.new(scheme: Scheme, sizes: [Seats], seed: Int) -> Trial {
+fn Trial.new(voting: Voting, sizes: [Seats], seed: Int) -> Trial {
   plain_sizes = sizes.map(seats => Size(seats))
-  var model = Model(scheme is :ghosts, plain_sizes)
+  var rng = random.new(seed)
+  (scheme, quorums) = match voting {
+    :plain_majority => (Scheme.majority, majorities(plain_sizes.sum()))
+    :ghosts_with_majorities => (Scheme.ghosts, majorities(plain_sizes.sum()))
+    :ghosts_with_any_quorums => (Scheme.ghosts, draw_quorums(plain_sizes.sum(), edit rng))
+  }
+
+  var model = Model(scheme is :ghosts, quorums, plain_sizes)
   var addresses = List<Address>(), links = List<Link>()
   for building, seats in sizes {
     for seat in 0..seats { addresses.push(Address { building, seat }) }
@@ -20,7 +29,7 @@ fn Trial.new(scheme: Scheme, sizes: [Seats], seed: Int) -> Trial {
     }
   }
 
-  Trial { cluster: Cluster(scheme, plain_sizes, links), model, addresses, rng: random.new(seed) }
+  Trial { cluster: Cluster(scheme, quorums, plain_sizes, links), model, addresses, rng }
 }
 
 fn Trial.pick_computer(edit self) -> Int { @rng.below(@addresses.size) }
@@ -55,7 +64,8 @@ fn Trial.expected_write(self, computer: Int) -> WriteOutcome {
   copies = @model.writers(computer)
   ghosts = @model.ghosts(computer)
   if @model.is_down(computer) { return :refused(:down) }
-  if not @model.is_majority(copies + ghosts) { return :refused(:too_few_votes(copies + ghosts)) }
+  needed = @model.quorums.write
+  if copies + ghosts < needed { return :refused(:too_few_votes(copies + ghosts, needed)) }
   :confirmed(copies, ghosts)
 }
 
@@ -63,7 +73,8 @@ fn Trial.obstacle_to_read(self, computer: Int) -> Obstacle? {
   if @model.is_down(computer) { return :down }
   if @model.is_catching_up(computer) { return :catching_up }
   readers = @model.readers(computer)
-  if @model.is_majority(readers) { none } else { :too_few_votes(readers) }
+  needed = @model.quorums.read
+  if readers >= needed { none } else { :too_few_votes(readers, needed) }
 }
 
 fn Trial.expect_the_same_ghosts(self) {
@@ -74,8 +85,9 @@ fn Trial.expect_the_same_ghosts(self) {
   }
 }
 
-test "every read, write and ghost is as the model says" (scheme: Scheme, sizes: Sizes, seed: Int) {
-  var trial = Trial(scheme, sizes, seed), confirmed = Map<Text, Text>()
+test "every read, write and ghost is as the model says" (sizes: Sizes, seed: Int) {
+  var trial = Trial(each(Voting.plain_majority, Voting.ghosts_with_majorities), sizes, seed)
+  var confirmed = Map<Text, Text>()
   for step in 0..100 {
     computer = trial.pick_computer()
     sender = trial.addresses[computer]
@@ -124,8 +136,8 @@ fn reading_of(outcome: ReadOutcome) -> Reading {
   }
 }
 
-test "an interrupted operation ends as the model says" (scheme: Scheme, sizes: Sizes, seed: Int) {
-  var trial = Trial(scheme, sizes, seed)
+test "an interrupted operation ends as the model says" (sizes: Sizes, seed: Int) {
+  var trial = Trial(each(Voting.all), sizes, seed)
   for step in 0..60 {
     sender = trial.pick_address()
     furnace = furnaces[trial.rng.below(furnaces.size)]
@@ -145,13 +157,9 @@ test "an interrupted operation ends as the model says" (scheme: Scheme, sizes: S
   }
 }
 
-test "a read never goes back, however operations are interrupted" (
-  scheme: Scheme,
-  sizes: Sizes,
-  seed: Int,
-) {
+test "a read never goes back, however operations are interrupted" (sizes: Sizes, seed: Int) {
   // What a read may find: the last schedule that was confirmed or read, then later ones in doubt.
-  var allowed: List<Text> = [""], trial = Trial(scheme, sizes, seed)
+  var allowed: List<Text> = [""], trial = Trial(each(Voting.all), sizes, seed)
   for step in 0..200 {
     sender = trial.pick_address()
     plan = trial.pick_plan()
@@ -179,7 +187,7 @@ const second = Address { building: 1, seat: 0 }
 
 // Three buildings have a computer each. The first dies when only it has stored "doubtful".
 fn with_a_write_in_doubt(scheme: Scheme) -> Cluster {
-  var cluster = Cluster(scheme, [1, 1, 1], [Link.between(0, 1), Link.between(1, 2)])
+  var cluster = Cluster(scheme, majorities(3), [1, 1, 1], [Link.between(0, 1), Link.between(1, 2)])
   var timeline = Timeline([Interruption { after_turns: 7, outage: :crash(first) }])
   expect cluster.write(first, "kiln", "doubtful", edit timeline) == :in_doubt(:down)
   cluster
@@ -210,7 +218,7 @@ test "a write that's in doubt stays once it has been read" {
 // A write from the first of two buildings, which needs both. The second has turns 1, 3 and 5.
 fn write_with_a_cut(after_turns: Size) -> WriteOutcome {
   road = Link.between(0, 1)
-  var cluster = Cluster(each(Scheme.all), [1, 1], [road])
+  var cluster = Cluster(each(Scheme.all), majorities(2), [1, 1], [road])
   var timeline = Timeline([
     Interruption { after_turns: 9, outage: :crash(first) },
     Interruption { after_turns, outage: :cut(road) },
@@ -220,8 +228,20 @@ fn write_with_a_cut(after_turns: Size) -> WriteOutcome {
 }
 
 test "an outage strikes at its own turn, wherever it's listed" {
-  expect write_with_a_cut(3) == :refused(:too_few_votes(1))
-  expect write_with_a_cut(4) == :in_doubt(:too_few_votes(1))
-  expect write_with_a_cut(5) == :in_doubt(:too_few_votes(1))
+  expect write_with_a_cut(3) == :refused(:too_few_votes(1, 2))
+  expect write_with_a_cut(4) == :in_doubt(:too_few_votes(1, 2))
+  expect write_with_a_cut(5) == :in_doubt(:too_few_votes(1, 2))
   expect write_with_a_cut(6) == :confirmed(2, 0)
+}
+
+test "a read can't show a write in doubt with less than a write quorum" {
+  road = Link.between(0, 1)
+  var cluster = Cluster(:ghosts, Quorums { read: 1, write: 2 }, [1, 1], [road])
+  var timeline = Timeline([Interruption { after_turns: 5, outage: :cut(road) }])
+  expect cluster.write(first, "kiln", "hot", edit timeline) == :in_doubt(:too_few_votes(1, 2))
+  expect cluster.read(first, "kiln", edit timeline) == :refused(:too_few_votes(1, 2))
+  expect cluster.read_kiln(second) == ""
+
+  cluster.repair(:mend(road))
+  expect cluster.read_kiln(second) == "hot"
 }

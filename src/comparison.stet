@@ -3,7 +3,8 @@ import printf
 import unicode
 import ./cluster { Cluster, Obstacle, ReadOutcome, WriteOutcome }
 import ./network { Address, Outage, Repair }
-import ./node { Scheme, majority_of }
+import ./node { Scheme }
+import ./quorums { Quorums }
 import ./scenario { Action, Operation, Scenario, Step }
 import ./standing { describe_changes, standings_of }
 import ./timeline { Timeline }
@@ -27,32 +28,32 @@ fn Score.row(self, kind: Str) -> List<Text> {
   [kind, "{@both}", "{@only_ghosts}", "{@only_majority}", "{@neither}"]
 }
 
-fn describe_obstacle(obstacle: Obstacle, computers: Size) -> Text {
+fn describe_obstacle(obstacle: Obstacle) -> Text {
   match obstacle {
     :down => "that computer is down"
     :catching_up => "that computer hasn't caught up"
-    :too_few_votes(votes) => "{votes.with_noun("vote", "votes")}, {majority_of(computers)} needed"
+    :too_few_votes(votes, needed) => "{votes.with_noun("vote", "votes")}, {needed} needed"
   }
 }
 
-fn judge_write(outcome: WriteOutcome, computers: Size) -> Verdict {
+fn judge_write(outcome: WriteOutcome) -> Verdict {
   line = match outcome {
     :confirmed(copies, 0) => "confirmed by {copies.with_noun("copy", "copies")}"
     :confirmed(copies, ghosts) => {
       "confirmed by {copies.with_noun("copy", "copies")} and {ghosts.with_noun("ghost", "ghosts")}"
     }
-    :refused(obstacle) => "refused: {describe_obstacle(obstacle, computers)}"
-    :in_doubt(obstacle) => "in doubt: {describe_obstacle(obstacle, computers)}"
+    :refused(obstacle) => "refused: {describe_obstacle(obstacle)}"
+    :in_doubt(obstacle) => "in doubt: {describe_obstacle(obstacle)}"
   }
 
   Verdict { succeeded: outcome is :confirmed(_, _), lines: [line] }
 }
 
-fn judge_read(outcome: ReadOutcome, computers: Size) -> Verdict {
+fn judge_read(outcome: ReadOutcome) -> Verdict {
   line = match outcome {
     :found(entry) if entry.version == 0 => "found no schedule"
     :found(entry) => "found \"{entry.text}\""
-    :refused(obstacle) => "refused: {describe_obstacle(obstacle, computers)}"
+    :refused(obstacle) => "refused: {describe_obstacle(obstacle)}"
   }
 
   Verdict { succeeded: outcome is :found(_), lines: [line] }
@@ -100,16 +101,15 @@ fn perform(edit cluster: Cluster, action: Action) -> Verdict {
     action is :read(operation) and asks_for(operation, sender, furnace, timeline)
   }
 
-  computers = cluster.network.computers
   var timeline = Timeline(action.interruptions())
   verdict = match action {
     :write(operation, schedule) => {
       outcome = cluster.write(operation.sender, operation.furnace, schedule, edit timeline)
-      judge_write(outcome, computers)
+      judge_write(outcome)
     }
     :read(operation) => {
       outcome = cluster.read(operation.sender, operation.furnace, edit timeline)
-      judge_read(outcome, computers)
+      judge_read(outcome)
     }
     :strike(outages) => {
       strike_all(edit cluster, outages)
@@ -142,9 +142,10 @@ type Contest { haunted: Cluster, plain: Cluster }
 
 fn Contest.new(scenario: Scenario) -> Contest {
   sizes = scenario.computers.map(names => Size(names.size))
+  majority = Quorums.majority(sizes.sum())
   Contest {
-    haunted: Cluster(:ghosts, sizes, scenario.links),
-    plain: Cluster(:majority, sizes, scenario.links),
+    haunted: Cluster(:ghosts, majority, sizes, scenario.links),
+    plain: Cluster(:majority, majority, sizes, scenario.links),
   }
 }
 

@@ -1,12 +1,25 @@
 // A plain model of the README's rules, with no messages, version counter or hosts, to compare the
 // program with. It shares the program's types for inputs and outcomes, but none of its code.
+import random
 import ./cluster { Obstacle, WriteOutcome }
 import ./network { Address, Outage }
+import ./quorums { Quorums }
 import ./timeline { Interruption }
 
 // The layouts that tests draw: the number of computers in each building.
 pub type Seats = Int where 1 <= it <= 4
 pub type Sizes = List<Seats> where 1 <= it.size <= 4
+
+pub fn majorities(computers: Size) -> Quorums {
+  Quorums { read: computers / 2 + 1, write: computers / 2 + 1 }
+}
+
+// Any pair that's allowed may come up, but most have the smallest read quorum for their writes.
+pub fn draw_quorums(computers: Size, edit rng: random.Rng) -> Quorums {
+  write = rng.between(computers / 2 + 1, computers)
+  least = computers - write + 1
+  Quorums { read: if rng.chance(0.7) { least } else { rng.between(least, computers) }, write }
+}
 
 // `text` is empty if the furnace has no schedule.
 pub type Reading = found(text: Text) | refused(Obstacle)
@@ -15,6 +28,7 @@ data Write { furnace: Text, text: Text }
 
 pub type Model {
   has_ghosts: Bool,
+  pub readonly quorums: Quorums,
   building_of: List<Size>,
   is_linked: List<List<Bool>>,
   is_running: List<Bool>,
@@ -25,12 +39,13 @@ pub type Model {
 }
 
 // Computers are numbered through the buildings in order. There are no links at first.
-pub fn Model.new(has_ghosts: Bool, sizes: [Size]) -> Model {
+pub fn Model.new(has_ghosts: Bool, quorums: Quorums, sizes: [Size]) -> Model {
   var building_of = List<Size>()
   for building, size in sizes { building_of.grow_by(size, building) }
   everyone = List.filled(building_of.size, true)
   Model {
     has_ghosts,
+    quorums,
     building_of,
     is_linked: List.filled(sizes.size, List.filled(sizes.size, false)),
     is_running: everyone,
@@ -61,8 +76,6 @@ fn Model.within_reach(self, computer: Int) -> List<Int> {
 
   @computers().filter(other => reached.has(@building_of[other]))
 }
-
-pub fn Model.is_majority(self, votes: Int) -> Bool { 2 * votes > @building_of.size }
 
 fn Model.has_voting_neighbor(self, computer: Int) -> Bool {
   @housed_with(computer).any(other => @may_write[other])
@@ -119,7 +132,7 @@ fn Model.recover(edit self) {
   before = self
   for computer in @computers().filter(each_one => @is_catching_up(each_one)) {
     writers = @within_reach(computer).filter(other => before.may_write[other])
-    if @is_majority(writers.size) {
+    if writers.size >= @quorums.read {
       @has_seen[computer].add_all(before.seen_by(writers))
       @may_write[computer] = true
       @may_read[computer] = true
@@ -162,8 +175,8 @@ data Attempt { from: Int, is_read: Bool, plan: List<Interruption>, turns: Int = 
 
 data Quorum { voters: List<Int> = [], ghosts: Size = 0 }
 
-// Fails with an Obstacle unless the round gets a majority. `carried` is a position in `writes`.
-fn Model.round(edit self, edit attempt: Attempt, carried: Int? = none) -> Quorum {
+// Fails with an Obstacle unless the round gets the votes. `carried` is a position in `writes`.
+fn Model.round(edit self, edit attempt: Attempt, needed: Size, carried: Int? = none) -> Quorum {
   var quorum = Quorum {}
   for building in 0..@buildings() {
     for planned in attempt.plan {
@@ -181,7 +194,7 @@ fn Model.round(edit self, edit attempt: Attempt, carried: Int? = none) -> Quorum
   }
 
   votes = quorum.voters.size + quorum.ghosts
-  if not @is_majority(votes) { fail Obstacle.too_few_votes(votes) }
+  if votes < needed { fail Obstacle.too_few_votes(votes, needed) }
   quorum
 }
 
@@ -193,11 +206,14 @@ fn Model.finish(edit self, attempt: Attempt) {
 
 fn Model.try_write(edit self, edit attempt: Attempt, write: Write) -> WriteOutcome {
   for _ in 0..2 {
-    _ = @round(edit attempt) catch obstacle { return :refused(obstacle) }
+    _ = @round(edit attempt, @quorums.write) catch obstacle { return :refused(obstacle) }
   }
 
   @writes.push(write)
-  quorum = @round(edit attempt, @writes.size - 1) catch obstacle { return :in_doubt(obstacle) }
+  quorum = @round(edit attempt, @quorums.write, @writes.size - 1) catch obstacle {
+    return :in_doubt(obstacle)
+  }
+
   :confirmed(quorum.voters.size, quorum.ghosts)
 }
 
@@ -216,9 +232,10 @@ pub fn Model.write(
 
 fn Model.try_read(edit self, edit attempt: Attempt, furnace: Str) -> Reading {
   if @is_catching_up(attempt.from) { return :refused(:catching_up) }
-  quorum = @round(edit attempt) catch obstacle { return :refused(obstacle) }
+  quorum = @round(edit attempt, @quorums.read) catch obstacle { return :refused(obstacle) }
   latest = @seen_by(quorum.voters).keys().filter(write => @writes[write].furnace == furnace).max()
-  _ = @round(edit attempt, latest) catch obstacle { return :refused(obstacle) }
+  needed = if latest is none { @quorums.read } else { max(@quorums.read, @quorums.write) }
+  _ = @round(edit attempt, needed, latest) catch obstacle { return :refused(obstacle) }
   :found(if latest is some(write) { @writes[write].text } else { "" })
 }
 

@@ -2,6 +2,7 @@
 import ./building { Building, has_version, voters_in }
 import ./links { Link, Links }
 import ./node { Node, Purpose, Request, Scheme, Survey }
+import ./quorums { Quorums }
 import ./replica { Entry, Replica, Slot }
 import ./tally { Tally }
 import ./timeline { Timeline }
@@ -29,9 +30,11 @@ pub spec fn Repair.site(self) -> Int {
 pub type Network {
   pub readonly buildings: List<Building>,
   pub readonly computers: Size,
+  pub readonly quorums: Quorums,
   links: Links,
 }
   claim @computers == seats_in(@buildings)
+  claim @quorums.suit(@computers)
 
 spec fn seats_in(buildings: [Building]) -> Int { buildings.sum(building => building.nodes.size) }
 
@@ -49,9 +52,10 @@ spec fn each_has_no_more_ready(now: [Building], before: [Building]) -> Bool {
   }
 }
 
-// A version is safe if no quorum can form without showing it, or a newer one.
+// A version is safe if a write quorum backs it. Then no quorum of either kind can form without
+// showing it, or a newer one.
 pub spec fn Network.is_safe(self, slot: Slot, version: Size) -> Bool {
-  2 * backing_in(@buildings, slot, version) > @computers
+  backing_in(@buildings, slot, version) >= @quorums.write
 }
 
 // Whether a real copy, running or not, holds this entry.
@@ -148,9 +152,9 @@ spec fn Network.writers_before(self, origin: Int, end: Int) -> Int {
   }
 }
 
-// Whether each running computer that `origin` reaches has caught up, or has no majority to ask.
+// Whether each running computer that `origin` reaches has caught up, or has too few to ask.
 pub spec fn Network.is_recovered_around(self, origin: Int) -> Bool {
-  2 * @writers_before(origin, @buildings.size) <= @computers or every at, building in @buildings {
+  @writers_before(origin, @buildings.size) < @quorums.read or every at, building in @buildings {
     not @links.has_route(origin, at) or building.has_caught_up()
   }
 }
@@ -172,8 +176,9 @@ pub spec fn Network.kept_to_plan(self, before: Network, start: Timeline, end: Ti
 }
 
 // `sizes` has the number of computers in each building. They all start out running and blank.
-pub fn Network.new(scheme: Scheme, sizes: [Size], links: [Link]) -> Network {
-  claim result.computers == sizes.sum()
+pub fn Network.new(scheme: Scheme, quorums: Quorums, sizes: [Size], links: [Link]) -> Network {
+  require quorums.flaw(sizes.sum()) is none
+  claim result.computers == sizes.sum() and result.quorums == quorums
   claim every slot: Slot, entry: Entry { not result.stores(slot, entry) }
   claim every outage: Outage {
     result.suffers(outage) == (outage is :cut(link) and not links.has(link))
@@ -182,6 +187,7 @@ pub fn Network.new(scheme: Scheme, sizes: [Size], links: [Link]) -> Network {
   Network {
     buildings: sizes.map(seats => Building(scheme, seats)),
     computers: sizes.sum(),
+    quorums,
     links: Links(sizes.size, links),
   }
 }
@@ -222,7 +228,7 @@ fn Network.strike_all(edit self, outages: [Outage]) {
   for outage in outages { @strike(outage) }
 }
 
-// Only a repair can bring a majority within reach, so that's when computers try to catch up.
+// Only a repair can bring a read quorum within reach, so that's when computers try to catch up.
 pub fn Network.repair(edit self, repair: Repair) {
   // A computer that becomes ready has every safe version.
   claim every at, building in @buildings, seat, node in building.nodes {
@@ -254,9 +260,9 @@ pub fn Network.repair(edit self, repair: Repair) {
 fn Network.survey(self, origin: Size) -> Survey {
   claim result.copies == @writers_before(origin, @buildings.size)
 
-  // A survey of a majority has every safe version.
+  // A survey of a read quorum has every safe version.
   claim every slot: Slot, version: Size {
-    if 2 * result.copies > @computers and @is_safe(slot, version) {
+    if result.copies >= @quorums.read and @is_safe(slot, version) {
       result.version_of(slot) >= version
     }
   }
@@ -306,7 +312,7 @@ fn Network.catch_up_around(edit self, origin: Size) {
       }
     }
 
-    invariant if 2 * survey.copies > @computers {
+    invariant if survey.copies >= @quorums.read {
       every done in 0..at {
         not @links.has_route(origin, done) or @buildings[done].has_caught_up()
       }
@@ -316,7 +322,7 @@ fn Network.catch_up_around(edit self, origin: Size) {
       }
     }
 
-    if @links.connects(origin, at) { @buildings[at].catch_up(survey, @computers) }
+    if @links.connects(origin, at) { @buildings[at].catch_up(survey, @quorums.read) }
   }
 }
 
@@ -349,7 +355,7 @@ pub fn Network.send_round(
   request: Request,
   edit timeline: Timeline,
 ) -> Tally {
-  spec is_quorum = 2 * (result.copies + result.ghosts) > old @computers
+  spec votes = result.copies + result.ghosts
   claim @computers == old @computers
   claim result.ghosts == 0 or result.copies > 0
   claim if request.purpose is :reading {
@@ -360,12 +366,17 @@ pub fn Network.send_round(
     or (old self).stores(request.slot, result.newest)
     or request.carries(request.slot, result.newest)
 
-  // A quorum shows every safe version, and makes safe what it stores.
+  // Either quorum shows every safe version, and a write quorum makes safe what it stores.
   claim every version: Size {
-    if is_quorum and (old self).is_safe(request.slot, version) { result.newest.version >= version }
+    if votes >= min(@quorums.read, @quorums.write) and (old self).is_safe(request.slot, version) {
+      result.newest.version >= version
+    }
   }
 
-  claim if is_quorum and request.entry is some(entry) { @is_safe(request.slot, entry.version) }
+  claim if votes >= @quorums.write and request.entry is some(entry) {
+    @is_safe(request.slot, entry.version)
+  }
+
   claim @keeps_safe(old self) by { backing_grows(@buildings, old @buildings) }
   claim @stores_only(old self, request)
   claim @nobody_recovered_since(old self)
@@ -376,8 +387,7 @@ pub fn Network.send_round(
   claim @suffers(:crash(sender)) or timeline.turns == old timeline.turns + @buildings.size
 
   // It gets every vote that's still within reach when it ends.
-  claim @suffers(:crash(sender))
-    or result.copies + result.ghosts >= @votes_within_reach(sender.building, request.purpose)
+  claim @suffers(:crash(sender)) or votes >= @votes_within_reach(sender.building, request.purpose)
 
   // Every message goes through `carry`, and starts from the sender's building.
   claim never uses Building.deliver except [Network.carry]

@@ -8,7 +8,7 @@ const east_0 = Address { building: 1, seat: 0 }
 const east_1 = Address { building: 1, seat: 1 }
 
 // West has two computers and east has three.
-fn foundry() -> Network { Network(:ghosts, [2, 3], [road]) }
+fn foundry() -> Network { Network(:ghosts, Quorums.majority(5), [2, 3], [road]) }
 
 fn Network.store(edit self, sender: Address) -> Tally {
   entry = Entry { version: 1, text: "hot" }
@@ -53,4 +53,16 @@ test "a majority elsewhere brings back a computer whose neighbor is still dead" 
   network.repair(:restart(west_1))
   expect network.node_at(west_1).state == :ready
   expect network.node_at(west_1).ghosts == [0]
+}
+
+test "a restarted computer catches up from a read quorum, in which it counts only if it votes" {
+  var network = Network(:ghosts, Quorums { read: 1, write: 5 }, [2, 3], [road])
+  network.strike(:cut(road))
+  network.strike(:crash(west_0))
+  network.strike(:crash(west_1))
+  network.repair(:restart(west_1))
+  expect network.node_at(west_1).state == :restarted
+
+  network.repair(:restart(west_0))
+  expect network.node_at(west_1).state == :ready
 }

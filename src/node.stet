@@ -35,13 +35,6 @@ pub data Survey { replica: Replica, copies: Size }
 
 pub spec fn Survey.version_of(self, slot: Slot) -> Int { @replica.get(slot).version }
 
-pub fn majority_of(computers: Size) -> Size {
-  // Any two majorities overlap, and no smaller number has that property.
-  claim 2 * result > computers and 2 * (result - 1) <= computers
-
-  computers / 2 + 1
-}
-
 // A node's seat is its position in its building, and each of its ghosts is a neighbor's seat.
 pub type Node {
   pub readonly scheme: Scheme,
@@ -141,23 +134,23 @@ pub fn Node.rejoin(edit self, roll: Roll, neighbors: Replica) {
 pub fn Node.is_recovering(self) -> Bool { @state is :restarted | :rejoined }
 
 // The second half, which also stands in for the first. The survey is of computers that vote on
-// writes, so if they're a majority, one of them has each confirmed write.
-pub fn Node.catch_up(edit self, survey: Survey, computers: Size) {
-  // A node becomes ready only with all that a majority holds.
+// writes, so if they're a read quorum, one of them has each confirmed write.
+pub fn Node.catch_up(edit self, survey: Survey, read_quorum: Size) {
+  // A node becomes ready only with all that a read quorum holds.
   claim if @state != old @state {
-    2 * survey.copies > computers and every slot: Slot {
+    survey.copies >= read_quorum and every slot: Slot {
       @replica.get(slot).version >= survey.replica.get(slot).version
     }
   }
 
   // It needs nothing more than that.
-  claim if old @state is :restarted | :rejoined and 2 * survey.copies > computers {
+  claim if old @state is :restarted | :rejoined and survey.copies >= read_quorum {
     @state is :ready
   } else {
     identical(self, old self)
   }
 
-  if @is_recovering() and survey.copies >= majority_of(computers) {
+  if @is_recovering() and survey.copies >= read_quorum {
     @replica.merge(survey.replica)
     @state = :ready
   }

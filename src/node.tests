@@ -52,16 +52,16 @@ test "a restarted node rejoins by a neighbor that votes, or by its whole buildin
   expect state_after_roll(:majority, [:restarted, none, none]) == :rejoined
 }
 
-test "a restarted node answers no read until it has copied from a majority" {
+test "a restarted node answers no read until it has copied from a read quorum" {
   lookup = Request { purpose: :reading, slot: kiln }
   var node = Node(each(Scheme.all), 0)
   node.restart()
   expect node.receive(lookup) is none
 
   node.rejoin(Roll([:restarted]), Replica())
-  node.catch_up(Survey { replica: hot_replica(), copies: 2 }, 4)
+  node.catch_up(Survey { replica: hot_replica(), copies: 2 }, 3)
   expect node.receive(lookup) is none
 
-  node.catch_up(Survey { replica: hot_replica(), copies: 3 }, 4)
+  node.catch_up(Survey { replica: hot_replica(), copies: 3 }, 3)
   expect node.receive(lookup) == Reply { entry: hot(), ghosts: 0 }
 }

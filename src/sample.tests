@@ -2,7 +2,7 @@
 import random
 import ./cluster { Obstacle, WriteOutcome }
 import ./links { Link }
-import ./model { Model, Reading }
+import ./model { Model, Reading, majorities }
 import ./network { Address, Outage }
 import ./timeline { Interruption }
 
@@ -120,17 +120,16 @@ fn Sample.add_after_lines(edit self) -> List<Interruption> {
   plan
 }
 
-fn Sample.explain(self, obstacle: Obstacle) -> Text {
-  needed = @addresses.size / 2 + 1
+fn explain(obstacle: Obstacle) -> Text {
   match obstacle {
     :down => "that computer is down"
     :catching_up => "that computer hasn't caught up"
-    :too_few_votes(1) => "1 vote, {needed} needed"
-    :too_few_votes(votes) => "{votes} votes, {needed} needed"
+    :too_few_votes(1, needed) => "1 vote, {needed} needed"
+    :too_few_votes(votes, needed) => "{votes} votes, {needed} needed"
   }
 }
 
-fn Sample.describe_write(self, outcome: WriteOutcome) -> Text {
+fn describe_write(outcome: WriteOutcome) -> Text {
   match outcome {
     :confirmed(copies, ghosts) => {
       real = if copies == 1 { "1 copy" } else { "{copies} copies" }
@@ -140,15 +139,15 @@ fn Sample.describe_write(self, outcome: WriteOutcome) -> Text {
         else => "confirmed by {real} and {ghosts} ghosts"
       }
     }
-    :refused(obstacle) => "refused: {@explain(obstacle)}"
-    :in_doubt(obstacle) => "in doubt: {@explain(obstacle)}"
+    :refused(obstacle) => "refused: {explain(obstacle)}"
+    :in_doubt(obstacle) => "in doubt: {explain(obstacle)}"
   }
 }
 
-fn Sample.describe_read(self, reading: Reading) -> Text {
+fn describe_read(reading: Reading) -> Text {
   match reading {
     :found(text) => if text.is_empty() { "found no schedule" } else { "found \"{text}\"" }
-    :refused(obstacle) => "refused: {@explain(obstacle)}"
+    :refused(obstacle) => "refused: {explain(obstacle)}"
   }
 }
 
@@ -160,7 +159,7 @@ fn Sample.add_write(edit self, computer: Int, furnace: Str) -> List<Text> {
   haunted = @models[0].write(@addresses[computer], furnace, text, plan)
   plain = @models[1].write(@addresses[computer], furnace, text, plan)
   @successes.push(("writes", haunted is :confirmed(_, _), plain is :confirmed(_, _)))
-  [@describe_write(haunted), @describe_write(plain)]
+  [describe_write(haunted), describe_write(plain)]
 }
 
 fn Sample.add_read(edit self, computer: Int, furnace: Str) -> List<Text> {
@@ -169,7 +168,7 @@ fn Sample.add_read(edit self, computer: Int, furnace: Str) -> List<Text> {
   haunted = @models[0].read(@addresses[computer], furnace, plan)
   plain = @models[1].read(@addresses[computer], furnace, plan)
   @successes.push(("reads", haunted is :found(_), plain is :found(_)))
-  [@describe_read(haunted), @describe_read(plain)]
+  [describe_read(haunted), describe_read(plain)]
 }
 
 fn changes_between(before: Model, after: Model) -> List<Text> {
@@ -222,7 +221,9 @@ fn Sample.add_totals(edit self) {
 
 // `sizes` has the number of computers in each building.
 pub fn Sample.new(sizes: [Size], steps: Size, seed: Int) -> Sample {
-  var sample = Sample { rng: random.new(seed), models: [Model(true, sizes), Model(false, sizes)] }
+  majority = majorities(sizes.sum())
+  models: List<Model> = [Model(true, majority, sizes), Model(false, majority, sizes)]
+  var sample = Sample { rng: random.new(seed), models }
   sample.add_layout(sizes)
   for _ in 0..steps { sample.add_step() }
   if steps > 0 { sample.report.add("\n") }

@@ -1,5 +1,5 @@
 // How the computer that runs a read or a write counts the replies.
-import ./node { Purpose, majority_of }
+import ./node { Purpose }
 import ./replica { Entry, blank }
 
 // The votes of real copies and of ghosts, and the newest entry among those copies.
@@ -13,22 +13,20 @@ pub fn Tally.add(edit self, other: Tally) {
   if other.newest.version > @newest.version { @newest = other.newest }
 }
 
-pub fn Tally.has_quorum(self, purpose: Purpose, computers: Size) -> Bool {
-  claim if purpose is :reading { result == (2 * @copies > computers) }
-  claim if purpose is :writing {
-    result == (@copies > 0 and 2 * (@copies + @ghosts) > computers)
-  }
+pub fn Tally.has_quorum(self, purpose: Purpose, needed: Size) -> Bool {
+  claim if purpose is :reading { result == (@copies >= needed) }
+  claim if purpose is :writing { result == (@copies > 0 and @copies + @ghosts >= needed) }
 
   match purpose {
-    :reading => @copies >= majority_of(computers)
-    :writing => @copies >= 1 and @copies + @ghosts >= majority_of(computers)
+    :reading => @copies >= needed
+    :writing => @copies >= 1 and @copies + @ghosts >= needed
   }
 }
 
 fn votes(copies: Size, ghosts: Size) -> Tally { Tally { copies, ghosts, newest: blank() } }
 
-expect votes(1, 2).has_quorum(:writing, 5)
-expect not votes(1, 1).has_quorum(:writing, 4)
-expect not votes(0, 5).has_quorum(:writing, 5)
-expect votes(3, 0).has_quorum(:reading, 5)
-expect not votes(2, 3).has_quorum(:reading, 5)
+expect votes(1, 2).has_quorum(:writing, 3)
+expect not votes(1, 1).has_quorum(:writing, 3)
+expect not votes(0, 5).has_quorum(:writing, 3)
+expect votes(3, 0).has_quorum(:reading, 3)
+expect not votes(2, 3).has_quorum(:reading, 3)

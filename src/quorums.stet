@@ -1,0 +1,40 @@
+// How many votes a read and a write need, and which choices of those are safe.
+
+// A read's votes all come from real computers that have caught up. A write's may be ghosts'.
+pub data Quorums { read: Size, write: Size }
+
+pub type Flaw = read_out_of_range | write_out_of_range | read_can_miss_write | write_can_miss_write
+
+// Each write quorum shares a vote with every read quorum, and with every other write quorum.
+pub spec fn Quorums.suit(self, computers: Int) -> Bool {
+  1 <= @read <= computers
+    and 1 <= @write <= computers
+    and @read + @write > computers
+    and 2 * @write > computers
+}
+
+pub fn Quorums.flaw(self, computers: Size) -> Flaw? {
+  claim (result is none) == @suit(computers)
+
+  if not (1 <= @read <= computers) { return :read_out_of_range }
+  if not (1 <= @write <= computers) { return :write_out_of_range }
+  if @read + @write <= computers { return :read_can_miss_write }
+  if 2 * @write <= computers { return :write_can_miss_write }
+  none
+}
+
+pub fn Quorums.majority(computers: Size) -> Quorums {
+  // Any two majorities overlap, and no smaller number has that property.
+  claim 2 * result.read > computers and 2 * (result.read - 1) <= computers
+  claim result.write == result.read
+
+  Quorums { read: computers / 2 + 1, write: computers / 2 + 1 }
+}
+
+expect Quorums.majority(each(4, 5)) == Quorums { read: 3, write: 3 }
+expect Quorums { read: 1, write: 1 }.flaw(1) is none
+expect Quorums { read: each(1..=4), write: 4 }.flaw(4) is none
+expect Quorums { read: each(0, 5), write: 4 }.flaw(4) == :read_out_of_range
+expect Quorums { read: 4, write: each(0, 5) }.flaw(4) == :write_out_of_range
+expect Quorums { read: 2, write: 3 }.flaw(5) == :read_can_miss_write
+expect Quorums { read: 3, write: 2 }.flaw(4) == :write_can_miss_write
