@@ -40,6 +40,7 @@ pub type ReadOutcome =
   | found(Entry)  // This is blank if the furnace has no schedule.
   | refused(Obstacle)
 
+// The histories below leave out the entry's mark.
 pub data Written { slot: Slot, entry: Entry }
 
 // The two histories are only for the claims, which say what a user can rely on.
@@ -57,7 +58,16 @@ pub type Cluster {
 
   // No copy holds a schedule that nobody wrote, or whose write was refused.
   claim every slot: Slot, entry: Entry {
-    slot is :counter or not @network.stores(slot, entry) or @sent.has(Written { slot, entry })
+    slot is :counter
+      or not @network.stores(slot, entry)
+      or @sent.has(Written { slot, entry: entry.unmarked() })
+  }
+
+  // No copy has a schedule marked as settled unless it was confirmed or read.
+  claim every slot: Slot, entry: Entry {
+    if entry.is_settled and @network.stores(slot, entry) {
+      @settled.has(Written { slot, entry: entry.unmarked() })
+    }
   }
 
   claim every method { @network.quorums == old @network.quorums }
@@ -171,6 +181,17 @@ fn reserve_version(edit network: Network, sender: Address, edit timeline: Timeli
   version
 }
 
+// Has every running computer within the sender's reach mark what `store` has just stored there. One
+// that holds a newer schedule keeps that, and marks nothing.
+fn mark_settled(edit network: Network, sender: Address, store: Request) {
+  if network.quorums.use_marks() and store.entry is some(entry) and entry.version > 0 {
+    network.announce(sender.building, Request {
+      ..store,
+      entry: Entry { ..entry, is_settled: true },
+    })
+  }
+}
+
 pub fn Cluster.write(
   edit self,
   sender: Address,
@@ -221,13 +242,15 @@ pub fn Cluster.write(
   }
 
   @settled = proof_only(@settled + [written])
+  mark_settled(edit @network, sender, store)
   :confirmed(tally.copies, tally.ghosts)
 }
 
-// The newest entry may be from a write that's in doubt. It's stored on a write quorum before it's
-// shown, so that no later read can go back on it.
+// A schedule without a mark may be from a write that's in doubt. It's stored on a write quorum
+// before it's shown, so that no later read can go back on it. One with a mark already has been.
 fn votes_to_show(newest: Entry, quorums: Quorums) -> Size {
-  if newest.version == 0 { quorums.read } else { max(quorums.read, quorums.write) }
+  if newest.is_settled or newest.version == 0 { return quorums.read }
+  max(quorums.read, quorums.write)
 }
 
 fn read_slot(edit network: Network, sender: Address, slot: Slot, edit timeline: Timeline) -> Entry {
@@ -286,7 +309,7 @@ pub fn Cluster.read(
   }
 
   claim if result is :found(entry) {
-    spec found = Written { slot: :schedule(furnace), entry }
+    spec found = Written { slot: :schedule(furnace), entry: entry.unmarked() }
     @settled.has(found) and (entry.version == 0 or @sent.has(found))
   }
 
@@ -297,6 +320,12 @@ pub fn Cluster.read(
     return :refused(obstacle)
   }
 
-  @settled = proof_only(@settled + [Written { slot: :schedule(furnace), entry }])
+  @settled = proof_only(@settled + [Written { slot: :schedule(furnace), entry: entry.unmarked() }])
+  mark_settled(edit @network, sender, Request {
+    purpose: :reading,
+    slot: :schedule(furnace),
+    entry,
+  })
+
   :found(entry)
 }

@@ -85,8 +85,19 @@ fn Trial.expect_the_same_ghosts(self) {
   }
 }
 
+// The model always makes marks, so its outcomes show that the cluster can do without the others.
+fn Trial.expect_the_same_marks(self) {
+  marks_matter = @model.quorums.write > @model.quorums.read
+  for computer, address in @addresses {
+    for furnace in furnaces {
+      held = @cluster.network.node_at(address).replica.get(:schedule(furnace))
+      expect held.is_settled == (marks_matter and @model.has_mark(computer, furnace))
+    }
+  }
+}
+
 test "every read, write and ghost is as the model says" (sizes: Sizes, seed: Int) {
-  var trial = Trial(each(Voting.plain_majority, Voting.ghosts_with_majorities), sizes, seed)
+  var trial = Trial(each(Voting.all), sizes, seed)
   var confirmed = Map<Text, Text>()
   for step in 0..100 {
     computer = trial.pick_computer()
@@ -153,6 +164,7 @@ test "an interrupted operation ends as the model says" (sizes: Sizes, seed: Int)
 
     for outage in timeline.leftovers() { trial.cluster.strike(outage) }
     trial.expect_the_same_ghosts()
+    trial.expect_the_same_marks()
     for _ in 0..trial.rng.below(10) { trial.repair_something() }
   }
 }
@@ -243,5 +255,18 @@ test "a read can't show a write in doubt with less than a write quorum" {
   expect cluster.read_kiln(second) == ""
 
   cluster.repair(:mend(road))
+  expect cluster.read_kiln(second) == "hot"
+}
+
+test "a read quorum is enough once the schedule has been read, even after a reboot" {
+  road = Link.between(0, 1)
+  var cluster = Cluster(:ghosts, Quorums { read: 1, write: 2 }, [1, 1], [road])
+  var timeline = Timeline([Interruption { after_turns: 5, outage: :cut(road) }])
+  expect cluster.write(first, "kiln", "hot", edit timeline) is :in_doubt(_)
+  cluster.repair(:mend(road))
+  expect cluster.read_kiln(first) == "hot"
+
+  cluster.strike(:cut(road))
+  cluster.repair(:restart(second))
   expect cluster.read_kiln(second) == "hot"
 }

@@ -36,6 +36,7 @@ pub type Model {
   may_read: List<Bool>,
   writes: List<Write>,       // those that weren't refused, in order
   has_seen: List<Set<Int>>,  // for each computer, the positions in `writes` that have reached it
+  marks: List<Set<Int>>,     // and those that it knows to be settled
 }
 
 // Computers are numbered through the buildings in order. There are no links at first.
@@ -53,6 +54,7 @@ pub fn Model.new(has_ghosts: Bool, quorums: Quorums, sizes: [Size]) -> Model {
     may_read: everyone,
     writes: [],
     has_seen: List.filled(building_of.size, Set<Int>()),
+    marks: List.filled(building_of.size, Set<Int>()),
   }
 }
 
@@ -118,12 +120,34 @@ fn Model.seen_by(self, computers: [Int]) -> Set<Int> {
   seen
 }
 
+fn Model.marked_by(self, computers: [Int]) -> Set<Int> {
+  var marked = Set<Int>()
+  for computer in computers { marked.add_all(@marks[computer]) }
+  marked
+}
+
+fn Model.latest_seen_by(self, computers: [Int], furnace: Str) -> Int? {
+  @seen_by(computers).keys().filter(write => @writes[write].furnace == furnace).max()
+}
+
+// Whether the computer has marked the newest schedule that it holds for the furnace.
+pub fn Model.has_mark(self, computer: Int, furnace: Str) -> Bool {
+  @latest_seen_by([computer], furnace) is some(write) and @marks[computer].has(write)
+}
+
+fn Model.settle(edit self, from: Int, write: Int) {
+  for computer in @within_reach(from) {
+    if @is_running[computer] { @marks[computer].add(write) }
+  }
+}
+
 fn Model.recover(edit self) {
   for computer in @computers()
       .filter(each_one => @is_running[each_one] and not @may_write[each_one]) {
     running = @housed_with(computer).filter(other => @is_running[other])
     if not @has_ghosts or running == @housed_with(computer) or @has_voting_neighbor(computer) {
       @has_seen[computer] = @seen_by(running)
+      @marks[computer] = @marked_by(running)
       @may_write[computer] = true
     }
   }
@@ -134,6 +158,7 @@ fn Model.recover(edit self) {
     writers = @within_reach(computer).filter(other => before.may_write[other])
     if writers.size >= @quorums.read {
       @has_seen[computer].add_all(before.seen_by(writers))
+      @marks[computer].add_all(before.marked_by(writers))
       @may_write[computer] = true
       @may_read[computer] = true
     }
@@ -171,7 +196,13 @@ pub fn Model.strike(edit self, outage: Outage) {
 }
 
 // A read or a write that's under way, and the number of turns that it has had.
-data Attempt { from: Int, is_read: Bool, plan: List<Interruption>, turns: Int = 0 }
+data Attempt {
+  from: Int,
+  is_read: Bool,
+  plan: List<Interruption>,
+  turns: Int = 0,
+  has_seen_mark: Bool = false,
+}
 
 data Quorum { voters: List<Int> = [], ghosts: Size = 0 }
 
@@ -186,7 +217,11 @@ fn Model.round(edit self, edit attempt: Attempt, needed: Size, carried: Int? = n
     attempt.turns += 1
     if @is_down(attempt.from) { fail Obstacle.down }
     for computer in @within_reach(attempt.from).filter(other => @building_of[other] == building) {
-      if @is_running[computer] and carried is some(write) { @has_seen[computer].add(write) }
+      if @is_running[computer] and carried is some(write) {
+        @has_seen[computer].add(write)
+        if attempt.has_seen_mark { @marks[computer].add(write) }
+      }
+
       may_vote = if attempt.is_read { @may_read[computer] } else { @may_write[computer] }
       if may_vote { quorum.voters.push(computer) }
       if not attempt.is_read and @has_ghost(computer) { quorum.ghosts += 1 }
@@ -214,6 +249,7 @@ fn Model.try_write(edit self, edit attempt: Attempt, write: Write) -> WriteOutco
     return :in_doubt(obstacle)
   }
 
+  @settle(attempt.from, @writes.size - 1)
   :confirmed(quorum.voters.size, quorum.ghosts)
 }
 
@@ -233,10 +269,18 @@ pub fn Model.write(
 fn Model.try_read(edit self, edit attempt: Attempt, furnace: Str) -> Reading {
   if @is_catching_up(attempt.from) { return :refused(:catching_up) }
   quorum = @round(edit attempt, @quorums.read) catch obstacle { return :refused(obstacle) }
-  latest = @seen_by(quorum.voters).keys().filter(write => @writes[write].furnace == furnace).max()
-  needed = if latest is none { @quorums.read } else { max(@quorums.read, @quorums.write) }
+  latest = @latest_seen_by(quorum.voters, furnace)
+  attempt.has_seen_mark = latest is some(write) and @marked_by(quorum.voters).has(write)
+  needed = if latest is none or attempt.has_seen_mark {
+    @quorums.read
+  } else {
+    max(@quorums.read, @quorums.write)
+  }
+
   _ = @round(edit attempt, needed, latest) catch obstacle { return :refused(obstacle) }
-  :found(if latest is some(write) { @writes[write].text } else { "" })
+  write = latest else return :found("")
+  @settle(attempt.from, write)
+  :found(@writes[write].text)
 }
 
 pub fn Model.read(edit self, sender: Address, furnace: Str, plan: [Interruption]) -> Reading {

@@ -430,6 +430,24 @@ pub fn Network.send_round(
   tally
 }
 
+// Sends the request to every building that `origin` reaches. It takes no turn, and needs no reply.
+pub fn Network.announce(edit self, origin: Size, request: Request) {
+  claim @keeps_safe(old self) by { backing_grows(@buildings, old @buildings) }
+  claim @stores_only(old self, request)
+  claim @nobody_recovered_since(old self)
+  claim every outage: Outage { @suffers(outage) == (old self).suffers(outage) }
+
+  // Every message goes through `carry`, and starts from `origin`.
+  claim never uses Building.deliver except [Network.carry]
+  claim before Network.carry(_, from, _, _) { from == origin }
+
+  for at in 0..@buildings.size {
+    invariant each_keeps_backing(@buildings, old @buildings)
+
+    _ = @carry(origin, at, request)
+  }
+}
+
 proof fn backing_grows(now: [Building], before: [Building]) {
   require each_keeps_backing(now, before)
   claim seats_in(now) == seats_in(before)

@@ -23,6 +23,10 @@ pub fn Quorums.flaw(self, computers: Size) -> Flaw? {
   none
 }
 
+// A mark only spares a read the write quorum. Where that's no larger, as under plain majority
+// voting, no mark could change an outcome, so the simulation saves the time of making them.
+pub fn Quorums.use_marks(self) -> Bool { @write > @read }
+
 pub fn Quorums.majority(computers: Size) -> Quorums {
   // Any two majorities overlap, and no smaller number has that property.
   claim 2 * result.read > computers and 2 * (result.read - 1) <= computers

@@ -24,3 +24,20 @@ test "a merge takes the newer entry of each slot" {
   expect ours.get(ladle).text == "theirs"
   expect ours.get(:counter).version == 4
 }
+
+test "a mark spreads to the same schedule, and never to a newer one" {
+  marked = Entry { version: 1, text: "hot", is_settled: true }
+  var ours = Replica(), theirs = Replica()
+  ours.keep(kiln, Entry { version: 1, text: "hot" })
+  ours.keep(ladle, Entry { version: 2, text: "cold" })
+  theirs.keep(kiln, marked)
+  theirs.keep(ladle, marked)
+
+  ours.merge(theirs)
+  ours.keep(kiln, Entry { version: 1, text: "hot" })
+  expect ours.get(kiln) == marked
+  expect ours.get(ladle) == Entry { version: 2, text: "cold" }
+
+  ours.keep(kiln, Entry { version: 3, text: "warm" })
+  expect not ours.get(kiln).is_settled
+}

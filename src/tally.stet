@@ -2,7 +2,8 @@
 import ./node { Purpose }
 import ./replica { Entry, blank }
 
-// The votes of real copies and of ghosts, and the newest entry among those copies.
+// The votes of real copies and of ghosts, and the newest entry among those copies. That's marked as
+// settled if any of them had it marked.
 pub data Tally { copies: Size, ghosts: Size, newest: Entry }
 
 pub fn Tally.new() -> Tally { Tally { copies: 0, ghosts: 0, newest: blank() } }
@@ -10,7 +11,7 @@ pub fn Tally.new() -> Tally { Tally { copies: 0, ghosts: 0, newest: blank() } }
 pub fn Tally.add(edit self, other: Tally) {
   @copies += other.copies
   @ghosts += other.ghosts
-  if other.newest.version > @newest.version { @newest = other.newest }
+  if other.newest.outranks(@newest) { @newest = other.newest }
 }
 
 pub fn Tally.has_quorum(self, purpose: Purpose, needed: Size) -> Bool {
