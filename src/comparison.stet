@@ -49,10 +49,13 @@ fn judge_write(outcome: WriteOutcome) -> Verdict {
   Verdict { succeeded: outcome is :confirmed(_, _), lines: [line] }
 }
 
-fn judge_read(outcome: ReadOutcome) -> Verdict {
+fn judge_read(outcome: ReadOutcome, read_quorum: Size) -> Verdict {
   line = match outcome {
     :found(entry) if entry.version == 0 => "found no schedule"
     :found(entry) => "found \"{entry.text}\""
+    :refused(obstacle) if obstacle is :too_few_votes(_, needed) and needed > read_quorum => {
+      "refused: {describe_obstacle(obstacle)} to settle the schedule"
+    }
     :refused(obstacle) => "refused: {describe_obstacle(obstacle)}"
   }
 
@@ -109,7 +112,7 @@ fn perform(edit cluster: Cluster, action: Action) -> Verdict {
     }
     :read(operation) => {
       outcome = cluster.read(operation.sender, operation.furnace, edit timeline)
-      judge_read(outcome)
+      judge_read(outcome, cluster.network.quorums.read)
     }
     :strike(outages) => {
       strike_all(edit cluster, outages)
@@ -142,10 +145,9 @@ type Contest { haunted: Cluster, plain: Cluster }
 
 fn Contest.new(scenario: Scenario) -> Contest {
   sizes = scenario.computers.map(names => Size(names.size))
-  majority = Quorums.majority(sizes.sum())
   Contest {
-    haunted: Cluster(:ghosts, majority, sizes, scenario.links),
-    plain: Cluster(:majority, majority, sizes, scenario.links),
+    haunted: Cluster(:ghosts, scenario.quorums, sizes, scenario.links),
+    plain: Cluster(:majority, Quorums.majority(sizes.sum()), sizes, scenario.links),
   }
 }
 

@@ -9,6 +9,10 @@ import ./scenario
 
 // Plays a scenario of outages, reads and writes, and compares voting with ghosts to plain majority
 // voting. Reads standard input if no file is named.
+//
+// Reads and writes each need a majority, unless the scenario has a line `quorums read R write W`
+// after its last building and before its first step. That sets the side with ghosts only. With N
+// computers, R and W are from 1 to N, R + W is more than N, and W is more than half of N.
 data Options { file: cli.File? }
 
 Options is cli.Cli { file as "SCENARIO" }

@@ -8,12 +8,14 @@ const layout = "building west: a b c\nbuilding east: d e\nlink west east\n"
 
 fn with_tool(scene: fn()) { scenarios.run(main, autostart: false, scene) }
 
-// The steps begin on line 4.
-fn expect_report(steps: Str, report: Str) {
+fn expect_output(arguments: Str, input: Str, output: Str) {
   with_tool(() => {
-    expect run_command("", input: "{layout}{steps}") == CommandResult { stdout: "{report}\n" }
+    expect run_command(arguments, input: input) == CommandResult { stdout: "{output}\n" }
   })
 }
+
+// The steps begin on line 4.
+fn expect_report(steps: Str, report: Str) { expect_output("", "{layout}{steps}", report) }
 
 test "ghosts carry a write, but not a read" with scenarios {
   steps = """
@@ -175,14 +177,16 @@ fn expect_its_report(sample: Sample) {
 
 test "a drawn scenario gets the model's report and totals" (sizes: Sizes, seed: Int)
     with scenarios {
-  expect_its_report(Sample(sizes.map(seats => Size(seats)), 60, seed))
+  expect_its_report(Sample(sizes.map(seats => Size(seats)), 60, seed, each(false, true)))
 }
 
 test "a drawn scenario on a large layout gets the model's report" (seed: Int) with scenarios {
   set_time_limit(120s)
   var rng = random.new(seed)
   buildings = rng.between(5, 7)
-  expect_its_report(Sample(List.filled_by(buildings, _ => Size(rng.between(1, 12))), 25, seed))
+  expect_its_report(
+    Sample(List.filled_by(buildings, _ => Size(rng.between(1, 12))), 25, seed, each(false, true))
+  )
 }
 
 fn line_of_mistake(text: Str) -> Size? {
@@ -192,17 +196,17 @@ fn line_of_mistake(text: Str) -> Size? {
 
 // A write is left out, since its schedule is the rest of its line.
 test "a comment at the end of a line is a mistake on that line" (sizes: Sizes, seed: Int) {
-  sample = Sample(sizes.map(seats => Size(seats)), 10, seed)
+  sample = Sample(sizes.map(seats => Size(seats)), 10, seed, each(false, true))
   lines = sample.scenario.lines()
   for at, line in lines {
-    if line.is_blank() or line.contains("#") or line.contains("write") { continue }
+    if line.is_blank() or line.contains("#") or line.contains("write c") { continue }
 
     expect line_of_mistake("{lines[..at + 1].join("\n")} # see the log") == at + 1
   }
 }
 
 test "a layout with no steps gets only the totals" with scenarios {
-  expect_its_report(Sample([2, 1], 0, 1))
+  expect_its_report(Sample([2, 1], 0, 1, each(false, true)))
 }
 
 test "a schedule can't send control characters to the terminal" with scenarios {

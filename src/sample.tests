@@ -2,7 +2,7 @@
 import random
 import ./cluster { Obstacle, WriteOutcome }
 import ./links { Link }
-import ./model { Model, Reading, majorities }
+import ./model { Model, Reading, draw_quorums, majorities }
 import ./network { Address, Outage }
 import ./timeline { Interruption }
 
@@ -144,9 +144,12 @@ fn describe_write(outcome: WriteOutcome) -> Text {
   }
 }
 
-fn describe_read(reading: Reading) -> Text {
+fn describe_read(reading: Reading, model: Model) -> Text {
   match reading {
     :found(text) => if text.is_empty() { "found no schedule" } else { "found \"{text}\"" }
+    :refused(:too_few_votes(votes, needed)) if needed != model.quorums.read => {
+      "refused: {explain(:too_few_votes(votes, needed))} to settle the schedule"
+    }
     :refused(obstacle) => "refused: {explain(obstacle)}"
   }
 }
@@ -168,7 +171,7 @@ fn Sample.add_read(edit self, computer: Int, furnace: Str) -> List<Text> {
   haunted = @models[0].read(@addresses[computer], furnace, plan)
   plain = @models[1].read(@addresses[computer], furnace, plan)
   @successes.push(("reads", haunted is :found(_), plain is :found(_)))
-  [describe_read(haunted), describe_read(plain)]
+  [describe_read(haunted, @models[0]), describe_read(plain, @models[1])]
 }
 
 fn changes_between(before: Model, after: Model) -> List<Text> {
@@ -220,11 +223,17 @@ fn Sample.add_totals(edit self) {
 }
 
 // `sizes` has the number of computers in each building.
-pub fn Sample.new(sizes: [Size], steps: Size, seed: Int) -> Sample {
+pub fn Sample.new(sizes: [Size], steps: Size, seed: Int, has_quorums_line: Bool) -> Sample {
+  var rng = random.new(seed)
   majority = majorities(sizes.sum())
-  models: List<Model> = [Model(true, majority, sizes), Model(false, majority, sizes)]
-  var sample = Sample { rng: random.new(seed), models }
+  quorums = if has_quorums_line { draw_quorums(sizes.sum(), edit rng) } else { majority }
+  models: List<Model> = [Model(true, quorums, sizes), Model(false, majority, sizes)]
+  var sample = Sample { rng, models }
   sample.add_layout(sizes)
+  if has_quorums_line {
+    sample.add_line("quorums read {quorums.read} write {quorums.write}")
+  }
+
   for _ in 0..steps { sample.add_step() }
   if steps > 0 { sample.report.add("\n") }
   sample.add_totals()

@@ -2,6 +2,7 @@
 import unicode
 import ./links { Link }
 import ./network { Address, Outage, Repair }
+import ./quorums { Flaw, Quorums }
 import ./timeline { Interruption }
 
 pub data Operation { sender: Address, furnace: Text, interruptions: List<Interruption> = [] }
@@ -35,8 +36,13 @@ pub data Line { number: Size, text: Text }
 // A step has a line of its own, and then any `after` lines.
 pub data Step { lines: List<Line>, action: Action }
 
-// `computers` has the names in each building, by seat.
-pub data Scenario { computers: List<List<Text>>, links: List<Link>, steps: List<Step> }
+// `computers` has the names in each building, by seat. `quorums` are for the side with ghosts.
+pub data Scenario {
+  computers: List<List<Text>>,
+  links: List<Link>,
+  quorums: Quorums,
+  steps: List<Step>,
+}
 
 // A mistake in the scenario as a whole has no line number.
 pub data Mistake { line_number: Size?, message: Text }
@@ -50,6 +56,7 @@ type Parser {
   addresses: Map<Text, Address> = Map(),
   computers: List<List<Text>> = [],
   links: Set<Link> = Set(),
+  quorums: Quorums? = none,
   steps: List<Step> = [],
 }
 
@@ -58,6 +65,8 @@ fn split_word(text: Str) -> (Str, Str) {
   (word, rest) = unicode.split_prefix_where(unicode.trim(text), char => not char.is_space())
   (word, unicode.trim(rest))
 }
+
+fn parse_size(word: Str) -> Size? { Size.of(try word.parse_digits(10)) }
 
 fn Parser.address_of(self, name: Str) -> Address {
   @addresses.get(name) else fail Problem { message: "there's no computer named {name}" }
@@ -92,6 +101,58 @@ fn Parser.add_building(edit self, operands: Str) {
 
   @buildings[name] = building
   @computers.push(names.map(computer => "{computer}"))
+}
+
+fn count_computers(lines: [Str]) -> Size {
+  lines.sum(line => {
+    (verb, operands) = split_word(line)
+    (_, members) = operands.cut(':')
+    if verb == "building" { unicode.words(members else "").size } else { 0 }
+  })
+}
+
+fn explain(flaw: Flaw, computers: Size) -> Problem {
+  range = "a whole number from 1 to {computers}, the number of computers"
+  message = match flaw {
+    :read_out_of_range => "the read quorum has to be {range}"
+    :write_out_of_range => "the write quorum has to be {range}"
+    :read_can_miss_write => {
+      "the two quorums have to add up to more than {computers}, the number of computers"
+    }
+    :write_can_miss_write => {
+      "the write quorum has to be more than half of {computers}, the number of computers"
+    }
+  }
+
+  Problem { message }
+}
+
+// `later` has the lines after this one.
+fn Parser.choose_quorums(edit self, operands: Str, later: [Str]) {
+  if @quorums is not none { fail Problem { message: "there's already a `quorums` line" } }
+  if not @steps.is_empty() {
+    fail Problem { message: "`quorums` has to come before the first step" }
+  }
+
+  ["read", read, "write", write] =
+    unicode.words(operands) else fail expected("quorums read R write W")
+
+  // A late building is a mistake on its own line, and mustn't make these numbers look wrong.
+  computers = @addresses.size + count_computers(later)
+  if computers == 0 {
+    fail Problem { message: "`quorums` has to follow the buildings" }
+  }
+
+  quorums = Quorums {
+    read: parse_size(read) else fail explain(:read_out_of_range, computers),
+    write: parse_size(write) else fail explain(:write_out_of_range, computers),
+  }
+
+  if quorums.flaw(computers) is some(flaw) and quorums.flaw(@addresses.size) is not none {
+    fail explain(flaw, computers)
+  }
+
+  @quorums = quorums
 }
 
 fn Parser.parse_pair(self, verb: Str, operands: Str) -> Link {
@@ -139,7 +200,7 @@ fn Parser.parse_interruptions(self, operands: Str) -> List<Interruption> {
   (number, event) = split_word(operands)
   (verb, targets) = split_word(event)
   misread = Problem { message: "expected `after TURNS crash ...` or `after TURNS cut ...`" }
-  after_turns = Size.of(number.parse_digits(10) else fail misread) else fail misread
+  after_turns = parse_size(number) else fail misread
   if verb is not "crash" | "cut" { fail misread }
   :strike(outages) = @parse_action(verb, targets) else panic("a crash or a cut is an outage")
   outages.map(outage => Interruption { after_turns, outage })
@@ -156,13 +217,17 @@ fn Parser.interrupt_last_step(edit self, line: Line, interruptions: [Interruptio
   step.lines.push(line)
 }
 
-fn Parser.add_line(edit self, line: Line) {
+fn Parser.add_line(edit self, line: Line, later: [Str]) {
   (verb, operands) = split_word(line.text)
   match verb {
     "building" | "link" if not @steps.is_empty() => {
       fail Problem { message: "the layout has to come before everything else" }
     }
+    "building" if @quorums is not none => {
+      fail Problem { message: "every building has to come before the `quorums` line" }
+    }
     "building" => @add_building(operands)
+    "quorums" => @choose_quorums(operands, later)
     "link" => @links.add(@parse_pair(verb, operands))
     "after" => @interrupt_last_step(line, @parse_interruptions(operands))
     else => @steps.push(Step { lines: [line], action: @parse_action(verb, operands) })
@@ -171,10 +236,11 @@ fn Parser.add_line(edit self, line: Line) {
 
 pub fn parse(text: Str) -> Scenario {
   var parser = Parser {}
-  for index, untrimmed in text.trim_prefix("\u{feff}").lines() {
+  lines = text.trim_prefix("\u{feff}").lines()
+  for index, untrimmed in lines {
     line = Line { number: index + 1, text: unicode.trim(untrimmed) }
     if line.text.is_empty() or line.text.starts_with("#") { continue }
-    parser.add_line(line) catch problem {
+    parser.add_line(line, lines[index + 1..]) catch problem {
       fail Mistake { line_number: line.number, message: problem.message }
     }
   }
@@ -183,5 +249,6 @@ pub fn parse(text: Str) -> Scenario {
     fail Mistake { line_number: none, message: "the scenario has no buildings" }
   }
 
-  Scenario { computers: parser.computers, links: parser.links.keys(), steps: parser.steps }
+  quorums = parser.quorums else Quorums.majority(parser.addresses.size)
+  Scenario { computers: parser.computers, links: parser.links.keys(), quorums, steps: parser.steps }
 }

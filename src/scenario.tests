@@ -82,3 +82,37 @@ test "mistakes in an `after` line" {
   expect mistake_in("read a kiln\nafter {rest}")
     == "6: expected `after TURNS crash ...` or `after TURNS cut ...`"
 }
+
+test "the quorums are majorities, unless a line before or after the links chooses others" {
+  expect parse(layout).quorums == Quorums { read: 3, write: 3 }
+  chosen = parse("{layout}quorums  read 1\twrite 4\n{each("", "link west yard\n")}crash a")
+  expect chosen.quorums == Quorums { read: 1, write: 4 } and chosen.steps.size == 1
+}
+
+test "mistakes in the numbers of a `quorums` line" {
+  range = "has to be a whole number from 1 to 4, the number of computers"
+  wrong = each("0", "5", "-1", "+4", "3.0", "all", "99999999999999999999")
+  expect mistake_in("quorums read {wrong} write 4") == "5: the read quorum {range}"
+  expect mistake_in("quorums read 4 write {wrong}") == "5: the write quorum {range}"
+  expect mistake_in("quorums read 1 write 3")
+    == "5: the two quorums have to add up to more than 4, the number of computers"
+  expect mistake_in("quorums read 3 write 2")
+    == "5: the write quorum has to be more than half of 4, the number of computers"
+}
+
+test "mistakes in the form and the place of a `quorums` line" {
+  expect mistake_in("quorums {each("", "read 3", "write 3 read 3", "read 3 write 3 # both")}")
+    == "5: expected `quorums read R write W`"
+  line = "quorums read 2 write 3"
+  expect mistake_in("{line}\n{line}") == "6: there's already a `quorums` line"
+  expect mistake_in("crash a\n{line}") == "6: `quorums` has to come before the first step"
+  expect parse(line) fails Mistake { line_number: 1, .. }
+}
+
+test "a building after the `quorums` line is the mistake, unless the numbers are wrong anyway" {
+  expect mistake_in("quorums {each("read 2 write 3", "read 1 write 5")}\nbuilding shed: e")
+    == "6: every building has to come before the `quorums` line"
+  expect parse("quorums read 1 write 4\n{layout}") fails Mistake { line_number: 2, .. }
+  expect mistake_in("quorums read 1 write 6\nbuilding shed: e")
+    == "5: the write quorum has to be a whole number from 1 to 5, the number of computers"
+}
