@@ -169,6 +169,202 @@ test "an outage strikes both ways, even where its operation was refused first" w
     """)
 }
 
+test "a large write quorum pays for reads that plain majority refuses" with scenarios {
+  input = """
+    building melt: m1 m2
+    building office: o1 o2
+    link melt office
+    quorums read 1 write 4
+    crash m2
+    write o1 kiln 1450 C
+    cut melt office
+    read m1 kiln
+    read o2 ladle
+    write m1 kiln 1480 C
+    restart m2
+    crash m1
+    read m2 kiln
+    """
+  expect_output("", input, """
+    5: crash m2
+        with ghosts     m2: dead, ghost on m1
+        plain majority  m2: dead
+    6: write o1 kiln 1450 C
+        with ghosts     confirmed by 3 copies and 1 ghost
+        plain majority  confirmed by 3 copies
+    7: cut melt office
+    8: read m1 kiln
+        with ghosts     found "1450 C"
+        plain majority  refused: 1 vote, 3 needed
+    9: read o2 ladle
+        with ghosts     found no schedule
+        plain majority  refused: 2 votes, 3 needed
+    10: write m1 kiln 1480 C
+        with ghosts     refused: 2 votes, 4 needed
+        plain majority  refused: 1 vote, 3 needed
+    11: restart m2
+        with ghosts     m2: caught up
+        plain majority  m2: voting on writes, not caught up
+    12: crash m1
+        with ghosts     m1: dead, ghost on m2
+        plain majority  m1: dead
+    13: read m2 kiln
+        with ghosts     found "1450 C"
+        plain majority  refused: that computer hasn't caught up
+
+    succeeded  both ways  only with ghosts  only by majority  neither
+    writes             1                 0                 0        1
+    reads              0                 3                 0        0
+    """)
+}
+
+test "a schedule in doubt needs a write quorum, until a read has settled it" with scenarios {
+  input = """
+    building melt: m1 m2
+    building office: o1 o2
+    link melt office
+    quorums read 1 write 4
+    write m1 kiln 1450 C
+    write m1 kiln 1480 C
+    after 5 cut melt office
+    read m2 kiln
+    read o1 kiln
+    crash o2
+    mend melt office
+    read o1 kiln
+    restart o2
+    read o2 kiln
+    cut melt office
+    read m1 kiln
+    """
+  expect_output("", input, """
+    5: write m1 kiln 1450 C
+        both            confirmed by 4 copies
+    6: write m1 kiln 1480 C
+    7: after 5 cut melt office
+        with ghosts     in doubt: 2 votes, 4 needed
+        plain majority  in doubt: 2 votes, 3 needed
+    8: read m2 kiln
+        with ghosts     refused: 2 votes, 4 needed to settle the schedule
+        plain majority  refused: 2 votes, 3 needed
+    9: read o1 kiln
+        with ghosts     found "1450 C"
+        plain majority  refused: 2 votes, 3 needed
+    10: crash o2
+        with ghosts     o2: dead, ghost on o1
+        plain majority  o2: dead
+    11: mend melt office
+    12: read o1 kiln
+        with ghosts     refused: 3 votes, 4 needed to settle the schedule
+        plain majority  found "1480 C"
+    13: restart o2
+        both            o2: caught up
+    14: read o2 kiln
+        both            found "1480 C"
+    15: cut melt office
+    16: read m1 kiln
+        with ghosts     found "1480 C"
+        plain majority  refused: 2 votes, 3 needed
+
+    succeeded  both ways  only with ghosts  only by majority  neither
+    writes             1                 0                 0        1
+    reads              1                 2                 1        1
+    """)
+}
+
+test "a mark misses a computer behind a cut link, and is copied by one that catches up"
+    with scenarios {
+  input = """
+    building melt: m1 m2
+    building office: o1 o2
+    link melt office
+    quorums read 2 write 3
+    write o1 kiln 1450 C
+    after 5 cut melt office
+    read m1 kiln
+    read o1 kiln
+    crash o2
+    read o1 kiln
+    mend melt office
+    restart m2
+    cut melt office
+    read m1 kiln
+    """
+  expect_output("", input, """
+    5: write o1 kiln 1450 C
+    6: after 5 cut melt office
+        both            confirmed by 4 copies
+    7: read m1 kiln
+        with ghosts     refused: 2 votes, 3 needed to settle the schedule
+        plain majority  refused: 2 votes, 3 needed
+    8: read o1 kiln
+        with ghosts     found "1450 C"
+        plain majority  refused: 2 votes, 3 needed
+    9: crash o2
+        with ghosts     o2: dead, ghost on o1
+        plain majority  o2: dead
+    10: read o1 kiln
+        with ghosts     refused: 1 vote, 2 needed
+        plain majority  refused: 1 vote, 3 needed
+    11: mend melt office
+    12: restart m2
+    13: cut melt office
+    14: read m1 kiln
+        with ghosts     found "1450 C"
+        plain majority  refused: 2 votes, 3 needed
+
+    succeeded  both ways  only with ghosts  only by majority  neither
+    writes             1                 0                 0        0
+    reads              0                 2                 0        2
+    """)
+}
+
+test "a read quorum may be larger than the write quorum, and then catching up needs it too"
+    with scenarios {
+  input = """
+    building melt: m1 m2 m3
+    quorums read 3 write 2
+    crash m2 m3
+    write m1 kiln 1450 C
+    restart m2
+    read m1 kiln
+    restart m3
+    read m2 kiln
+    """
+  expect_output("", input, """
+    3: crash m2 m3
+        with ghosts     m2 m3: dead, ghost on m1
+        plain majority  m2 m3: dead
+    4: write m1 kiln 1450 C
+        with ghosts     confirmed by 1 copy and 2 ghosts
+        plain majority  refused: 1 vote, 2 needed
+    5: restart m2
+        with ghosts     m2: voting on writes, not caught up
+        plain majority  m2: caught up
+    6: read m1 kiln
+        with ghosts     refused: 1 vote, 3 needed
+        plain majority  found no schedule
+    7: restart m3
+        with ghosts     m2 m3: caught up
+        plain majority  m3: caught up
+    8: read m2 kiln
+        with ghosts     found "1450 C"
+        plain majority  found no schedule
+
+    succeeded  both ways  only with ghosts  only by majority  neither
+    writes             0                 1                 0        0
+    reads              1                 0                 1        0
+    """)
+}
+
+test "quorums that let a read miss a write print no report" with scenarios {
+  message = "line 4: the two quorums have to add up to more than 5, the number of computers"
+  with_tool(() => {
+    expect run_command("", input: "{layout}quorums read 2 write 3\nread a kiln")
+      == CommandResult { exit_code: 1, stderr: "ghosts: {message}\n" }
+  })
+}
+
 fn expect_its_report(sample: Sample) {
   with_tool(() => {
     expect run_command("", input: sample.scenario) == CommandResult { stdout: sample.report }
