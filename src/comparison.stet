@@ -1,10 +1,10 @@
-// Plays one scenario under both ways of voting, and says how each fared.
+// Plays one scenario under several ways of voting, and says how each fared.
 import printf
 import unicode
 import ./cluster { Cluster, Obstacle, ReadOutcome, WriteOutcome }
 import ./network { Address, Outage, Repair }
 import ./node { Scheme }
-import ./quorums { Quorums }
+import ./quorums { Quorums, trade_offs }
 import ./scenario { Action, Operation, Scenario, Step }
 import ./standing { describe_changes, standings_of }
 import ./timeline { Timeline }
@@ -144,7 +144,7 @@ type Contest { haunted: Cluster, plain: Cluster }
   }
 
 fn Contest.new(scenario: Scenario) -> Contest {
-  sizes = scenario.computers.map(names => Size(names.size))
+  sizes = scenario.sizes()
   Contest {
     haunted: Cluster(:ghosts, scenario.quorums, sizes, scenario.links),
     plain: Cluster(:majority, Quorums.majority(sizes.sum()), sizes, scenario.links),
@@ -195,4 +195,43 @@ pub fn compare<E>(scenario: Scenario, print: fn(Str) fails E) {
 
   if not scenario.steps.is_empty() { print("\n") }
   print(summarize(writes, reads))
+}
+
+// A row of a sweep.
+data Counts { writes: Size = 0, reads: Size = 0 }
+
+fn Counts.add(edit self, action: Action) {
+  match action {
+    :write(_, _) => @writes += 1
+    :read(_) => @reads += 1
+    :strike(_) | :repair(_) => {}
+  }
+}
+
+fn Counts.row(self, label: Str) -> List<Text> { [label, "{@writes}", "{@reads}"] }
+
+fn count_successes(scenario: Scenario, scheme: Scheme, quorums: Quorums) -> Counts {
+  var cluster = Cluster(scheme, quorums, scenario.sizes(), scenario.links), counts = Counts {}
+  for step in scenario.steps {
+    if perform(edit cluster, step.action).succeeded { counts.add(step.action) }
+  }
+
+  counts
+}
+
+// Plays the scenario under plain majority voting, and with ghosts for each choice of quorums, and
+// returns a table of the successes. The scenario's own quorums play no part.
+pub fn sweep(scenario: Scenario) -> Text {
+  computers = scenario.sizes().sum()
+  plain = count_successes(scenario, :majority, Quorums.majority(computers))
+  var rows: List<List<Text>> = [["succeeded", "writes", "reads"], plain.row(Scheme.majority.title)]
+  for quorums in trade_offs(computers) {
+    haunted = count_successes(scenario, :ghosts, quorums)
+    rows.push(haunted.row("ghosts, read {quorums.read} write {quorums.write}"))
+  }
+
+  var asked = Counts {}
+  for step in scenario.steps { asked.add(step.action) }
+  rows.push(asked.row("out of"))
+  unicode.format_table(rows, [:left, :right, :right])
 }

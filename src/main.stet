@@ -1,4 +1,4 @@
-// ghosts [SCENARIO]
+// ghosts [--sweep] [SCENARIO]
 //
 // Exits with 1 for a mistake in the scenario, 2 if it can't be read, and 3 if output was lost.
 import cli
@@ -13,7 +13,10 @@ import ./scenario
 // Reads and writes each need a majority, unless the scenario has a line `quorums read R write W`
 // after its last building and before its first step. That sets the side with ghosts only. With N
 // computers, R and W are from 1 to N, R + W is more than N, and W is more than half of N.
-data Options { file: cli.File? }
+data Options {
+  file: cli.File?,
+  sweep: Bool,  // print only how many writes and reads succeed with each choice of quorums
+}
 
 Options is cli.Cli { file as "SCENARIO" }
 
@@ -33,7 +36,13 @@ fn main() -> u8 {
     return report_error(1, "{place}{mistake.message}")
   }
 
-  io.with_stdout(add => comparison.compare(parsed, piece => add(piece))) catch e {
+  io.with_stdout(add => {
+    if options.sweep {
+      add(comparison.sweep(parsed))
+    } else {
+      comparison.compare(parsed, piece => add(piece))
+    }
+  }) catch e {
     return report_error(3, "the output is incomplete: {e}")
   }
 

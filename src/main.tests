@@ -385,6 +385,118 @@ test "a drawn scenario on a large layout gets the model's report" (seed: Int) wi
   )
 }
 
+test "a sweep counts the successes of each choice of quorums" with scenarios {
+  input = """
+    building melt: m1 m2 m3
+    write m1 kiln 1450 C
+    read m2 kiln
+    crash m2 m3
+    read m1 kiln
+    write m1 kiln 1480 C
+    read m1 kiln
+    """
+  expect_output("--sweep", input, """
+    succeeded               writes  reads
+    plain majority               1      1
+    ghosts, read 1 write 3       2      3
+    ghosts, read 2 write 2       2      1
+    out of                       2      3
+    """)
+}
+
+test "a sweep of a file ignores its quorums" with scenarios {
+  plant = """
+    building melt: m1 m2 m3
+    building casting: c1 c2
+    building office: o1
+    quorums read 6 write 6
+    link melt casting
+    link casting office
+    write o1 kiln 1450 C
+    cut casting office
+    write m1 kiln 1480 C
+    read o1 kiln
+    crash m3
+    read c1 kiln
+    cut melt casting
+    write m1 kiln 1500 C
+    read c2 kiln
+    mend melt casting
+    crash c2
+    read m2 kiln
+    write c1 kiln 1520 C
+    """
+  successes = """
+    succeeded               writes  reads
+    plain majority               2      1
+    ghosts, read 1 write 6       1      4
+    ghosts, read 2 write 5       3      3
+    ghosts, read 3 write 4       3      2
+    out of                       4      4
+    """
+  with_tool(() => {
+    write_file("plant.txt", plant)
+    expect run_command("--sweep plant.txt") == CommandResult { stdout: "{successes}\n" }
+  })
+}
+
+test "a sweep with no steps is all zeros" with scenarios {
+  expect_output(
+    "--sweep",
+    "building shed: a",
+    """
+      succeeded               writes  reads
+      plain majority               0      0
+      ghosts, read 1 write 1       0      0
+      out of                       0      0
+      """,
+  )
+}
+
+test "a sweep checks the quorums, and fails as an ordinary run does" with scenarios {
+  input = "building melt: m1 m2\nbuilding office: o1 o2\nlink melt office\nquorums read 3 write 2"
+  message = "line 4: the write quorum has to be more than half of 4, the number of computers"
+  with_tool(() => {
+    expect run_command("--sweep", input: "{input}\nread m1 kiln")
+      == CommandResult { exit_code: 1, stderr: "ghosts: {message}\n" }
+    expect run_command("--sweep x") == run_command("x")
+  })
+}
+
+// The numbers on each line of the table that ends the output, without the line's label.
+fn last_numbers(output: Str, lines: Size, columns: Size) -> List<List<Int>> {
+  output.lines().last_items(lines).map(line => {
+    line.words().list().last_items(columns).map(word => word.to_int() else panic("not a number"))
+  })
+}
+
+// The writes and the reads that an ordinary run has in some of the columns of its totals.
+fn add_up_totals(input: Str, columns: [Int]) -> List<Int> {
+  totals = last_numbers(run_command("", input: input).stdout, 2, 4)
+  totals.map(row => columns.sum(column => row[column]))
+}
+
+test "each row of a sweep has the successes of an ordinary run" (sizes: Sizes, seed: Int)
+    with scenarios {
+  set_time_limit(120s)
+  computers = sizes.sum()
+  input = Sample(sizes.map(seats => Size(seats)), 40, seed, true).scenario
+  own_line = input.lines().first_where(line => line.contains("quorums")) else panic("no quorums")
+  with_tool(() => {
+    var rows: List<List<Int>> = [add_up_totals(input, [0, 2])]
+    for read in 1..=computers {
+      write = computers - read + 1
+      if 2 * write <= computers { break }
+      rows.push(add_up_totals(input.replace(own_line, "quorums read {read} write {write}"), [0, 1]))
+    }
+
+    rows.push(add_up_totals(input, [0, 1, 2, 3]))
+    swept = run_command("--sweep", input: input).stdout
+    expect swept.lines().size == rows.size + 1
+    expect last_numbers(swept, rows.size, 2) == rows
+  })
+}
+
 fn line_of_mistake(text: Str) -> Size? {
   _ = scenario.parse(text) catch mistake { return mistake.line_number }
   none

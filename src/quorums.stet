@@ -35,6 +35,23 @@ pub fn Quorums.majority(computers: Size) -> Quorums {
   Quorums { read: computers / 2 + 1, write: computers / 2 + 1 }
 }
 
+// Each read quorum from 1 upward, with the smallest write quorum that it can't miss, for as long as
+// that pair is allowed.
+pub fn trade_offs(computers: Size) -> List<Quorums> {
+  claim every at, quorums in result {
+    quorums.read == at + 1 and quorums.read + quorums.write == computers + 1
+  }
+
+  claim every quorums in result { quorums.suit(computers) }
+  claim every quorums: Quorums {
+    if quorums.suit(computers) and quorums.read + quorums.write == computers + 1 {
+      quorums.read <= result.size
+    }
+  }
+
+  List.filled_by(computers.ceil_div(2), at => Quorums { read: at + 1, write: computers - at })
+}
+
 expect Quorums.majority(each(4, 5)) == Quorums { read: 3, write: 3 }
 expect Quorums { read: 1, write: 1 }.flaw(1) is none
 expect Quorums { read: each(1..=4), write: 4 }.flaw(4) is none
@@ -42,3 +59,5 @@ expect Quorums { read: each(0, 5), write: 4 }.flaw(4) == :read_out_of_range
 expect Quorums { read: 4, write: each(0, 5) }.flaw(4) == :write_out_of_range
 expect Quorums { read: 2, write: 3 }.flaw(5) == :read_can_miss_write
 expect Quorums { read: 3, write: 2 }.flaw(4) == :write_can_miss_write
+expect trade_offs(1) == [Quorums { read: 1, write: 1 }]
+expect trade_offs(4) == [Quorums { read: 1, write: 4 }, Quorums { read: 2, write: 3 }]

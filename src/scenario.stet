@@ -44,6 +44,9 @@ pub data Scenario {
   steps: List<Step>,
 }
 
+// The number of computers in each building.
+pub fn Scenario.sizes(self) -> List<Size> { @computers.map(names => Size(names.size)) }
+
 // A mistake in the scenario as a whole has no line number.
 pub data Mistake { line_number: Size?, message: Text }
 

@@ -31,6 +31,10 @@ mv out from_file
 expect_exit 0 "$PROGRAM" < scenario
 diff from_file out
 
+expect_exit 0 "$PROGRAM" --sweep scenario
+expect_text out 'ghosts, read 1 write 3       1      0'
+expect_exit 3 sh -c '"$PROGRAM" --sweep scenario > /dev/full'
+
 echo 'crash z' >> scenario
 expect_exit 1 "$PROGRAM" scenario
 expect_text err "line 4: there's no computer named z"
@@ -40,6 +44,8 @@ expect_text err 'no such file or folder'
 
 expect_exit 0 "$PROGRAM" --help
 expect_text out usage
+expect_text out --sweep
+expect_text out 'quorums read R write W'
 
 expect_exit 0 "$PROGRAM" "$(dirname "$0")/../examples/foundry.txt"
 expect_text out 'writes             1                 1                 0        1'
