@@ -95,6 +95,13 @@ pub spec fn Building.stores(self, slot: Slot, entry: Entry) -> Bool {
   is_on_disk(@nodes, slot, entry)
 }
 
+// Whether every running computer holds this entry, or a better one.
+pub spec fn Building.has_heard(self, slot: Slot, entry: Entry) -> Bool {
+  every node in @nodes {
+    node.state is :dead or not entry.outranks(node.replica.get(slot))
+  }
+}
+
 pub spec fn Building.keeps_backing_of(self, before: Building) -> Bool {
   @nodes.size == before.nodes.size
     and every slot: Slot, version: Size { @backing(slot, version) >= before.backing(slot, version) }
@@ -254,6 +261,7 @@ pub fn Building.deliver(edit self, request: Request) -> Tally {
   }
 
   claim if request.entry is some(entry) { @backing(request.slot, entry.version) >= votes }
+  claim if request.entry is some(entry) { @has_heard(request.slot, entry) }
   claim @keeps_backing_of(old self)
   claim every slot: Slot, entry: Entry {
     not @stores(slot, entry) or (old self).stores(slot, entry) or request.carries(slot, entry)

@@ -1,7 +1,7 @@
 // Reads and writes, as the computer that's asked carries them out.
 import ./building { has_version }
 import ./links { Link }
-import ./network { Address, Network, Outage, Repair, ready_in, safe_is_stored }
+import ./network { Address, Network, Outage, Repair, blank_is_safe, ready_in, safe_is_stored }
 import ./node { Purpose, Request, Scheme }
 import ./quorums { Quorums }
 import ./replica { Entry, Slot }
@@ -170,7 +170,9 @@ fn reserve_version(edit network: Network, sender: Address, edit timeline: Timeli
   }
 
   claim every slot: Slot, entry: Entry {
-    slot is :counter or not network.stores(slot, entry) or (old network).stores(slot, entry)
+    (slot is :counter and not entry.is_settled)
+      or not network.stores(slot, entry)
+      or (old network).stores(slot, entry)
   }
 
   needed = network.quorums.write
@@ -181,12 +183,34 @@ fn reserve_version(edit network: Network, sender: Address, edit timeline: Timeli
   version
 }
 
-// Has every running computer within the sender's reach mark what `store` has just stored there. One
-// that holds a newer schedule keeps that, and marks nothing.
-fn mark_settled(edit network: Network, sender: Address, store: Request) {
-  if network.quorums.use_marks() and store.entry is some(entry) and entry.version > 0 {
+// Whether each running computer within the sender's reach has the entry with its mark, or a newer
+// one.
+spec fn is_marked_around(network: Network, sender: Address, slot: Slot, entry: Entry) -> Bool {
+  if network.quorums.write > network.quorums.read {
+    network.has_heard_around(sender.building, slot, entry.marked())
+  } else {
+    true
+  }
+}
+
+// Every running computer within the sender's reach has just been sent the entry. One that holds a
+// newer schedule keeps that, and marks nothing.
+fn mark_settled(
+  edit network: Network,
+  sender: Address,
+  purpose: Purpose,
+  slot: Slot,
+  entry: Entry,
+) {
+  claim is_marked_around(network, sender, slot, entry)
+  claim network.keeps_safe(old network) and network.nobody_recovered_since(old network)
+  claim every outage: Outage { network.suffers(outage) == (old network).suffers(outage) }
+  claim network.stores_only(old network, Request { purpose, slot, entry: entry.marked() })
+
+  if network.quorums.use_marks() and entry.version > 0 {
     network.announce(sender.building, Request {
-      ..store,
+      purpose,
+      slot,
       entry: Entry { ..entry, is_settled: true },
     })
   }
@@ -213,7 +237,9 @@ pub fn Cluster.write(
   claim if result is :confirmed(_, _) {
     @sent.last() is some(written)
       and @settled.has(written)
-      and @network.stores(written.slot, written.entry)
+      and (@network.stores(written.slot, written.entry)
+        or @network.stores(written.slot, written.entry.marked()))
+      and is_marked_around(@network, sender, written.slot, written.entry)
   }
 
   // A write fails only if its computer is dead, or the votes within its reach aren't a write
@@ -236,13 +262,15 @@ pub fn Cluster.write(
     return :in_doubt(obstacle)
   }
 
+  @settled = proof_only(@settled + [written])
+  mark_settled(edit @network, sender, :writing, store.slot, Entry { version, text })
   proof safe_is_stored(@network, written.slot, version)
   prove every entry: Entry {
-    not @network.stores(written.slot, entry) or entry.version < version or entry == written.entry
+    not @network.stores(written.slot, entry)
+      or entry.version < version
+      or entry.unmarked() == written.entry
   }
 
-  @settled = proof_only(@settled + [written])
-  mark_settled(edit @network, sender, store)
   :confirmed(tally.copies, tally.ghosts)
 }
 
@@ -260,7 +288,7 @@ fn read_slot(edit network: Network, sender: Address, slot: Slot, edit timeline: 
     }
   }
 
-  claim if succeeds { network.is_safe(slot, result.version) }
+  claim if succeeds and not result.is_settled { network.is_safe(slot, result.version) }
   claim if succeeds { ready_in(old network.buildings) >= network.quorums.read }
   claim if succeeds { result.version == 0 or (old network).stores(slot, result) }
   claim network.keeps_safe(old network) and network.stores_nothing_new(old network)
@@ -277,6 +305,7 @@ fn read_slot(edit network: Network, sender: Address, slot: Slot, edit timeline: 
   entry = gather_quorum(edit network, sender, lookup, quorums.read, edit timeline).newest
   needed = votes_to_show(entry, quorums)
   _ = gather_quorum(edit network, sender, Request { ..lookup, entry }, needed, edit timeline)
+  proof blank_is_safe(network, slot)
   entry
 }
 
@@ -313,6 +342,10 @@ pub fn Cluster.read(
     @settled.has(found) and (entry.version == 0 or @sent.has(found))
   }
 
+  claim if result is :found(entry) {
+    is_marked_around(@network, sender, :schedule(furnace), entry)
+  }
+
   claim if result is :refused(obstacle) { obstacle.is_real(@network, sender, :reading) }
 
   if @network.node_at(sender).is_recovering() { return :refused(:catching_up) }
@@ -321,11 +354,7 @@ pub fn Cluster.read(
   }
 
   @settled = proof_only(@settled + [Written { slot: :schedule(furnace), entry: entry.unmarked() }])
-  mark_settled(edit @network, sender, Request {
-    purpose: :reading,
-    slot: :schedule(furnace),
-    entry,
-  })
+  mark_settled(edit @network, sender, :reading, :schedule(furnace), entry)
 
   :found(entry)
 }

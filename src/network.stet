@@ -63,6 +63,13 @@ pub spec fn Network.stores(self, slot: Slot, entry: Entry) -> Bool {
   any building in @buildings { building.stores(slot, entry) }
 }
 
+// Whether every running computer that `origin` reaches holds this entry, or a better one.
+pub spec fn Network.has_heard_around(self, origin: Int, slot: Slot, entry: Entry) -> Bool {
+  every at, building in @buildings {
+    not @links.has_route(origin, at) or building.has_heard(slot, entry)
+  }
+}
+
 // Whether a building that `origin` has a route to holds this entry.
 spec fn is_within_reach(
   buildings: [Building],
@@ -432,6 +439,7 @@ pub fn Network.send_round(
 
 // Sends the request to every building that `origin` reaches. It takes no turn, and needs no reply.
 pub fn Network.announce(edit self, origin: Size, request: Request) {
+  claim if request.entry is some(entry) { @has_heard_around(origin, request.slot, entry) }
   claim @keeps_safe(old self) by { backing_grows(@buildings, old @buildings) }
   claim @stores_only(old self, request)
   claim @nobody_recovered_since(old self)
@@ -443,6 +451,12 @@ pub fn Network.announce(edit self, origin: Size, request: Request) {
 
   for at in 0..@buildings.size {
     invariant each_keeps_backing(@buildings, old @buildings)
+
+    invariant if request.entry is some(entry) {
+      every done in 0..at {
+        not @links.has_route(origin, done) or @buildings[done].has_heard(request.slot, entry)
+      }
+    }
 
     _ = @carry(origin, at, request)
   }
@@ -469,4 +483,11 @@ pub proof fn safe_is_stored(network: Network, slot: Slot, version: Size) {
   claim any building in network.buildings, node in building.nodes {
     has_version(node, slot, version) and network.stores(slot, node.replica.get(slot))
   }
+}
+
+// Nothing is older than no schedule, so a read that finds none has nothing to settle.
+pub proof fn blank_is_safe(network: Network, slot: Slot) {
+  claim network.is_safe(slot, 0)
+
+  prove every building in network.buildings { building.backing(slot, 0) == building.nodes.size }
 }

@@ -13,6 +13,8 @@ pub fn Entry.outranks(self, other: Entry) -> Bool {
   @version > other.version or (@version == other.version and @is_settled and not other.is_settled)
 }
 
+pub spec fn Entry.marked(self) -> Entry { Entry { ..self, is_settled: @version > 0 } }
+
 pub spec fn Entry.unmarked(self) -> Entry { Entry { version: @version, text: @text } }
 
 // What a slot holds before anything is written to it.
