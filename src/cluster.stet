@@ -72,6 +72,7 @@ pub type Cluster {
 
   claim every method { @network.quorums == old @network.quorums }
   claim every method { (old @settled).is_prefix_of(@settled) }
+  claim every method except [write, read] { @settled == old @settled }
   claim every method except [write] { @sent == old @sent }
   claim every method except [repair] { @network.nobody_recovered_since(old @network) }
 
@@ -128,6 +129,7 @@ fn gather_quorum(
     obstacle is not :catching_up and obstacle.is_real(network, sender, request.purpose)
   }
 
+  claim if fails Obstacle(:too_few_votes(_, shown)) { shown == needed }
   claim if succeeds { network.node_at(sender).state is not :dead }
   claim if succeeds and request.purpose is :reading { ready_in(old network.buildings) >= needed }
 
@@ -183,14 +185,10 @@ fn reserve_version(edit network: Network, sender: Address, edit timeline: Timeli
   version
 }
 
-// Whether each running computer within the sender's reach has the entry with its mark, or a newer
-// one.
+// Wherever marks matter, each running computer within reach has the entry marked, or a newer one.
 spec fn is_marked_around(network: Network, sender: Address, slot: Slot, entry: Entry) -> Bool {
-  if network.quorums.write > network.quorums.read {
-    network.has_heard_around(sender.building, slot, entry.marked())
-  } else {
-    true
-  }
+  network.quorums.write <= network.quorums.read
+    or network.has_heard_around(sender.building, slot, entry.marked())
 }
 
 // Every running computer within the sender's reach has just been sent the entry. One that holds a
@@ -242,8 +240,14 @@ pub fn Cluster.write(
       and is_marked_around(@network, sender, written.slot, written.entry)
   }
 
-  // A write fails only if its computer is dead, or the votes within its reach aren't a write
-  // quorum.
+  // Only a write that's confirmed lets its schedule be marked.
+  claim if result is :confirmed(_, _) {
+    @sent.last() is some(written) and @settled == old @settled + [written]
+  } else {
+    @settled == old @settled
+  }
+
+  // A write fails only if its computer is dead, or has too few votes within its reach.
   claim if result is :refused(obstacle) | :in_doubt(obstacle) {
     obstacle is not :catching_up and obstacle.is_real(@network, sender, :writing)
   }
@@ -281,6 +285,10 @@ fn votes_to_show(newest: Entry, quorums: Quorums) -> Size {
   max(quorums.read, quorums.write)
 }
 
+spec fn holds_unmarked(network: Network, slot: Slot) -> Bool {
+  any entry: Entry { network.stores(slot, entry) and not entry.is_settled }
+}
+
 fn read_slot(edit network: Network, sender: Address, slot: Slot, edit timeline: Timeline) -> Entry {
   claim if succeeds {
     every version: Size {
@@ -298,13 +306,17 @@ fn read_slot(edit network: Network, sender: Address, slot: Slot, edit timeline: 
     obstacle is not :catching_up and obstacle.is_real(network, sender, :reading)
   }
 
+  claim if fails Obstacle(:too_few_votes(_, needed)) and needed > network.quorums.read {
+    holds_unmarked(old network, slot)
+  }
+
   claim if succeeds { network.node_at(sender).state is not :dead }
 
   lookup = Request { purpose: :reading, slot }
   quorums = network.quorums
   entry = gather_quorum(edit network, sender, lookup, quorums.read, edit timeline).newest
-  needed = votes_to_show(entry, quorums)
-  _ = gather_quorum(edit network, sender, Request { ..lookup, entry }, needed, edit timeline)
+  to_show = votes_to_show(entry, quorums)
+  _ = gather_quorum(edit network, sender, Request { ..lookup, entry }, to_show, edit timeline)
   proof blank_is_safe(network, slot)
   entry
 }
@@ -339,7 +351,9 @@ pub fn Cluster.read(
 
   claim if result is :found(entry) {
     spec found = Written { slot: :schedule(furnace), entry: entry.unmarked() }
-    @settled.has(found) and (entry.version == 0 or @sent.has(found))
+    @settled == old @settled + [found] and (entry.version == 0 or @sent.has(found))
+  } else {
+    @settled == old @settled
   }
 
   claim if result is :found(entry) {
@@ -348,6 +362,11 @@ pub fn Cluster.read(
 
   claim if result is :refused(obstacle) { obstacle.is_real(@network, sender, :reading) }
 
+  // It needs more than a read quorum only if some copy has a schedule without a mark.
+  claim if result is :refused(:too_few_votes(_, needed)) and needed > @network.quorums.read {
+    holds_unmarked(old @network, :schedule(furnace))
+  }
+
   if @network.node_at(sender).is_recovering() { return :refused(:catching_up) }
   entry = read_slot(edit @network, sender, :schedule(furnace), edit timeline) catch obstacle {
     return :refused(obstacle)
@@ -355,6 +374,5 @@ pub fn Cluster.read(
 
   @settled = proof_only(@settled + [Written { slot: :schedule(furnace), entry: entry.unmarked() }])
   mark_settled(edit @network, sender, :reading, :schedule(furnace), entry)
-
   :found(entry)
 }

@@ -89,6 +89,7 @@ spec fn asks_for(operation: Operation, sender: Address, furnace: Str, timeline: 
 }
 
 fn perform(edit cluster: Cluster, action: Action) -> Verdict {
+  claim cluster.network.quorums == old cluster.network.quorums
   claim every outage: Outage {
     cluster.network.suffers(outage) == action.leaves(outage, (old cluster.network).suffers(outage))
   }
@@ -144,6 +145,10 @@ type Contest { haunted: Cluster, plain: Cluster }
   }
 
 fn Contest.new(scenario: Scenario) -> Contest {
+  // The scenario's quorums are for ghosts only. Plain voting keeps its majorities.
+  claim result.haunted.network.quorums == scenario.quorums
+  claim result.plain.network.quorums == Quorums.majority(result.plain.network.computers)
+
   sizes = scenario.sizes()
   Contest {
     haunted: Cluster(:ghosts, scenario.quorums, sizes, scenario.links),
