@@ -25,3 +25,15 @@ test "$(grep -c 'with ghosts     found "plan [0-9]*\.99"' out)" = 50
 grep -q 'with ghosts     found "plan 49.99"' out
 grep -q '^writes  *0  *5000  *0  *0$' out
 grep -q '^reads  *50  *0  *0  *0$' out
+
+# With the largest write quorum, each of those writes needs every ghost, and marks 100 copies.
+awk '{ print } NR == 30 { print "quorums read 1 write 300" }' scenario > chosen
+"$PROGRAM" chosen > out
+grep -q '^writes  *0  *5000  *0  *0$' out
+grep -q '^reads  *50  *0  *0  *0$' out
+
+# A sweep plays the scenario 151 times, so it gets only the layout and the first two passes.
+head -n 266 scenario | "$PROGRAM" --sweep > out
+test "$(grep -c '^ghosts, read [0-9]* write [0-9]*  *200  *2$' out)" = 150
+grep -q '^plain majority  *0  *2$' out
+grep -q '^out of  *200  *2$' out
