@@ -55,6 +55,7 @@ share a line with anything else, and a computer's name can't begin with `#`.
 |-|-|
 | `building NAME: COMPUTER...` | A building, and its computers. Each has a copy and one vote. |
 | `link BUILDING BUILDING` | A two-way link. Traffic can take several links in a row. |
+| `quorums read R write W` | Chooses the quorums for the side with ghosts. See below. |
 | `write COMPUTER FURNACE SCHEDULE` | Asks that computer to replace a schedule with the rest of the line. |
 | `read COMPUTER FURNACE` | Asks that computer for a schedule. |
 | `crash COMPUTER...`, `restart COMPUTER...` | Stops or starts computers. Their disks survive. |
@@ -62,26 +63,69 @@ share a line with anything else, and a computer's name can't begin with `#`.
 | `after TURNS crash ...`, `after TURNS cut ...` | Interrupts the read or write above it. |
 
 A write takes three rounds: it finds the last version, reserves the next, and stores the schedule. A
-read takes two: it finds the newest schedule, and stores it on a majority. Each round has one *turn*
+read takes two: it finds the newest schedule, and stores it on a quorum. Each round has one *turn*
 for each building, in the layout's order. So with two buildings, `after 5 crash m1` strikes when only
 the first has stored the schedule. A write that fails in its last round is *in doubt*: a later read
 may or may not find it.
 
+## Choosing the quorums
+
+Ghosts can fill a large write quorum, which pays for a small read quorum. A scenario may have one
+line `quorums read R write W`, after its last building and before its first step. With N computers,
+R and W are whole numbers from 1 to N, R + W has to exceed N, and W has to exceed half of N. Without
+the line both are a majority, as they always are under plain majority voting.
+
+`--sweep` shows what each choice buys:
+
+    tmp/main --sweep <<'END'
+    building melt: m1 m2 m3
+    write m1 kiln 1450 C
+    read m2 kiln
+    crash m2 m3
+    read m1 kiln
+    write m1 kiln 1480 C
+    read m1 kiln
+    END
+
+That prints only how many writes and reads succeeded:
+
+    succeeded               writes  reads
+    plain majority               1      1
+    ghosts, read 1 write 3       2      3
+    ghosts, read 2 write 2       2      1
+    out of                       2      3
+
+There's a row for each R from 1 upward, with W = N − R + 1, for as long as that pair is allowed. So
+if N is even, no row has ghosts with two majorities. A sweep checks a `quorums` line and otherwise
+ignores it, and its mistakes and exit codes are an ordinary run's. It plays the whole scenario once
+for each row, so it takes up to about N / 2 times as long.
+
 ## The rules that a computer follows
 
-- A write needs more than half of all votes, and ghosts count. A read needs more than half, all of
-  them from real computers that have caught up.
+- Each round of a write needs W votes, and ghosts count. A read's first round needs R, all of them
+  from real computers that have caught up.
+- When a write is confirmed or a read succeeds, every running computer still within reach of the one
+  that was asked marks that schedule as **settled**. That takes no turn. The mark survives a crash,
+  and goes with that schedule wherever it's copied. A newer schedule needs its own.
+- A read's second round needs only R if a voter in its first had the newest schedule marked, or if
+  none had a schedule. Otherwise it needs the larger of R and W, again all real and caught up. If
+  that's more than R, a failure reads `refused: 3 votes, 4 needed to settle the schedule`.
 - The first voting computer in a building hosts a ghost for each dead neighbor.
 - A restarted computer has **no vote yet**, since its ghost may have voted for writes that it lacks.
   It's **voting on writes** once it has copied from a voting neighbor, or from its whole building.
   Under plain majority voting, that's at once.
-- It has **caught up**, and answers reads, once it has copied from a majority that vote on writes.
+- It has **caught up**, and answers reads, once it has copied from R computers that vote on writes,
+  counting itself if it does. That also gives it its vote, if it had none.
 
 So ghosts have a price. After a whole building goes down, those who restart may have to wait for a
 neighbor where plain majority voting would carry on. The end of examples/foundry.txt shows that.
 
-src/node.stet and src/tally.stet have these rules, and src/cluster.stet has the rounds.
-src/building.stet, src/links.stet and src/network.stet simulate the network.
+A small R has a price too. A read that meets a schedule without its mark, such as one in doubt, needs
+W real computers. It's refused until it has them, or meets the mark or a later confirmed write.
+
+src/quorums.stet, src/replica.stet, src/node.stet and src/tally.stet have these rules, and
+src/cluster.stet has the rounds. src/building.stet, src/links.stet and src/network.stet simulate the
+network. Marks can't change an outcome unless W exceeds R, so the simulation makes them only then.
 
 ## Limits
 
@@ -102,29 +146,35 @@ These are the costs of choices that the owner has made.
 
 ## What's proved, and what's only tested
 
-These are proved of the simulated computers, under both ways of voting, for every layout and every
-sequence of outages and repairs, including outages in the middle of an operation:
+These are proved of the simulated computers, under both ways of voting, for every layout, all quorums
+that are allowed and every sequence of outages and repairs, including outages in the middle of an
+operation:
 
 - A read never finds an older schedule than one that was confirmed or read before. What it finds was
   written for that furnace, by a write that wasn't refused.
-- A read succeeds only if more than half of the real computers are running and caught up. No ghost
-  counts in either of its rounds.
+- A read succeeds only if at least R real computers are running and caught up. No ghost counts in
+  either of its rounds.
+- No computer has a schedule marked as settled unless it was confirmed or read. If W exceeds R, then
+  once it is, every running computer within reach has it marked, or holds a newer one.
 - When a write is confirmed, at least one real copy holds it.
 - Only a dead computer has a ghost, and its host is in the same building. With ghosts, each dead
   computer that has a voting neighbor has exactly one.
 - A restarted computer answers no read, and its copy counts toward none, until it has caught up. At
   that moment it has every schedule that was confirmed or read, or a later one for the same furnace.
 - A restarted computer goes without a vote only with ghosts, and only while a neighbor is dead and
-  none votes. If a restart or a mend leaves a majority of real computers that vote on writes within
+  none votes. If a restart or a mend leaves R real computers that vote on writes within
   reach of where it happened, every running computer within that reach has caught up.
 - An operation fails only because the computer that was asked is dead, or hasn't caught up for a
-  read, or because the votes still within its reach aren't a majority. Ghosts count for a write.
+  read, or because the votes still within its reach are fewer than the number that it says it needed.
+  For a write that's W, and ghosts count. For a read it's R, or a larger W only if some copy has a
+  schedule for that furnace without a mark.
 - Two buildings reach each other if and only if a route of working links joins them.
 - No request or reply of a read or a write crosses a cut link, and a computer that's catching up
   copies nothing across one. A cut leaves every computer, copy and ghost as it was.
 - An `after` outage strikes just before its turn, or else when its operation has ended.
 - Both ways of voting meet the same outages. After each step, the dead computers and cut links are
   just those that the steps have named and not repaired, however each operation turned out.
+- A sweep's pairs of quorums are just the allowed ones that add up to N + 1, in order of R.
 
 The simulation runs one operation at a time, a restart or a mend never falls inside one, and a
 message to a building reaches all of its running computers at once. The proofs depend on that. They
@@ -134,10 +184,15 @@ These are only tested, by examples and against a plain model (src/model.tests) o
 up to seven buildings with up to twelve computers each:
 
 - Whether a write that fails is refused or in doubt, and whether a later read finds one in doubt.
+- Just when a read's second round needs only R, and that a mark survives a crash and is copied
+  wherever its schedule is.
 - The exact numbers of copies, ghosts and votes in the report.
 - That nothing but a restart or a mend within its reach could let a computer catch up.
 - Reading the scenario, and the report and its totals, including which way of voting is which.
   Random scenarios go through the command as text, and the whole report has to be the model's
   (src/sample.tests).
+
+That each row of a sweep has the successes of an ordinary run is only tested too, by making those
+runs of random scenarios on up to four buildings of four computers.
 
 Mistakes in a scenario are tested by examples alone, except for a comment at the end of a line.
