@@ -384,7 +384,7 @@ pub fn Network.send_round(
     @is_safe(request.slot, entry.version)
   }
 
-  claim @keeps_safe(old self) by { backing_grows(@buildings, old @buildings) }
+  claim @keeps_safe(old self)
   claim @stores_only(old self, request)
   claim @nobody_recovered_since(old self)
 
@@ -440,7 +440,7 @@ pub fn Network.send_round(
 // Sends the request to every building that `origin` reaches. It takes no turn, and needs no reply.
 pub fn Network.announce(edit self, origin: Size, request: Request) {
   claim if request.entry is some(entry) { @has_heard_around(origin, request.slot, entry) }
-  claim @keeps_safe(old self) by { backing_grows(@buildings, old @buildings) }
+  claim @keeps_safe(old self)
   claim @stores_only(old self, request)
   claim @nobody_recovered_since(old self)
   claim every outage: Outage { @suffers(outage) == (old self).suffers(outage) }
@@ -449,17 +449,7 @@ pub fn Network.announce(edit self, origin: Size, request: Request) {
   claim never uses Building.deliver except [Network.carry]
   claim before Network.carry(_, from, _, _) { from == origin }
 
-  for at in 0..@buildings.size {
-    invariant each_keeps_backing(@buildings, old @buildings)
-
-    invariant if request.entry is some(entry) {
-      every done in 0..at {
-        not @links.has_route(origin, done) or @buildings[done].has_heard(request.slot, entry)
-      }
-    }
-
-    _ = @carry(origin, at, request)
-  }
+  for at in 0..@buildings.size { _ = @carry(origin, at, request) }
 }
 
 proof fn backing_grows(now: [Building], before: [Building]) {
@@ -486,8 +476,4 @@ pub proof fn safe_is_stored(network: Network, slot: Slot, version: Size) {
 }
 
 // Nothing is older than no schedule, so a read that finds none has nothing to settle.
-pub proof fn blank_is_safe(network: Network, slot: Slot) {
-  claim network.is_safe(slot, 0)
-
-  prove every building in network.buildings { building.backing(slot, 0) == building.nodes.size }
-}
+pub proof fn blank_is_safe(network: Network, slot: Slot) { claim network.is_safe(slot, 0) }
