@@ -270,3 +270,18 @@ test "a read quorum is enough once the schedule has been read, even after a rebo
   cluster.repair(:restart(second))
   expect cluster.read_kiln(second) == "hot"
 }
+
+test "a read that fails in its second round has still copied the mark" {
+  road = Link.between(0, 1)
+  var cluster = Cluster(:ghosts, Quorums { read: 1, write: 2 }, [1, 1], [road])
+
+  // The first computer stores the schedule, and is cut off before it can mark it.
+  var timeline = Timeline([Interruption { after_turns: 5, outage: :cut(road) }])
+  expect cluster.write(second, "kiln", "hot", edit timeline) == :confirmed(2, 0)
+  expect cluster.read(first, "kiln", edit timeline) == :refused(:too_few_votes(1, 2))
+
+  cluster.repair(:mend(road))
+  timeline = Timeline([Interruption { after_turns: 3, outage: :crash(second) }])
+  expect cluster.read(second, "kiln", edit timeline) == :refused(:down)
+  expect cluster.read_kiln(first) == "hot"
+}
