@@ -120,8 +120,9 @@ for each row, so it takes up to about N / 2 times as long.
 So ghosts have a price. After a whole building goes down, those who restart may have to wait for a
 neighbor where plain majority voting would carry on. The end of examples/foundry.txt shows that.
 
-A small R has a price too. A read that meets a schedule without its mark, such as one in doubt, needs
-W real computers. It's refused until it has them, or meets the mark or a later confirmed write.
+A small R has a price too. A read that meets a schedule without its mark, such as one in doubt,
+needs W real computers. It's refused until it has them, or meets the mark or a later confirmed
+write.
 
 src/quorums.stet, src/replica.stet, src/node.stet and src/tally.stet have these rules, and
 src/cluster.stet has the rounds. src/building.stet, src/links.stet and src/network.stet simulate the
@@ -131,24 +132,24 @@ network. Marks can't change an outcome unless W exceeds R, so the simulation mak
 
 These are the costs of choices that the owner has made.
 
-- **A voting neighbor hosts the ghost.** So a building has no ghosts if its computers are all dead or
-  without a vote.
+- **A voting neighbor hosts the ghost.** So a building has no ghosts if its computers are all dead
+  or without a vote.
 - **Operations don't overlap.** A crash or a cut may interrupt a read or a write, but other
-  operations, restarts and mended links wait until it has ended. The rules aren't safe otherwise. Two
-  writes at once can take the same version, and with ghosts, a computer that restarts in the middle of
-  a write can catch up without it and then help a read to miss it. Real computers would need more
-  rules for both.
-- **Furnaces aren't declared.** So a read of a misspelled one succeeds and finds no schedule. So does
-  one that only looks the same, as when an accent is encoded another way.
+  operations, restarts and mended links wait until it has ended. The rules aren't safe otherwise.
+  Two writes at once can take the same version, and with ghosts, a computer that restarts in the
+  middle of a write can catch up without it and then help a read to miss it. Real computers would
+  need more rules for both.
+- **Furnaces aren't declared.** So a read of a misspelled one succeeds and finds no schedule. So
+  does one that only looks the same, as when an accent is encoded another way.
 - **A building that lost power waits for its dead,** unless it can catch up from other buildings. If
   the whole foundry loses power and a computer in each building never comes back, ghosts stop for
   good, where plain majority voting carries on. An operator has no way to give up on a computer.
 
 ## What's proved, and what's only tested
 
-These are proved of the simulated computers, under both ways of voting, for every layout, all quorums
-that are allowed and every sequence of outages and repairs, including outages in the middle of an
-operation:
+These are proved of the simulated computers, under both ways of voting, for every layout, all
+quorums that are allowed and every sequence of outages and repairs, including outages in the middle
+of an operation:
 
 - A read never finds an older schedule than one that was confirmed or read before. What it finds was
   written for that furnace, by a write that wasn't refused.
@@ -165,16 +166,16 @@ operation:
   none votes. If a restart or a mend leaves R real computers that vote on writes within
   reach of where it happened, every running computer within that reach has caught up.
 - An operation fails only because the computer that was asked is dead, or hasn't caught up for a
-  read, or because the votes still within its reach are fewer than the number that it says it needed.
-  For a write that's W, and ghosts count. For a read it's R, or a larger W only if some copy has a
-  schedule for that furnace without a mark.
+  read, or because the votes still within its reach are fewer than the number that it says it
+  needed. For a write that's W, and ghosts count. For a read it's R, or a larger W only if some copy
+  has a schedule for that furnace without a mark.
 - Two buildings reach each other if and only if a route of working links joins them.
 - No request or reply of a read or a write crosses a cut link, and a computer that's catching up
   copies nothing across one. A cut leaves every computer, copy and ghost as it was.
 - An `after` outage strikes just before its turn, or else when its operation has ended.
 - Both ways of voting meet the same outages. After each step, the dead computers and cut links are
   just those that the steps have named and not repaired, however each operation turned out.
-- A sweep's pairs of quorums are just the allowed ones that add up to N + 1, in order of R.
+- The pairs listed for a sweep are just the allowed ones that add up to N + 1, in order of R.
 
 The simulation runs one operation at a time, a restart or a mend never falls inside one, and a
 message to a building reaches all of its running computers at once. The proofs depend on that. They
