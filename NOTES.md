@@ -1,20 +1,32 @@
 # Notes
 
 ## Open questions about the spec
-None. The owner has decided the earlier ones, and README.md has their costs under Limits.
+- **Should an operator be able to accept a loss, and start the foundry again?** A replacement can
+  take away the only real copy of a confirmed write, and the other computers can't tell whether it
+  did. A spare that went to work then could break rule 1, so it waits, and reads and writes are
+  refused for the rest of the scenario. That happens if the only computer is replaced, or with ghosts
+  after `crash m1 m2 m3`, `restart m1 m2` and `replace m3` in a foundry of those three. The
+  replacement itself always happens, so rule 3 is read as SPEC.md words it: a write has to *reach* a
+  real copy.
+
+The owner has decided the earlier ones, and README.md has their costs under Limits.
 
 ## Rules that must always hold
 1. Under any quorums that are accepted, a read never gives me an older schedule than one that was
    confirmed or read before, nor one that nobody wrote.
 2. A ghost never counts toward a read, whatever the quorums.
-3. Every confirmed write is on at least one real copy.
+3. Every confirmed write reaches at least one real copy. Only a replacement can take a copy away.
 4. A computer that is merely unreachable never gets a ghost.
-5. A restarted computer catches up before it answers any read.
+5. A restarted computer or a spare catches up before it answers any read.
 6. A write that was refused never shows up later.
 7. The comparison is fair: both ways of voting meet the same outages, and neither refuses an
    operation that it has the votes for. Chosen quorums apply only to the side with ghosts.
 8. No computer marks a schedule as settled unless it was confirmed or read.
 9. Each row of a sweep has just the successes that an ordinary run gives with that way of voting.
+10. A spare has nothing from the old disk, except what it gets from another computer.
+11. If there are other computers, and all of them are caught up and within a spare's reach, it has
+    caught up in the step that puts it in.
+12. Spares change nothing in the report or the sweep of a scenario without `replace`.
 
 ## Other rules
 - A scenario with a mistake isn't played at all, and only its first mistake is reported.
@@ -27,8 +39,11 @@ None. The owner has decided the earlier ones, and README.md has their costs unde
   of its computers are dead.
 - Restarting a running computer reboots it. Crashing a dead one, cutting a cut link or mending a
   working one does nothing.
-- The computers on one line crash or restart one after another. The report lists only those that
-  stand differently at the end of the step.
+- The computers on one line crash, restart or are replaced one after another. The report lists only
+  those that stand differently at the end of the step, so a routine swap of a running one lists none.
+- A spare that crashes or restarts before it has had a vote is still a spare. Once it has had one,
+  it's like any other computer.
+- A spare stores what it's sent, and will run a write, even before it has a vote.
 - A computer that hasn't caught up refuses to run a read, but will run a write.
 - An `after` outage that its operation ends too soon to meet strikes as soon as that has ended, and
   its schedule has been marked as settled if it succeeded.
@@ -36,5 +51,5 @@ None. The owner has decided the earlier ones, and README.md has their costs unde
 - A mark is copied even to a computer that already has the schedule, and even by the second round of
   a read that then fails.
 - A write that's in doubt counts as a failure in the totals. It never outranks a later write.
-- Recovery takes no time: it happens as soon as a restart or a mend allows it.
+- Recovery takes no time: it happens as soon as a restart, a replacement or a mend allows it.
 - The report shows a tab in the scenario's text as a space, and other control characters as U+FFFD.
