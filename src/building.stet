@@ -143,7 +143,8 @@ fn call_roll(nodes: [Node]) -> Roll {
   claim (result.first_voter is not none) == any node in nodes { is_voting(node) }
   claim result.is_full == every node in nodes { node.state is not :dead }
 
-  Roll(nodes.map(node => node.answer_roll()))
+  has_spare = nodes.any(node => node.is_spare and node.state is not :dead)
+  Roll(nodes.map(node => node.answer_roll()), has_spare)
 }
 
 // This has to follow every change of a node's state.
@@ -240,6 +241,13 @@ pub fn Building.restart(edit self, seat: Size) {
   @nodes[seat].restart()
   rejoin_all(@scheme, edit @nodes)
   assign_ghosts(edit @nodes)
+}
+
+// Puts a spare in the seat, and starts it.
+pub fn Building.replace(edit self, seat: Size) {
+  @nodes[seat].replace()
+  assign_ghosts(edit @nodes)
+  @restart(seat)
 }
 
 // Broadcasts the request, and collects the replies.

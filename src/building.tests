@@ -48,3 +48,45 @@ test "after a power cut, nobody votes until the computer with the last write is 
   expect building.states() == [:rejoined, :rejoined, :rejoined]
   expect building.nodes.all(node => node.replica.get(kiln).version == 1)
 }
+
+test "a spare takes over from the ghost, with the writes of a neighbor that votes" {
+  var building = Building(:ghosts, 2)
+  building.crash(1)
+  _ = building.store(1)
+  building.replace(1)
+
+  expect building.states() == [:ready, :rejoined]
+  expect building.nodes[0].ghosts.is_empty()
+  expect building.nodes[1].replica.get(kiln).version == 1
+}
+
+test "a whole building can't vouch for a disk that was replaced, even after the spare reboots" {
+  var building = Building(:ghosts, 2)
+  building.crash(0)
+  _ = building.store(1)
+  building.replace(1)
+  building.restart(0)
+  expect building.states() == [:restarted, :restarted]
+
+  building.crash(1)
+  building.restart(1)
+  expect building.states() == [:restarted, :restarted]
+  expect building.nodes.all(node => node.replica.get(kiln).version == 0)
+}
+
+test "a spare that has had its vote is like any other computer after a power cut" {
+  var building = Building(:ghosts, 2)
+  building.replace(1)
+  for seat in 0..2 { building.crash(seat) }
+  for seat in 0..2 { building.restart(seat) }
+  expect building.states() == [:rejoined, :rejoined]
+}
+
+test "under plain majority voting, a neighbor can't give a spare its vote" {
+  var building = Building(:majority, 2)
+  building.crash(0)
+  _ = building.store(1)
+  building.restart(0)
+  building.replace(1)
+  expect building.states() == [:rejoined, :restarted]
+}

@@ -8,7 +8,7 @@ pub table Scheme | title: Str {
 
 pub type State =
   | dead
-  | restarted  // It may lack writes that its ghost voted for, so it has no vote.
+  | restarted  // It may lack writes that its ghost or an old disk voted for, so it has no vote.
   | rejoined   // It has every write that was voted for in its name, but may lack others.
   | ready      // It has caught up.
 
@@ -35,12 +35,14 @@ pub data Survey { replica: Replica, copies: Size }
 
 pub spec fn Survey.version_of(self, slot: Slot) -> Int { @replica.get(slot).version }
 
-// A node's seat is its position in its building, and each of its ghosts is a neighbor's seat.
+// A node's seat is its position in its building, and each of its ghosts is a neighbor's seat. It
+// counts as a spare until it first gets a vote, and that's noted on its disk.
 pub type Node {
   pub readonly scheme: Scheme,
   pub readonly seat: Size,
   pub readonly state: State,
   pub readonly replica: Replica,
+  pub readonly is_spare: Bool = false,
   pub readonly ghosts: List<Size>,
 }
   // Catching up is the only way to become ready.
@@ -55,9 +57,10 @@ pub spec fn Node.matches_but_for_ghosts(self, other: Node) -> Bool {
     and @seat == other.seat
     and @state == other.state
     and identical(@replica, other.replica)
+    and @is_spare == other.is_spare
 }
 
-// Only the replica survives.
+// Only the disk survives.
 pub fn Node.crash(edit self) {
   @state = :dead
   @ghosts = []
@@ -66,6 +69,13 @@ pub fn Node.crash(edit self) {
 pub fn Node.restart(edit self) {
   @state = :restarted
   @ghosts = []
+}
+
+// Only the seat survives. The spare has yet to be started.
+pub fn Node.replace(edit self) {
+  @crash()
+  @replica = Replica()
+  @is_spare = true
 }
 
 pub fn Node.answer_roll(self) -> State? {
@@ -81,16 +91,18 @@ pub type Roll {
   pub readonly answers: List<State?>,
   pub readonly first_voter: Int?,
   pub readonly is_full: Bool,
+  pub readonly has_spare: Bool,
 }
   claim @first_voter == @answers.find_where(is_voter)
   claim @is_full == @answers.all(answer => answer is not none)
 
-pub fn Roll.new(take answers: List<State?>) -> Roll {
-  claim result.answers == answers
+pub fn Roll.new(take answers: List<State?>, has_spare: Bool = false) -> Roll {
+  claim result.answers == answers and result.has_spare == has_spare
 
   Roll {
     first_voter: answers.find_where(is_voter),
     is_full: answers.all(answer => answer is not none),
+    has_spare,
     answers,
   }
 }
@@ -115,19 +127,21 @@ pub fn Node.hear_roll(edit self, roll: Roll) {
 }
 
 // A ghost's vote always leaves with its host's, after every running neighbor has stored the write.
-// So a neighbor that still votes has all such writes, and so has the building as a whole.
-fn can_rejoin(scheme: Scheme, roll: Roll) -> Bool {
-  match scheme {
-    :ghosts => roll.first_voter is not none or roll.is_full
-    :majority => true
+// So a neighbor that still votes has all that the building voted for. So has the building as a
+// whole, unless a disk has been replaced. Without ghosts, a computer answers only for its own disk.
+fn Node.can_rejoin(self, roll: Roll) -> Bool {
+  match @scheme {
+    :ghosts => roll.first_voter is not none or (roll.is_full and not roll.has_spare)
+    :majority => not @is_spare
   }
 }
 
 // The first half of recovery. `neighbors` merges the replicas of all who answered the roll.
 pub fn Node.rejoin(edit self, roll: Roll, neighbors: Replica) {
-  if @state is :restarted and can_rejoin(@scheme, roll) {
+  if @state is :restarted and @can_rejoin(roll) {
     @replica.merge(neighbors)
     @state = :rejoined
+    @is_spare = false
   }
 }
 
@@ -153,6 +167,7 @@ pub fn Node.catch_up(edit self, survey: Survey, read_quorum: Size) {
   if @is_recovering() and survey.copies >= read_quorum {
     @replica.merge(survey.replica)
     @state = :ready
+    @is_spare = false
   }
 }
 
