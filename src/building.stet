@@ -143,7 +143,7 @@ fn call_roll(nodes: [Node]) -> Roll {
   claim (result.first_voter is not none) == any node in nodes { is_voting(node) }
   claim result.is_full == every node in nodes { node.state is not :dead }
 
-  has_spare = nodes.any(node => node.is_spare and node.state is not :dead)
+  has_spare = nodes.any(node => node.is_waiting_spare())
   Roll(nodes.map(node => node.answer_roll()), has_spare)
 }
 
@@ -248,6 +248,15 @@ pub fn Building.replace(edit self, seat: Size) {
   @nodes[seat].replace()
   assign_ghosts(edit @nodes)
   @restart(seat)
+}
+
+pub fn Building.has_waiting_spare(self) -> Bool { @nodes.any(node => node.is_waiting_spare()) }
+
+// Each running spare gets its vote from the survey, and then its neighbors can rejoin by it.
+pub fn Building.admit_spares(edit self, survey: Survey) {
+  for edit node in @nodes { node.admit(survey) }
+  rejoin_all(@scheme, edit @nodes)
+  assign_ghosts(edit @nodes)
 }
 
 // Broadcasts the request, and collects the replies.

@@ -7,10 +7,17 @@ const furnaces: List<Text> = ["kiln", "ladle"]
 type Voting = plain_majority | ghosts_with_majorities | ghosts_with_any_quorums
 
 // A cluster, and the model that it should agree with.
-type Trial { cluster: Cluster, model: Model, addresses: List<Address>, rng: random.Rng }
+type Trial {
+  cluster: Cluster,
+  model: Model,
+  addresses: List<Address>,
+  rng: random.Rng,
+  has_spares: Bool,
+}
 
-// Every two buildings start out linked.
-fn Trial.new(voting: Voting, sizes: [Seats], seed: Int) -> Trial {
+// Every two buildings start out linked. Spares can stop a foundry for good, so each test also runs
+// without them.
+fn Trial.new(voting: Voting, sizes: [Seats], seed: Int, has_spares: Bool) -> Trial {
   plain_sizes = sizes.map(seats => Size(seats))
   var rng = random.new(seed)
   (scheme, quorums) = match voting {
@@ -29,7 +36,7 @@ fn Trial.new(voting: Voting, sizes: [Seats], seed: Int) -> Trial {
     }
   }
 
-  Trial { cluster: Cluster(scheme, quorums, plain_sizes, links), model, addresses, rng }
+  Trial { cluster: Cluster(scheme, quorums, plain_sizes, links), model, addresses, rng, has_spares }
 }
 
 fn Trial.pick_computer(edit self) -> Int { @rng.below(@addresses.size) }
@@ -49,7 +56,11 @@ fn Trial.pick_outage(edit self) -> Outage {
 }
 
 fn Trial.repair_something(edit self) {
-  if @rng.chance(0.6) {
+  if @has_spares and @rng.chance(0.15) {
+    computer = @pick_computer()
+    @model.replace(computer)
+    @cluster.repair(:replace(@addresses[computer]))
+  } else if @rng.chance(0.6) {
     computer = @pick_computer()
     @model.restart(computer)
     @cluster.repair(:restart(@addresses[computer]))
@@ -97,7 +108,7 @@ fn Trial.expect_the_same_marks(self) {
 }
 
 test "every read, write and ghost is as the model says" (sizes: Sizes, seed: Int) {
-  var trial = Trial(each(Voting.all), sizes, seed)
+  var trial = Trial(each(Voting.all), sizes, seed, each(false, true))
   var confirmed = Map<Text, Text>()
   for step in 0..100 {
     computer = trial.pick_computer()
@@ -148,7 +159,7 @@ fn reading_of(outcome: ReadOutcome) -> Reading {
 }
 
 test "an interrupted operation ends as the model says" (sizes: Sizes, seed: Int) {
-  var trial = Trial(each(Voting.all), sizes, seed)
+  var trial = Trial(each(Voting.all), sizes, seed, each(false, true))
   for step in 0..60 {
     sender = trial.pick_address()
     furnace = furnaces[trial.rng.below(furnaces.size)]
@@ -171,7 +182,7 @@ test "an interrupted operation ends as the model says" (sizes: Sizes, seed: Int)
 
 test "a read never goes back, however operations are interrupted" (sizes: Sizes, seed: Int) {
   // What a read may find: the last schedule that was confirmed or read, then later ones in doubt.
-  var allowed: List<Text> = [""], trial = Trial(each(Voting.all), sizes, seed)
+  var allowed: List<Text> = [""], trial = Trial(each(Voting.all), sizes, seed, each(false, true))
   for step in 0..200 {
     sender = trial.pick_address()
     plan = trial.pick_plan()
@@ -191,6 +202,21 @@ test "a read never goes back, however operations are interrupted" (sizes: Sizes,
     for outage in timeline.leftovers() { trial.cluster.strike(outage) }
     for _ in 0..trial.rng.below(10) { trial.repair_something() }
     trial.expect_the_same_ghosts()
+  }
+}
+
+test "routine swaps of every computer lose nothing" (sizes: Sizes, seed: Int) {
+  var trial = Trial(each(Voting.all), sizes, seed, true), timeline = Timeline()
+  sender = trial.pick_address()
+  expect trial.cluster.write(sender, "kiln", "hot", edit timeline) is :confirmed(_, _)
+  for address in trial.addresses {
+    if trial.rng.chance(0.5) { trial.cluster.strike(:crash(address)) }
+    trial.cluster.repair(:replace(address))
+    if trial.addresses.size > 1 {
+      expect trial.cluster.read_kiln(address) == "hot"
+    } else {
+      expect trial.cluster.read(address, "kiln", edit timeline) == :refused(:catching_up)
+    }
   }
 }
 

@@ -34,6 +34,7 @@ pub type Model {
   is_running: List<Bool>,
   may_write: List<Bool>,
   may_read: List<Bool>,
+  is_spare: List<Bool>,      // until its first vote
   writes: List<Write>,       // those that weren't refused, in order
   has_seen: List<Set<Int>>,  // for each computer, the positions in `writes` that have reached it
   marks: List<Set<Int>>,     // and those that it knows to be settled
@@ -52,6 +53,7 @@ pub fn Model.new(has_ghosts: Bool, quorums: Quorums, sizes: [Size]) -> Model {
     is_running: everyone,
     may_write: everyone,
     may_read: everyone,
+    is_spare: List.filled(building_of.size, false),
     writes: [],
     has_seen: List.filled(building_of.size, Set<Int>()),
     marks: List.filled(building_of.size, Set<Int>()),
@@ -141,15 +143,48 @@ fn Model.settle(edit self, from: Int, write: Int) {
   }
 }
 
-fn Model.recover(edit self) {
+fn Model.give_vote(edit self, computer: Int) {
+  @may_write[computer] = true
+  @is_spare[computer] = false
+}
+
+fn Model.recover_from_neighbors(edit self) {
   for computer in @computers()
       .filter(each_one => @is_running[each_one] and not @may_write[each_one]) {
     running = @housed_with(computer).filter(other => @is_running[other])
-    if not @has_ghosts or running == @housed_with(computer) or @has_voting_neighbor(computer) {
+    has_every_disk = running.filter(other => not @is_spare[other]) == @housed_with(computer)
+    may_vote = if @has_ghosts {
+      has_every_disk or @has_voting_neighbor(computer)
+    } else {
+      not @is_spare[computer]
+    }
+
+    if may_vote {
       @has_seen[computer] = @seen_by(running)
       @marks[computer] = @marked_by(running)
-      @may_write[computer] = true
+      @give_vote(computer)
     }
+  }
+}
+
+// A spare may vote if those that it can't copy from are too few to have confirmed a write.
+fn Model.recover_spares(edit self) {
+  before = self
+  for computer in @computers().filter(each_one => @is_running[each_one] and @is_spare[each_one]) {
+    writers = @within_reach(computer).filter(other => before.may_write[other])
+    if @computers().count(other => not writers.has(other)) < @quorums.write {
+      @has_seen[computer].add_all(before.seen_by(writers))
+      @marks[computer].add_all(before.marked_by(writers))
+      @give_vote(computer)
+    }
+  }
+}
+
+fn Model.recover(edit self) {
+  @recover_from_neighbors()
+  if @is_spare.has(true) {
+    @recover_spares()
+    @recover_from_neighbors()
   }
 
   // They all catch up at once, so none copies from another that has only just got its vote.
@@ -159,7 +194,7 @@ fn Model.recover(edit self) {
     if writers.size >= @quorums.read {
       @has_seen[computer].add_all(before.seen_by(writers))
       @marks[computer].add_all(before.marked_by(writers))
-      @may_write[computer] = true
+      @give_vote(computer)
       @may_read[computer] = true
     }
   }
@@ -176,6 +211,14 @@ pub fn Model.restart(edit self, computer: Int) {
   @crash(computer)
   @is_running[computer] = true
   @recover()
+}
+
+pub fn Model.replace(edit self, computer: Int) {
+  @crash(computer)
+  @has_seen[computer] = Set()
+  @marks[computer] = Set()
+  @is_spare[computer] = true
+  @restart(computer)
 }
 
 pub fn Model.set_link(edit self, a: Int, b: Int, is_working: Bool) {

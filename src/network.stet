@@ -10,11 +10,11 @@ import ./timeline { Timeline }
 pub data Address { building: Size, seat: Size }
 
 pub type Outage = crash(Address) | cut(Link)
-pub type Repair = restart(Address) | mend(Link)
+pub type Repair = restart(Address) | replace(Address) | mend(Link)
 
 pub spec fn Repair.ends(self, outage: Outage) -> Bool {
   match self {
-    :restart(address) => outage == :crash(address)
+    :restart(address) | :replace(address) => outage == :crash(address)
     :mend(link) => outage == :cut(link)
   }
 }
@@ -22,7 +22,7 @@ pub spec fn Repair.ends(self, outage: Outage) -> Bool {
 // The building that it happens in, or one end of the link.
 pub spec fn Repair.site(self) -> Int {
   match self {
-    :restart(address) => address.building
+    :restart(address) | :replace(address) => address.building
     :mend(link) => link.low
   }
 }
@@ -255,12 +255,31 @@ pub fn Network.repair(edit self, repair: Repair) {
     :restart(address) => {
       @buildings[address.building].restart(address.seat)
       proof backing_grows(@buildings, old @buildings)
-      @catch_up_around(address.building)
+      @recover_around(address.building)
+    }
+    :replace(address) => {
+      @buildings[address.building].replace(address.seat)
+      @recover_around(address.building)
     }
     :mend(link) => {
       @links.mend(link)
-      @catch_up_around(link.low)
+      @recover_around(link.low)
     }
+  }
+}
+
+// Spares get their votes first, since those count toward the read quorum that catching up needs.
+fn Network.recover_around(edit self, origin: Size) {
+  if @buildings.any(building => building.has_waiting_spare()) { @admit_spares_around(origin) }
+  @catch_up_around(origin)
+}
+
+fn Network.admit_spares_around(edit self, origin: Size) {
+  survey = @survey(origin)
+  if survey.copies < @quorums.witnesses(@computers) { return }
+
+  for at in 0..@buildings.size {
+    if @links.connects(origin, at) { @buildings[at].admit_spares(survey) }
   }
 }
 

@@ -66,3 +66,32 @@ test "a restarted computer catches up from a read quorum, in which it counts onl
   network.repair(:restart(west_0))
   expect network.node_at(west_1).state == :ready
 }
+
+test "a spare gets its vote from as many computers as no write can miss, and then counts itself" {
+  links = [Link.between(0, 1), Link.between(1, 2), Link.between(2, 3)]
+  var network = Network(each(Scheme.all), Quorums { read: 4, write: 3 }, [1, 1, 1, 1], links)
+  _ = network.store(west_0)
+  network.strike(:cut(links[1]))
+  network.strike(:cut(links[2]))
+  network.repair(:replace(west_0))
+  expect network.node_at(west_0).state == :restarted
+  expect network.node_at(west_0).replica.get(kiln).version == 0
+
+  network.repair(:mend(links[1]))
+  expect network.node_at(west_0).state == :rejoined
+  expect network.node_at(west_0).replica.get(kiln).text == "hot"
+
+  network.repair(:mend(links[2]))
+  expect network.node_at(west_0).state == :ready
+}
+
+test "a spare that gets its vote from another building brings back its neighbor" {
+  var network = Network(:ghosts, Quorums { read: 5, write: 3 }, [2, 3], [road])
+  network.strike(:crash(west_0))
+  network.strike(:crash(west_1))
+  network.repair(:restart(west_0))
+  expect network.node_at(west_0).state == :restarted
+
+  network.repair(:replace(west_1))
+  expect network.node_at(each(west_0, west_1)).state == :ready
+}

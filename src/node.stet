@@ -145,10 +145,21 @@ pub fn Node.rejoin(edit self, roll: Roll, neighbors: Replica) {
   }
 }
 
+pub fn Node.is_waiting_spare(self) -> Bool { @is_spare and @state is :restarted }
+
+// A spare's other way to a vote. The survey is of so many voters that one has each confirmed write.
+pub fn Node.admit(edit self, survey: Survey) {
+  if @is_waiting_spare() {
+    @replica.merge(survey.replica)
+    @state = :rejoined
+    @is_spare = false
+  }
+}
+
 pub fn Node.is_recovering(self) -> Bool { @state is :restarted | :rejoined }
 
-// The second half, which also stands in for the first. The survey is of computers that vote on
-// writes, so if they're a read quorum, one of them has each confirmed write.
+// The second half of recovery, which also stands in for the first. The survey is of computers that
+// vote on writes, so if they're a read quorum, one of them has each confirmed write.
 pub fn Node.catch_up(edit self, survey: Survey, read_quorum: Size) {
   // A node becomes ready only with all that a read quorum holds.
   claim if @state != old @state {

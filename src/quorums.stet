@@ -27,6 +27,9 @@ pub fn Quorums.flaw(self, computers: Size) -> Flaw? {
 // voting, no mark could change an outcome, so the simulation saves the time of making them.
 pub fn Quorums.use_marks(self) -> Bool { @write > @read }
 
+// How many computers a spare has to copy from. The rest are then fewer than a write quorum.
+pub fn Quorums.witnesses(self, computers: Size) -> Size { computers - @write + 1 }
+
 pub fn Quorums.majority(computers: Size) -> Quorums {
   // Any two majorities overlap, and no smaller number has that property.
   claim 2 * result.read > computers and 2 * (result.read - 1) <= computers
@@ -59,5 +62,6 @@ expect Quorums { read: each(0, 5), write: 4 }.flaw(4) == :read_out_of_range
 expect Quorums { read: 4, write: each(0, 5) }.flaw(4) == :write_out_of_range
 expect Quorums { read: 2, write: 3 }.flaw(5) == :read_can_miss_write
 expect Quorums { read: 3, write: 2 }.flaw(4) == :write_can_miss_write
+expect Quorums { read: each(2..=4), write: 3 }.witnesses(4) == 2
 expect trade_offs(1) == [Quorums { read: 1, write: 1 }]
 expect trade_offs(4) == [Quorums { read: 1, write: 4 }, Quorums { read: 2, write: 3 }]
