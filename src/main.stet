@@ -13,6 +13,9 @@ import ./scenario
 // Reads and writes each need a majority, unless the scenario has a line `quorums read R write W`
 // after its last building and before its first step. That sets the side with ghosts only. With N
 // computers, R and W are from 1 to N, R + W is more than N, and W is more than half of N.
+//
+// The step `replace COMPUTER...` swaps each computer, dead or running, for a spare with the same
+// name and an empty disk. A spare votes only once it has copied enough from other computers.
 data Options {
   file: cli.File?,
   sweep: Bool,  // print only how many writes and reads succeed with each choice of quorums

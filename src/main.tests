@@ -365,6 +365,245 @@ test "quorums that let a read miss a write print no report" with scenarios {
   })
 }
 
+test "a spare takes over from a ghost, with the writes that it voted for" with scenarios {
+  input = """
+    building melt: m1 m2 m3
+    building office: o1 o2
+    link melt office
+    write m1 kiln 1450 C
+    crash m3
+    write o1 kiln 1480 C
+    replace m3
+    crash m1 m2
+    read m3 kiln
+    write m3 kiln 1500 C
+    """
+  expect_output("", input, """
+    4: write m1 kiln 1450 C
+        both            confirmed by 5 copies
+    5: crash m3
+        with ghosts     m3: dead, ghost on m1
+        plain majority  m3: dead
+    6: write o1 kiln 1480 C
+        with ghosts     confirmed by 4 copies and 1 ghost
+        plain majority  confirmed by 4 copies
+    7: replace m3
+        both            m3: caught up
+    8: crash m1 m2
+        with ghosts     m1 m2: dead, ghost on m3
+        plain majority  m1 m2: dead
+    9: read m3 kiln
+        both            found "1480 C"
+    10: write m3 kiln 1500 C
+        with ghosts     confirmed by 3 copies and 2 ghosts
+        plain majority  confirmed by 3 copies
+
+    succeeded  both ways  only with ghosts  only by majority  neither
+    writes             3                 0                 0        0
+    reads              1                 0                 0        0
+    """)
+}
+
+test "the computers on one line are replaced one after another" with scenarios {
+  input = """
+    building melt: m1 m2 m3
+    write m1 kiln 1450 C
+    write m2 ladle 900 C
+    replace m1 m2 m3
+    read m3 kiln
+    read m1 ladle
+    """
+  expect_output("", input, """
+    2: write m1 kiln 1450 C
+        both            confirmed by 3 copies
+    3: write m2 ladle 900 C
+        both            confirmed by 3 copies
+    4: replace m1 m2 m3
+    5: read m3 kiln
+        both            found "1450 C"
+    6: read m1 ladle
+        both            found "900 C"
+
+    succeeded  both ways  only with ghosts  only by majority  neither
+    writes             2                 0                 0        0
+    reads              2                 0                 0        0
+    """)
+}
+
+test "a schedule that only the old disk had goes with it" with scenarios {
+  input = """
+    building melt: m1
+    building cast: c1
+    building office: o1
+    link melt cast
+    link cast office
+    write m1 kiln 1450 C
+    write m1 kiln 1480 C
+    after 7 crash m1
+    replace m1
+    read m1 kiln
+    """
+  expect_output("", input, """
+    6: write m1 kiln 1450 C
+        both            confirmed by 3 copies
+    7: write m1 kiln 1480 C
+    8: after 7 crash m1
+        both            in doubt: that computer is down
+        both            m1: dead
+    9: replace m1
+        both            m1: caught up
+    10: read m1 kiln
+        both            found "1450 C"
+
+    succeeded  both ways  only with ghosts  only by majority  neither
+    writes             1                 0                 0        1
+    reads              1                 0                 0        0
+    """)
+}
+
+test "a spare catches up from the only other computer" with scenarios {
+  input = """
+    building melt: m1
+    building office: o1
+    link melt office
+    write o1 kiln 1450 C
+    crash m1
+    read o1 kiln
+    replace m1
+    read m1 kiln
+    """
+  expect_output("", input, """
+    4: write o1 kiln 1450 C
+        both            confirmed by 2 copies
+    5: crash m1
+        both            m1: dead
+    6: read o1 kiln
+        both            refused: 1 vote, 2 needed
+    7: replace m1
+        both            m1: caught up
+    8: read m1 kiln
+        both            found "1450 C"
+
+    succeeded  both ways  only with ghosts  only by majority  neither
+    writes             1                 0                 0        0
+    reads              1                 0                 0        1
+    """)
+}
+
+test "a sweep plays a replacement" with scenarios {
+  input = """
+    building melt: m1 m2 m3
+    write m1 kiln 1450 C
+    crash m3
+    write m1 kiln 1480 C
+    replace m3
+    crash m1 m2
+    read m3 kiln
+    write m3 kiln 1500 C
+    """
+  expect_output("--sweep", input, """
+    succeeded               writes  reads
+    plain majority               2      0
+    ghosts, read 1 write 3       3      1
+    ghosts, read 2 write 2       3      0
+    out of                       3      1
+    """)
+}
+
+test "a spare never votes if the old disk may have had the only copy" with scenarios {
+  input = """
+    building melt: m1 m2 m3
+    write m1 kiln 1450 C
+    crash m1 m2
+    write m3 kiln 1480 C
+    replace m3
+    restart m1 m2
+    read m1 kiln
+    write m3 kiln 1500 C
+    """
+  expect_output("", input, """
+    2: write m1 kiln 1450 C
+        both            confirmed by 3 copies
+    3: crash m1 m2
+        with ghosts     m1 m2: dead, ghost on m3
+        plain majority  m1 m2: dead
+    4: write m3 kiln 1480 C
+        with ghosts     confirmed by 1 copy and 2 ghosts
+        plain majority  refused: 1 vote, 2 needed
+    5: replace m3
+        with ghosts     m1 m2: dead
+        with ghosts     m3: running, no vote yet
+        plain majority  m3: running, no vote yet
+    6: restart m1 m2
+        with ghosts     m1 m2: running, no vote yet
+        plain majority  m1 m2 m3: caught up
+    7: read m1 kiln
+        with ghosts     refused: that computer hasn't caught up
+        plain majority  found "1450 C"
+    8: write m3 kiln 1500 C
+        with ghosts     refused: 0 votes, 2 needed
+        plain majority  confirmed by 3 copies
+
+    succeeded  both ways  only with ghosts  only by majority  neither
+    writes             1                 1                 1        0
+    reads              0                 0                 1        0
+    """)
+}
+
+test "a spare can't help a computer that missed a write to hide it" with scenarios {
+  input = """
+    building melt: m1
+    building cast: c1
+    building office: o1
+    link melt cast
+    link cast office
+    crash o1
+    write m1 kiln 1450 C
+    cut melt cast
+    replace c1
+    restart o1
+    read o1 kiln
+    mend melt cast
+    read c1 kiln
+    """
+  expect_output("", input, """
+    6: crash o1
+        both            o1: dead
+    7: write m1 kiln 1450 C
+        both            confirmed by 2 copies
+    8: cut melt cast
+    9: replace c1
+        both            c1: running, no vote yet
+    10: restart o1
+        both            o1: voting on writes, not caught up
+    11: read o1 kiln
+        both            refused: that computer hasn't caught up
+    12: mend melt cast
+        both            c1 o1: caught up
+    13: read c1 kiln
+        both            found "1450 C"
+
+    succeeded  both ways  only with ghosts  only by majority  neither
+    writes             1                 0                 0        0
+    reads              1                 0                 0        1
+    """)
+}
+
+test "a mistake about a replacement prints no report" with scenarios {
+  (steps, message) = each(
+    ("crash c\nreplace c f", "there's no computer named f"),
+    (
+      "write a kiln 1450 C\nafter 2 replace b",
+      "expected `after TURNS crash ...` or `after TURNS cut ...`",
+    ),
+    ("replace b\nafter 1 crash a", "`after` has to follow a read or a write"),
+  )
+  with_tool(() => {
+    expect run_command("", input: "{layout}{steps}")
+      == CommandResult { exit_code: 1, stderr: "ghosts: line 5: {message}\n" }
+  })
+}
+
 fn expect_its_report(sample: Sample) {
   with_tool(() => {
     expect run_command("", input: sample.scenario) == CommandResult { stdout: sample.report }

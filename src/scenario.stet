@@ -193,6 +193,7 @@ fn Parser.parse_action(self, verb: Str, operands: Str) -> Action {
     }
     "crash" => :strike(@parse_computers(verb, operands).map(address => Outage.crash(address)))
     "restart" => :repair(@parse_computers(verb, operands).map(address => Repair.restart(address)))
+    "replace" => :repair(@parse_computers(verb, operands).map(address => Repair.replace(address)))
     "cut" => :strike([:cut(@parse_link(verb, operands))])
     "mend" => :repair([:mend(@parse_link(verb, operands))])
     else => fail Problem { message: "a line can't begin with {verb}" }

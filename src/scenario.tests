@@ -28,6 +28,7 @@ test "each kind of step" {
   expect action_of("read c kiln") == :read(Operation { sender: c, furnace: "kiln" })
   expect action_of("crash a c") == :strike([:crash(a), :crash(c)])
   expect action_of("restart b") == :repair([:restart(b)])
+  expect action_of("replace c a c") == :repair([:replace(c), :replace(a), :replace(c)])
   expect action_of("cut west east") == :strike([:cut(road)])
   expect action_of("mend east west") == :repair([:mend(road)])
 }
@@ -58,6 +59,8 @@ test "a comment after a building's computers doesn't add computers" {
 test "mistakes in the steps" {
   expect mistake_in("crash") == "5: expected `crash COMPUTER...`"
   expect mistake_in("restart a z") == "5: there's no computer named z"
+  expect mistake_in("replace") == "5: expected `replace COMPUTER...`"
+  expect mistake_in("replace a z") == "5: there's no computer named z"
   expect mistake_in("cut west west") == "5: a link joins two different buildings"
   expect mistake_in("mend west yard") == "5: no link joins those buildings"
   expect mistake_in("write a kiln") == "5: expected `write COMPUTER FURNACE SCHEDULE`"
@@ -78,7 +81,8 @@ test "`after` lines belong to the operation above them" {
 test "mistakes in an `after` line" {
   expect mistake_in("after 1 crash a") == "5: `after` has to follow a read or a write"
   expect mistake_in("crash b\nafter 1 crash a") == "6: `after` has to follow a read or a write"
-  rest = each("", "1", "-1 crash a", "99999999999999999999 crash a", "1 restart a")
+  expect mistake_in("replace b\nafter 1 crash a") == "6: `after` has to follow a read or a write"
+  rest = each("", "1", "-1 crash a", "99999999999999999999 crash a", "1 restart a", "2 replace a")
   expect mistake_in("read a kiln\nafter {rest}")
     == "6: expected `after TURNS crash ...` or `after TURNS cut ...`"
 }

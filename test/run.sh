@@ -46,6 +46,7 @@ expect_exit 0 "$PROGRAM" --help
 expect_text out usage
 expect_text out --sweep
 expect_text out 'quorums read R write W'
+expect_text out 'replace COMPUTER...'
 
 expect_exit 0 "$PROGRAM" "$(dirname "$0")/../examples/foundry.txt"
 expect_text out 'writes             1                 1                 0        1'
