@@ -612,16 +612,17 @@ fn expect_its_report(sample: Sample) {
 
 test "a drawn scenario gets the model's report and totals" (sizes: Sizes, seed: Int)
     with scenarios {
-  expect_its_report(Sample(sizes.map(seats => Size(seats)), 60, seed, each(false, true)))
+  expect_its_report(
+    Sample(sizes.map(seats => Size(seats)), 60, seed, each(false, true), each(false, true))
+  )
 }
 
 test "a drawn scenario on a large layout gets the model's report" (seed: Int) with scenarios {
   set_time_limit(120s)
   var rng = random.new(seed)
   buildings = rng.between(5, 7)
-  expect_its_report(
-    Sample(List.filled_by(buildings, _ => Size(rng.between(1, 12))), 25, seed, each(false, true))
-  )
+  sizes = List.filled_by(buildings, _ => Size(rng.between(1, 12)))
+  expect_its_report(Sample(sizes, 25, seed, each(false, true), each(false, true)))
 }
 
 test "a sweep counts the successes of each choice of quorums" with scenarios {
@@ -719,7 +720,7 @@ test "each row of a sweep has the successes of an ordinary run" (sizes: Sizes, s
     with scenarios {
   set_time_limit(120s)
   computers = sizes.sum()
-  input = Sample(sizes.map(seats => Size(seats)), 40, seed, true).scenario
+  input = Sample(sizes.map(seats => Size(seats)), 40, seed, true, each(false, true)).scenario
   own_line = input.lines().first_where(line => line.contains("quorums")) else panic("no quorums")
   with_tool(() => {
     var rows: List<List<Int>> = [add_up_totals(input, [0, 2])]
@@ -743,7 +744,7 @@ fn line_of_mistake(text: Str) -> Size? {
 
 // A write is left out, since its schedule is the rest of its line.
 test "a comment at the end of a line is a mistake on that line" (sizes: Sizes, seed: Int) {
-  sample = Sample(sizes.map(seats => Size(seats)), 10, seed, each(false, true))
+  sample = Sample(sizes.map(seats => Size(seats)), 10, seed, each(false, true), each(false, true))
   lines = sample.scenario.lines()
   for at, line in lines {
     if line.is_blank() or line.contains("#") or line.contains("write c") { continue }
@@ -753,7 +754,7 @@ test "a comment at the end of a line is a mistake on that line" (sizes: Sizes, s
 }
 
 test "a layout with no steps gets only the totals" with scenarios {
-  expect_its_report(Sample([2, 1], 0, 1, each(false, true)))
+  expect_its_report(Sample([2, 1], 0, 1, each(false, true), false))
 }
 
 test "a schedule can't send control characters to the terminal" with scenarios {

@@ -10,6 +10,7 @@ pub type Sample {
   pub readonly scenario: Text = "",
   pub readonly report: Text = "",
   rng: random.Rng,
+  has_spares: Bool,
   addresses: List<Address> = [],
   links: List<Link> = [],
   models: List<Model>,  // with ghosts, and then without
@@ -84,6 +85,14 @@ fn Sample.add_outage_line(edit self, prefix: Str) -> List<Outage> {
 fn Sample.add_outages(edit self) {
   for outage in @add_outage_line("") {
     for edit model in @models { model.strike(outage) }
+  }
+}
+
+fn Sample.add_replacements(edit self) {
+  computers = @pick_computers(2)
+  @add_step_line("replace {names_of(computers)}")
+  for edit model in @models {
+    for computer in computers { model.replace(computer) }
   }
 }
 
@@ -195,6 +204,7 @@ fn Sample.add_step(edit self) {
     0 | 1 => endings = @add_write(computer, furnace)
     2 | 3 => endings = @add_read(computer, furnace)
     4 => @add_outages()
+    5 if @has_spares => @add_replacements()
     else => @add_repairs()
   }
 
@@ -223,12 +233,18 @@ fn Sample.add_totals(edit self) {
 }
 
 // `sizes` has the number of computers in each building.
-pub fn Sample.new(sizes: [Size], steps: Size, seed: Int, has_quorums_line: Bool) -> Sample {
+pub fn Sample.new(
+  sizes: [Size],
+  steps: Size,
+  seed: Int,
+  has_quorums_line: Bool,
+  has_spares: Bool,
+) -> Sample {
   var rng = random.new(seed)
   majority = majorities(sizes.sum())
   quorums = if has_quorums_line { draw_quorums(sizes.sum(), edit rng) } else { majority }
   models: List<Model> = [Model(true, quorums, sizes), Model(false, majority, sizes)]
-  var sample = Sample { rng, models }
+  var sample = Sample { rng, has_spares, models }
   sample.add_layout(sizes)
   if has_quorums_line {
     sample.add_line("quorums read {quorums.read} write {quorums.write}")
