@@ -180,14 +180,8 @@ fn Model.recover_spares(edit self) {
   }
 }
 
-fn Model.recover(edit self) {
-  @recover_from_neighbors()
-  if @is_spare.has(true) {
-    @recover_spares()
-    @recover_from_neighbors()
-  }
-
-  // They all catch up at once, so none copies from another that has only just got its vote.
+// They all catch up at once, so none copies from another that has only just got its vote.
+fn Model.catch_up(edit self) {
   before = self
   for computer in @computers().filter(each_one => @is_catching_up(each_one)) {
     writers = @within_reach(computer).filter(other => before.may_write[other])
@@ -197,6 +191,16 @@ fn Model.recover(edit self) {
       @give_vote(computer)
       @may_read[computer] = true
     }
+  }
+}
+
+fn Model.recover(edit self) {
+  @recover_from_neighbors()
+  @catch_up()
+  if @is_spare.has(true) {
+    @recover_spares()
+    @recover_from_neighbors()
+    @catch_up()
   }
 }
 

@@ -268,16 +268,21 @@ pub fn Network.repair(edit self, repair: Repair) {
   }
 }
 
-// Spares get their votes first, since those count toward the read quorum that catching up needs.
+// Voters that are too few to catch up from may still be enough for a spare's vote, which may then
+// complete a read quorum.
 fn Network.recover_around(edit self, origin: Size) {
-  if @buildings.any(building => building.has_waiting_spare()) { @admit_spares_around(origin) }
-  @catch_up_around(origin)
+  voters = @catch_up_around(origin)
+  if @quorums.witnesses(@computers) <= voters < @quorums.read
+      and @buildings.any(building => building.has_waiting_spare()) {
+    @admit_spares_around(origin)
+    _ = @catch_up_around(origin)
+  }
 }
 
 fn Network.admit_spares_around(edit self, origin: Size) {
-  survey = @survey(origin)
-  if survey.copies < @quorums.witnesses(@computers) { return }
+  proved require @writers_before(origin, @buildings.size) >= @quorums.witnesses(@computers)
 
+  survey = @survey(origin)
   for at in 0..@buildings.size {
     if @links.connects(origin, at) { @buildings[at].admit_spares(survey) }
   }
@@ -315,8 +320,9 @@ fn Network.survey(self, origin: Size) -> Survey {
   survey
 }
 
-// Every computer that `origin` can reach would get the same survey, so they share one.
-fn Network.catch_up_around(edit self, origin: Size) {
+// Every computer that `origin` can reach would get the same survey, so they share one. Returns the
+// number of voters in it.
+fn Network.catch_up_around(edit self, origin: Size) -> Size {
   claim @is_recovered_around(origin)
   claim @keeps_safe(old self) and @stores_nothing_new(old self)
   claim @copied_only_along_routes(old self)
@@ -350,6 +356,8 @@ fn Network.catch_up_around(edit self, origin: Size) {
 
     if @links.connects(origin, at) { @buildings[at].catch_up(survey, @quorums.read) }
   }
+
+  survey.copies
 }
 
 // Takes a request to one building, and brings back its replies.
