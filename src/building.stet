@@ -16,12 +16,19 @@ pub type Building { pub readonly scheme: Scheme, pub readonly nodes: List<Node> 
   claim misses_no_ghost(@nodes)
 
   // A restarted computer gets its vote back as soon as it may.
-  claim must_wait(@scheme, @nodes) or every node in @nodes { node.state is not :restarted }
+  claim every node in @nodes { node.state is not :restarted or must_wait(node, @nodes) }
 
-// With ghosts, a dead computer may be the only one with the last write, unless another still votes.
-spec fn must_wait(scheme: Scheme, nodes: [Node]) -> Bool {
-  scheme is :ghosts
-    and (any node in nodes { node.state is :dead })
+spec fn must_wait(node: Node, nodes: [Node]) -> Bool {
+  match node.scheme {
+    :ghosts => may_lack_a_write(nodes)
+    :majority => node.is_spare
+  }
+}
+
+// With ghosts, a dead or replaced computer may be the only one with the last write, unless another
+// still votes.
+spec fn may_lack_a_write(nodes: [Node]) -> Bool {
+  (any node in nodes { node.state is :dead or node.is_spare })
     and every node in nodes { not is_voting(node) }
 }
 
@@ -70,6 +77,11 @@ pub spec fn has_version(node: Node, slot: Slot, version: Int) -> Bool {
   node.replica.get(slot).version >= version
 }
 
+// A spare answers for all that the old disk held, since it won't vote until it has what's safe.
+spec fn answers_for(node: Node, slot: Slot, version: Int) -> Bool {
+  node.is_spare or has_version(node, slot, version)
+}
+
 // How many of the building's votes can't be cast without showing this version, or a newer one.
 // With ghosts that's all of them or none, since any voter may come to vote for its neighbors.
 pub spec fn Building.backing(self, slot: Slot, version: Int) -> Int {
@@ -77,12 +89,12 @@ pub spec fn Building.backing(self, slot: Slot, version: Int) -> Int {
 
   match @scheme {
     :ghosts => if is_vouched_for(@nodes, slot, version) { @nodes.size } else { 0 }
-    :majority => @nodes.count(node => has_version(node, slot, version))
+    :majority => @nodes.count(node => answers_for(node, slot, version))
   }
 }
 
 spec fn is_vouched_for(nodes: [Node], slot: Slot, version: Int) -> Bool {
-  (any node in nodes { has_version(node, slot, version) })
+  (any node in nodes { answers_for(node, slot, version) })
     and every node in nodes { not is_voting(node) or has_version(node, slot, version) }
 }
 
@@ -93,6 +105,16 @@ spec fn is_on_disk(nodes: [Node], slot: Slot, entry: Entry) -> Bool {
 // Whether a real copy, running or not, holds this entry. A blank one doesn't count.
 pub spec fn Building.stores(self, slot: Slot, entry: Entry) -> Bool {
   is_on_disk(@nodes, slot, entry)
+}
+
+// Whether a real copy, running or not, has this version of the slot, or a newer one.
+pub spec fn Building.holds(self, slot: Slot, version: Int) -> Bool {
+  any node in @nodes { has_version(node, slot, version) }
+}
+
+// Whether a real copy other than the one in `seat` holds this entry.
+pub spec fn Building.stores_apart_from(self, seat: Int, slot: Slot, entry: Entry) -> Bool {
+  any at, node in @nodes { at != seat and node.replica.get(slot) == entry }
 }
 
 // Whether every running computer holds this entry, or a better one.
@@ -113,6 +135,10 @@ pub spec fn Building.stores_nothing_new(self, before: Building) -> Bool {
 
 pub spec fn Building.is_dead(self, seat: Size) -> Bool {
   seat < @nodes.size and @nodes[seat].state is :dead
+}
+
+pub spec fn Building.has_running_spare(self) -> Bool {
+  any node in @nodes { node.is_spare and node.state is not :dead }
 }
 
 pub spec fn Building.has_caught_up(self) -> Bool {
@@ -142,6 +168,7 @@ pub fn Building.new(scheme: Scheme, seats: Size) -> Building {
 fn call_roll(nodes: [Node]) -> Roll {
   claim (result.first_voter is not none) == any node in nodes { is_voting(node) }
   claim result.is_full == every node in nodes { node.state is not :dead }
+  claim result.has_spare == any node in nodes { node.is_waiting_spare() }
 
   has_spare = nodes.any(node => node.is_waiting_spare())
   Roll(nodes.map(node => node.answer_roll()), has_spare)
@@ -189,8 +216,8 @@ fn rejoin_all(scheme: Scheme, edit nodes: List<Node>) {
   claim nodes.size == (old nodes).size
   claim every at, node in nodes { node.seat == (old nodes)[at].seat and node.scheme == scheme }
   claim every at, node in nodes {
-    if (old nodes)[at].state is :restarted and not must_wait(scheme, old nodes) {
-      node.state is :rejoined
+    if (old nodes)[at].state is :restarted and not must_wait((old nodes)[at], old nodes) {
+      node.state is :rejoined and not node.is_spare
     } else {
       identical(node, (old nodes)[at])
     }
@@ -215,6 +242,30 @@ fn rejoin_all(scheme: Scheme, edit nodes: List<Node>) {
   for edit node in nodes { node.rejoin(roll, pool) }
 }
 
+fn admit_all(edit nodes: List<Node>, survey: Survey) {
+  claim nodes.size == (old nodes).size
+  claim every at, node in nodes {
+    node.seat == (old nodes)[at].seat and node.scheme == (old nodes)[at].scheme
+  }
+
+  claim every at, node in nodes {
+    if (old nodes)[at].is_waiting_spare() {
+      node.state is :rejoined
+        and every slot: Slot { has_version(node, slot, survey.version_of(slot)) }
+    } else {
+      identical(node, (old nodes)[at])
+    }
+  }
+
+  claim every slot: Slot, entry: Entry {
+    not is_on_disk(nodes, slot, entry)
+      or is_on_disk(old nodes, slot, entry)
+      or entry == survey.replica.get(slot)
+  }
+
+  for edit node in nodes { node.admit(survey) }
+}
+
 pub fn Building.crash(edit self, seat: Size) {
   claim @keeps_backing_of(old self) and @stores_nothing_new(old self)
   claim @has_disks_of(old self)
@@ -233,7 +284,10 @@ pub fn Building.crash(edit self, seat: Size) {
 pub fn Building.restart(edit self, seat: Size) {
   claim @keeps_backing_of(old self) and @stores_nothing_new(old self)
   claim @nodes[seat].state is not :ready
-  claim every at, node in @nodes { node.state is not :ready or (old @nodes)[at].state is :ready }
+  claim every at, node in @nodes {
+    (node.state is :ready) == (at != seat and (old @nodes)[at].state is :ready)
+  }
+
   claim every other: Size {
     @is_dead(other) == (other != seat and (old self).is_dead(other))
   }
@@ -243,18 +297,61 @@ pub fn Building.restart(edit self, seat: Size) {
   assign_ghosts(edit @nodes)
 }
 
-// Puts a spare in the seat, and starts it.
-pub fn Building.replace(edit self, seat: Size) {
+// Leaves a spare in the seat, which is dead until it's started.
+fn Building.take_out(edit self, seat: Size) {
+  claim @keeps_backing_of(old self) and @stores_nothing_new(old self)
+  claim every slot: Slot, entry: Entry {
+    not @stores(slot, entry) or (old self).stores_apart_from(seat, slot, entry)
+  }
+
+  claim every at, node in @nodes {
+    node.state == if at == seat { :dead } else { (old @nodes)[at].state }
+  }
+
   @nodes[seat].replace()
   assign_ghosts(edit @nodes)
+}
+
+// Puts a spare in the seat, and starts it.
+pub fn Building.replace(edit self, seat: Size) {
+  claim @keeps_backing_of(old self) and @stores_nothing_new(old self)
+  claim every slot: Slot, entry: Entry {
+    not @stores(slot, entry) or (old self).stores_apart_from(seat, slot, entry)
+  }
+
+  claim every at, node in @nodes {
+    (node.state is :ready) == (at != seat and (old @nodes)[at].state is :ready)
+  }
+
+  claim every other: Size {
+    @is_dead(other) == (other != seat and (old self).is_dead(other))
+  }
+
+  @take_out(seat)
   @restart(seat)
 }
 
-pub fn Building.has_waiting_spare(self) -> Bool { @nodes.any(node => node.is_waiting_spare()) }
+pub fn Building.has_waiting_spare(self) -> Bool {
+  claim result == @has_running_spare()
+
+  @nodes.any(node => node.is_waiting_spare())
+}
 
 // Each running spare gets its vote from the survey, and then its neighbors can rejoin by it.
 pub fn Building.admit_spares(edit self, survey: Survey) {
-  for edit node in @nodes { node.admit(survey) }
+  claim @nodes.size == (old @nodes).size and not @has_running_spare()
+  claim every at, node in @nodes { (node.state is :ready) == ((old @nodes)[at].state is :ready) }
+  claim every seat: Size { @is_dead(seat) == (old self).is_dead(seat) }
+  claim every slot: Slot, version: Size {
+    version > survey.version_of(slot)
+      or @backing(slot, version) >= (old self).backing(slot, version)
+  }
+
+  claim every slot: Slot, entry: Entry {
+    not @stores(slot, entry) or (old self).stores(slot, entry) or entry == survey.replica.get(slot)
+  }
+
+  admit_all(edit @nodes, survey)
   rejoin_all(@scheme, edit @nodes)
   assign_ghosts(edit @nodes)
 }
@@ -279,6 +376,14 @@ pub fn Building.deliver(edit self, request: Request) -> Tally {
 
   claim if request.entry is some(entry) { @backing(request.slot, entry.version) >= votes }
   claim if request.entry is some(entry) { @has_heard(request.slot, entry) }
+  claim if result.copies > 0 and request.entry is some(entry) {
+    @holds(request.slot, entry.version)
+  }
+
+  claim every slot: Slot, version: Size {
+    @holds(slot, version) or not (old self).holds(slot, version)
+  }
+
   claim @keeps_backing_of(old self)
   claim every slot: Slot, entry: Entry {
     not @stores(slot, entry) or (old self).stores(slot, entry) or request.carries(slot, entry)
@@ -361,6 +466,11 @@ pub fn Building.catch_up(edit self, survey: Survey, read_quorum: Size) {
   }
 
   claim every seat: Size { @is_dead(seat) == (old self).is_dead(seat) }
+  claim (old self).has_running_spare() or not @has_running_spare()
+  claim every seat, node in @nodes {
+    node.state is :ready or (old @nodes)[seat].state is not :ready
+  }
+
   claim every seat, node in @nodes {
     if node.state is :ready and (old @nodes)[seat].state is not :ready {
       survey.copies >= read_quorum
@@ -390,10 +500,23 @@ pub fn Building.catch_up(edit self, survey: Survey, read_quorum: Size) {
   assign_ghosts(edit @nodes)
 }
 
-// Nobody waits for a vote in a building that has a voter.
+// With ghosts, nobody waits for a vote in a building that has a voter.
 proof fn each_votes_or_is_dead(building: Building) {
   spec voters = voters_in(building.nodes, :writing)
-  claim voters == 0 or voters + dead_in(building.nodes) == building.nodes.size
+  claim if building.scheme is :ghosts and voters > 0 {
+    voters + dead_in(building.nodes) == building.nodes.size
+  }
+}
+
+// A computer whose neighbors have all caught up has its vote, unless it's dead or a spare.
+pub proof fn last_one_votes(building: Building, seat: Size) {
+  require seat < building.nodes.size
+  require every at, node in building.nodes { at == seat or node.state is :ready }
+
+  spec has_its_vote = is_voting(building.nodes[seat])
+  claim voters_in(building.nodes, :writing)
+    == building.nodes.size - if has_its_vote { 0 } else { 1 }
+  claim has_its_vote or building.is_dead(seat) or building.has_running_spare()
 }
 
 // If no voter has more than `newest`, the building can't both vote and back a later version.

@@ -1,7 +1,7 @@
 // Reads and writes, as the computer that's asked carries them out.
 import ./building { has_version }
 import ./links { Link }
-import ./network { Address, Network, Outage, Repair, blank_is_safe, ready_in, safe_is_stored }
+import ./network { Address, Network, Outage, Repair, blank_is_safe, held_is_stored, ready_in }
 import ./node { Purpose, Request, Scheme }
 import ./quorums { Quorums }
 import ./replica { Entry, Slot }
@@ -97,8 +97,8 @@ pub fn Cluster.strike(edit self, outage: Outage) {
 pub fn Cluster.repair(edit self, repair: Repair) {
   // A computer that becomes ready has all that was confirmed or read, or something newer.
   claim every at, building in @network.buildings, seat, node in building.nodes {
-    spec was_ready = (old @network).buildings[at].nodes[seat].state is :ready
-      and not (repair is :restart(address) and address.building == at and address.seat == seat)
+    spec was_ready =
+      (old @network).buildings[at].nodes[seat].state is :ready and not repair.starts(at, seat)
     if node.state is :ready and not was_ready {
       every written in @settled { has_version(node, written.slot, written.entry.version) }
     }
@@ -106,6 +106,17 @@ pub fn Cluster.repair(edit self, repair: Repair) {
 
   // Those that the repair can reach catch up at once, if they can reach a read quorum.
   claim @network.is_recovered_around(repair.site())
+
+  // A spare waits for its vote only while those that it can't copy from are a write quorum.
+  claim @network.has_admitted_around(repair.site())
+
+  // A spare has nothing from the old disk, except what it gets from another computer.
+  claim if repair is :replace(address) { @network.owes_nothing_to(address, old @network) }
+
+  // A routine swap costs nothing.
+  claim if repair is :replace(address) and (old @network).is_routine_for(address) {
+    @network.buildings[address.building].nodes[address.seat].state is :ready
+  }
 
   claim every outage: Outage {
     @network.suffers(outage) == ((old @network).suffers(outage) and not repair.ends(outage))
@@ -143,6 +154,7 @@ fn gather_quorum(
     network.is_safe(request.slot, entry.version)
   }
 
+  claim if succeeds and request.entry is some(entry) { network.holds(request.slot, entry.version) }
   claim if succeeds and result.newest.version > 0 {
     (old network).stores(request.slot, result.newest)
       or request.carries(request.slot, result.newest)
@@ -204,6 +216,7 @@ fn mark_settled(
   claim network.keeps_safe(old network) and network.nobody_recovered_since(old network)
   claim every outage: Outage { network.suffers(outage) == (old network).suffers(outage) }
   claim network.stores_only(old network, Request { purpose, slot, entry: entry.marked() })
+  claim network.holds(slot, entry.version) or not (old network).holds(slot, entry.version)
 
   if network.quorums.use_marks() and entry.version > 0 {
     network.announce(sender.building, Request {
@@ -268,7 +281,7 @@ pub fn Cluster.write(
 
   @settled = proof_only(@settled + [written])
   mark_settled(edit @network, sender, :writing, store.slot, Entry { version, text })
-  proof safe_is_stored(@network, written.slot, version)
+  proof held_is_stored(@network, written.slot, version)
   prove every entry: Entry {
     not @network.stores(written.slot, entry)
       or entry.version < version

@@ -1,5 +1,5 @@
 // The simulated foundry: its buildings, the links between them, and what goes wrong with both.
-import ./building { Building, has_version, voters_in }
+import ./building { Building, has_version, is_voting, last_one_votes, voters_in }
 import ./links { Link, Links }
 import ./node { Node, Purpose, Request, Scheme, Survey }
 import ./quorums { Quorums }
@@ -17,6 +17,12 @@ pub spec fn Repair.ends(self, outage: Outage) -> Bool {
     :restart(address) | :replace(address) => outage == :crash(address)
     :mend(link) => outage == :cut(link)
   }
+}
+
+pub spec fn Repair.starts(self, building: Int, seat: Int) -> Bool {
+  self is :restart(address) | :replace(address)
+    and address.building == building
+    and address.seat == seat
 }
 
 // The building that it happens in, or one end of the link.
@@ -61,6 +67,11 @@ pub spec fn Network.is_safe(self, slot: Slot, version: Size) -> Bool {
 // Whether a real copy, running or not, holds this entry.
 pub spec fn Network.stores(self, slot: Slot, entry: Entry) -> Bool {
   any building in @buildings { building.stores(slot, entry) }
+}
+
+// Whether a real copy, running or not, has this version of the slot, or a newer one.
+pub spec fn Network.holds(self, slot: Slot, version: Size) -> Bool {
+  any building in @buildings { building.holds(slot, version) }
 }
 
 // Whether every running computer that `origin` reaches holds this entry, or a better one.
@@ -166,6 +177,46 @@ pub spec fn Network.is_recovered_around(self, origin: Int) -> Bool {
   }
 }
 
+// Whether each running spare that `origin` reaches has had its vote, or else the computers that it
+// can't copy from are a write quorum.
+pub spec fn Network.has_admitted_around(self, origin: Int) -> Bool {
+  @computers - @writers_before(origin, @buildings.size) >= @quorums.write
+    or every at, building in @buildings {
+      not @links.has_route(origin, at) or not building.has_running_spare()
+    }
+}
+
+// Whether there are other computers, and all of them are caught up and within this one's reach.
+pub spec fn Network.is_routine_for(self, address: Address) -> Bool {
+  @computers > 1 and every at, building in @buildings {
+    @links.has_route(address.building, at) and every seat, node in building.nodes {
+      node.state is :ready or (at == address.building and seat == address.seat)
+    }
+  }
+}
+
+// Whether every entry on every disk was held, before, by a computer other than the one at
+// `address`.
+pub spec fn Network.owes_nothing_to(self, address: Address, before: Network) -> Bool {
+  every slot: Slot, entry: Entry {
+    not @stores(slot, entry) or any at, building in before.buildings {
+      if at == address.building {
+        building.stores_apart_from(address.seat, slot, entry)
+      } else {
+        building.stores(slot, entry)
+      }
+    }
+  }
+}
+
+spec fn Network.keeps_ready(self, before: Network) -> Bool {
+  @buildings.size == before.buildings.size and every at, building in @buildings {
+    building.nodes.size == before.buildings[at].nodes.size and every seat, node in building.nodes {
+      node.state is :ready or before.buildings[at].nodes[seat].state is not :ready
+    }
+  }
+}
+
 // Whether that computer is dead, or that link isn't working.
 pub spec fn Network.suffers(self, outage: Outage) -> Bool {
   match outage {
@@ -239,12 +290,17 @@ fn Network.strike_all(edit self, outages: [Outage]) {
 pub fn Network.repair(edit self, repair: Repair) {
   // A computer that becomes ready has every safe version.
   claim every at, building in @buildings, seat, node in building.nodes {
-    spec was_ready = (old @buildings)[at].nodes[seat].state is :ready
-      and not (repair is :restart(address) and address.building == at and address.seat == seat)
+    spec was_ready =
+      (old @buildings)[at].nodes[seat].state is :ready and not repair.starts(at, seat)
     if node.state is :ready and not was_ready { (old self).is_matched_by(node) }
   }
 
-  claim @is_recovered_around(repair.site())
+  claim if repair is :replace(address) { @owes_nothing_to(address, old self) }
+  claim if repair is :replace(address) and (old self).is_routine_for(address) {
+    @node_at(address).state is :ready
+  }
+
+  claim @is_recovered_around(repair.site()) and @has_admitted_around(repair.site())
   claim @keeps_safe(old self) and @stores_nothing_new(old self)
   claim @copied_only_along_routes(old self)
   claim every outage: Outage {
@@ -259,7 +315,12 @@ pub fn Network.repair(edit self, repair: Repair) {
     }
     :replace(address) => {
       @buildings[address.building].replace(address.seat)
+      proof backing_grows(@buildings, old @buildings)
       @recover_around(address.building)
+      prove if (old self).is_routine_for(address) { @node_at(address).state is :ready } by {
+        prove @is_routine_for(address)
+        routine_swap_catches_up(self, address)
+      }
     }
     :mend(link) => {
       @links.mend(link)
@@ -271,16 +332,46 @@ pub fn Network.repair(edit self, repair: Repair) {
 // Voters that are too few to catch up from may still be enough for a spare's vote, which may then
 // complete a read quorum.
 fn Network.recover_around(edit self, origin: Size) {
+  claim @is_recovered_around(origin) and @has_admitted_around(origin)
+  claim @keeps_ready(old self)
+  claim @keeps_safe(old self) and @stores_nothing_new(old self)
+  claim @copied_only_along_routes(old self)
+  claim every outage: Outage { @suffers(outage) == (old self).suffers(outage) }
+  claim @buildings.size == (old @buildings).size
+  claim every at, building in @buildings { building.nodes.size == (old @buildings)[at].nodes.size }
+  claim every at, building in @buildings, seat, node in building.nodes {
+    if node.state is :ready and (old @buildings)[at].nodes[seat].state is not :ready {
+      (old self).is_matched_by(node)
+    }
+  }
+
   voters = @catch_up_around(origin)
   if @quorums.witnesses(@computers) <= voters < @quorums.read
       and @buildings.any(building => building.has_waiting_spare()) {
+    prove every at, building in @buildings, seat, node in building.nodes {
+      node.state is not :ready or (old @buildings)[at].nodes[seat].state is :ready
+    }
+
     @admit_spares_around(origin)
+    prove @keeps_safe(old self)
     _ = @catch_up_around(origin)
   }
 }
 
 fn Network.admit_spares_around(edit self, origin: Size) {
   proved require @writers_before(origin, @buildings.size) >= @quorums.witnesses(@computers)
+  claim every at, building in @buildings {
+    not @links.has_route(origin, at) or not building.has_running_spare()
+  }
+
+  claim @keeps_safe(old self) and @stores_nothing_new(old self)
+  claim @copied_only_along_routes(old self)
+  claim every outage: Outage { @suffers(outage) == (old self).suffers(outage) }
+  claim @buildings.size == (old @buildings).size
+  claim every at, building in @buildings { building.nodes.size == (old @buildings)[at].nodes.size }
+  claim every at, building in @buildings, seat, node in building.nodes {
+    (node.state is :ready) == ((old @buildings)[at].nodes[seat].state is :ready)
+  }
 
   survey = @survey(origin)
   for at in 0..@buildings.size {
@@ -291,9 +382,10 @@ fn Network.admit_spares_around(edit self, origin: Size) {
 fn Network.survey(self, origin: Size) -> Survey {
   claim result.copies == @writers_before(origin, @buildings.size)
 
-  // A survey of a read quorum has every safe version.
+  // A survey has every safe version if those that it leaves out are fewer than a write quorum, as
+  // they are for a read quorum.
   claim every slot: Slot, version: Size {
-    if result.copies >= @quorums.read and @is_safe(slot, version) {
+    if result.copies + @quorums.write > @computers and @is_safe(slot, version) {
       result.version_of(slot) >= version
     }
   }
@@ -323,6 +415,20 @@ fn Network.survey(self, origin: Size) -> Survey {
 // Every computer that `origin` can reach would get the same survey, so they share one. Returns the
 // number of voters in it.
 fn Network.catch_up_around(edit self, origin: Size) -> Size {
+  claim result == (old self).writers_before(origin, @buildings.size)
+  claim if result >= @quorums.read {
+    every at, building in @buildings {
+      not @links.has_route(origin, at) or building.has_caught_up()
+    }
+  } else {
+    result == @writers_before(origin, @buildings.size) and (old self).keeps_ready(self)
+  }
+
+  claim @keeps_ready(old self)
+  claim every at, building in @buildings {
+    (old @buildings)[at].has_running_spare() or not building.has_running_spare()
+  }
+
   claim @is_recovered_around(origin)
   claim @keeps_safe(old self) and @stores_nothing_new(old self)
   claim @copied_only_along_routes(old self)
@@ -377,6 +483,14 @@ fn Network.carry(edit self, from: Size, to: Size, request: Request) -> Tally {
     result.copies == voters_in(@buildings[to].nodes, request.purpose)
   }
 
+  claim if result.copies > 0 and request.entry is some(entry) {
+    @holds(request.slot, entry.version)
+  }
+
+  claim every slot: Slot, version: Size {
+    @holds(slot, version) or not (old self).holds(slot, version)
+  }
+
   claim every at, building in @buildings { at == to or identical(building, (old @buildings)[at]) }
 
   if @links.connects(from, to) { @buildings[to].deliver(request) } else { Tally() }
@@ -409,6 +523,10 @@ pub fn Network.send_round(
 
   claim if votes >= @quorums.write and request.entry is some(entry) {
     @is_safe(request.slot, entry.version)
+  }
+
+  claim if result.copies > 0 and request.entry is some(entry) {
+    @holds(request.slot, entry.version)
   }
 
   claim @keeps_safe(old self)
@@ -453,8 +571,13 @@ pub fn Network.send_round(
       backing_in(@buildings[..at], request.slot, entry.version) >= tally.copies + tally.ghosts
     }
 
+    invariant if tally.copies > 0 and request.entry is some(entry) {
+      @holds(request.slot, entry.version)
+    }
+
     spec calm = self
     @strike_all(timeline.begin_turn())
+    proof disks_hold(self, calm)
     proof backing_grows(@buildings[..at], calm.buildings[..at])
     if @node_at(sender).state is :dead { return Tally() }
     tally.add(@carry(sender.building, at, request))
@@ -467,6 +590,10 @@ pub fn Network.send_round(
 // Sends the request to every building that `origin` reaches. It takes no turn, and needs no reply.
 pub fn Network.announce(edit self, origin: Size, request: Request) {
   claim if request.entry is some(entry) { @has_heard_around(origin, request.slot, entry) }
+  claim every slot: Slot, version: Size {
+    @holds(slot, version) or not (old self).holds(slot, version)
+  }
+
   claim @keeps_safe(old self)
   claim @stores_only(old self, request)
   claim @nobody_recovered_since(old self)
@@ -494,9 +621,45 @@ proof fn votes_shrink(now: Network, before: Network, origin: Int, end: Int, purp
   if end > 0 { votes_shrink(now, before, origin, end - 1, purpose) }
 }
 
-// Ghosts alone can't make a version safe: some real copy has it, or a newer one.
-pub proof fn safe_is_stored(network: Network, slot: Slot, version: Size) {
-  require network.is_safe(slot, version), version > 0
+proof fn disks_hold(now: Network, before: Network) {
+  require now.buildings.size == before.buildings.size
+  require every at, building in now.buildings { building.has_disks_of(before.buildings[at]) }
+  claim every slot: Slot, version: Size {
+    now.holds(slot, version) or not before.holds(slot, version)
+  }
+}
+
+// In a routine swap, every computer votes on writes, except perhaps the spare.
+proof fn count_routine_writers(network: Network, spare: Address, end: Int) {
+  require network.is_routine_for(spare), 0 <= end <= network.buildings.size
+  require spare.building < network.buildings.size
+  require spare.seat < network.buildings[spare.building].nodes.size
+
+  spec is_missing =
+    spare.building < end and not is_voting(network.buildings[spare.building].nodes[spare.seat])
+  claim network.writers_before(spare.building, end)
+    == seats_in(network.buildings[..end]) - if is_missing { 1 } else { 0 }
+
+  last_one_votes(network.buildings[spare.building], spare.seat)
+  if end > 0 { count_routine_writers(network, spare, end - 1) }
+}
+
+// The others are enough for the spare's vote, and with it they're enough for any read quorum.
+proof fn routine_swap_catches_up(network: Network, spare: Address) {
+  require spare.building < network.buildings.size
+  require spare.seat < network.buildings[spare.building].nodes.size
+  require network.is_routine_for(spare), not network.suffers(:crash(spare))
+  require network.has_admitted_around(spare.building), network.is_recovered_around(spare.building)
+  claim network.buildings[spare.building].nodes[spare.seat].state is :ready
+
+  count_routine_writers(network, spare, network.buildings.size)
+  last_one_votes(network.buildings[spare.building], spare.seat)
+  prove not network.buildings[spare.building].has_running_spare()
+  prove network.writers_before(spare.building, network.buildings.size) == network.computers
+}
+
+pub proof fn held_is_stored(network: Network, slot: Slot, version: Size) {
+  require network.holds(slot, version), version > 0
   claim any building in network.buildings, node in building.nodes {
     has_version(node, slot, version) and network.stores(slot, node.replica.get(slot))
   }

@@ -48,6 +48,9 @@ pub type Node {
   // Catching up is the only way to become ready.
   claim every method except [catch_up] { @state is not :ready or old @state is :ready }
 
+  // A spare has no vote.
+  claim not @is_spare or @state is :dead | :restarted
+
 pub fn Node.new(scheme: Scheme, seat: Size) -> Node {
   Node { scheme, seat, state: :ready, replica: Replica(), ghosts: [] }
 }
