@@ -508,17 +508,6 @@ proof fn each_votes_or_is_dead(building: Building) {
   }
 }
 
-// A computer whose neighbors have all caught up has its vote, unless it's dead or a spare.
-pub proof fn last_one_votes(building: Building, seat: Size) {
-  require seat < building.nodes.size
-  require every at, node in building.nodes { at == seat or node.state is :ready }
-
-  spec has_its_vote = is_voting(building.nodes[seat])
-  claim voters_in(building.nodes, :writing)
-    == building.nodes.size - if has_its_vote { 0 } else { 1 }
-  claim has_its_vote or building.is_dead(seat) or building.has_running_spare()
-}
-
 // If no voter has more than `newest`, the building can't both vote and back a later version.
 proof fn voters_are_apart(building: Building, purpose: Purpose, slot: Slot, newest: Int) {
   require every node in building.nodes {

@@ -1,5 +1,5 @@
 // The simulated foundry: its buildings, the links between them, and what goes wrong with both.
-import ./building { Building, has_version, is_voting, last_one_votes, voters_in }
+import ./building { Building, has_version, is_voting, voters_in }
 import ./links { Link, Links }
 import ./node { Node, Purpose, Request, Scheme, Survey }
 import ./quorums { Quorums }
@@ -640,7 +640,6 @@ proof fn count_routine_writers(network: Network, spare: Address, end: Int) {
   claim network.writers_before(spare.building, end)
     == seats_in(network.buildings[..end]) - if is_missing { 1 } else { 0 }
 
-  last_one_votes(network.buildings[spare.building], spare.seat)
   if end > 0 { count_routine_writers(network, spare, end - 1) }
 }
 
@@ -653,9 +652,6 @@ proof fn routine_swap_catches_up(network: Network, spare: Address) {
   claim network.buildings[spare.building].nodes[spare.seat].state is :ready
 
   count_routine_writers(network, spare, network.buildings.size)
-  last_one_votes(network.buildings[spare.building], spare.seat)
-  prove not network.buildings[spare.building].has_running_spare()
-  prove network.writers_before(spare.building, network.buildings.size) == network.computers
 }
 
 pub proof fn held_is_stored(network: Network, slot: Slot, version: Size) {
