@@ -59,6 +59,7 @@ share a line with anything else, and a computer's name can't begin with `#`.
 | `write COMPUTER FURNACE SCHEDULE` | Asks that computer to replace a schedule with the rest of the line. |
 | `read COMPUTER FURNACE` | Asks that computer for a schedule. |
 | `crash COMPUTER...`, `restart COMPUTER...` | Stops or starts computers. Their disks survive. |
+| `replace COMPUTER...` | Swaps computers for spares with empty disks. See below. |
 | `cut BUILDING BUILDING`, `mend BUILDING BUILDING` | Breaks or restores a link. |
 | `after TURNS crash ...`, `after TURNS cut ...` | Interrupts the read or write above it. |
 
@@ -67,6 +68,18 @@ read takes two: it finds the newest schedule, and stores it on a quorum. Each ro
 for each building, in the layout's order. So with two buildings, `after 5 crash m1` strikes when only
 the first has stored the schedule. A write that fails in its last round is *in doubt*: a later read
 may or may not find it.
+
+## Replacing a computer
+
+`replace m3` swaps m3, dead or running, for a spare with the same name, in the same building. The
+spare's disk is empty. It's running at once, so any ghost for m3 goes. Several names on a line are
+replaced one after another. A replacement can't interrupt a read or a write, or be interrupted, and
+the totals don't count it.
+
+If there are other computers, and all of them are caught up and within its reach, the spare has
+caught up in that same step. So the report lists no change for a routine swap of a running computer.
+Otherwise the spare may have to wait, and gets to work by itself as soon as a later step lets it
+copy enough. If a confirmed write may have gone with the old disks, it waits for good. See Limits.
 
 ## Choosing the quorums
 
@@ -113,9 +126,13 @@ for each row, so it takes up to about N / 2 times as long.
 - The first voting computer in a building hosts a ghost for each dead neighbor.
 - A restarted computer has **no vote yet**, since its ghost may have voted for writes that it lacks.
   It's **voting on writes** once it has copied from a voting neighbor, or from its whole building.
-  Under plain majority voting, that's at once.
-- It has **caught up**, and answers reads, once it has copied from R computers that vote on writes,
-  counting itself if it does. That also gives it its vote, if it had none.
+  Under plain majority voting, that's at once. A building isn't whole while it has a spare without a
+  vote.
+- A spare has **no vote yet** either, since it lacks the writes that the old disk voted for. It's
+  **voting on writes** once it has copied from N − W + 1 computers that do, the fewest that can't
+  miss a confirmed write. With ghosts, one voting neighbor is enough too.
+- Either has **caught up**, and answers reads, once it has copied from R computers that vote on
+  writes, counting itself if it does. That also gives it its vote, if it had none.
 
 So ghosts have a price. After a whole building goes down, those who restart may have to wait for a
 neighbor where plain majority voting would carry on. The end of examples/foundry.txt shows that.
@@ -130,26 +147,31 @@ network. Marks can't change an outcome unless W exceeds R, so the simulation mak
 
 ## Limits
 
-These are the costs of choices that the owner has made.
+These are the costs of choices that the owner has made, but for the last, which NOTES.md asks about.
 
 - **A voting neighbor hosts the ghost.** So a building has no ghosts if its computers are all dead
   or without a vote.
 - **Operations don't overlap.** A crash or a cut may interrupt a read or a write, but other
-  operations, restarts and mended links wait until it has ended. The rules aren't safe otherwise.
-  Two writes at once can take the same version, and with ghosts, a computer that restarts in the
-  middle of a write can catch up without it and then help a read to miss it. Real computers would
-  need more rules for both.
+  operations, restarts, replacements and mended links wait until it has ended. The rules aren't safe
+  otherwise. Two writes at once can take the same version, and with ghosts, a computer that restarts
+  in the middle of a write can catch up without it and then help a read to miss it. Real computers
+  would need more rules for both.
 - **Furnaces aren't declared.** So a read of a misspelled one succeeds and finds no schedule. So
   does one that only looks the same, as when an accent is encoded another way.
 - **A building that lost power waits for its dead,** unless it can catch up from other buildings. If
   the whole foundry loses power and a computer in each building never comes back, ghosts stop for
-  good, where plain majority voting carries on. An operator has no way to give up on a computer.
+  good, where plain majority voting carries on. Replacing those computers doesn't help.
+- **A write that may be lost stops the foundry for good,** since no read may go back. The computers
+  can't tell what a replaced disk held. So they stop if W spares are all running without a vote, as
+  when the only computer is replaced. With ghosts, a building that has such a spare counts in full,
+  so replacing its last voter, or any of its computers during a power cut, can be enough. An
+  operator has no way to accept the loss.
 
 ## What's proved, and what's only tested
 
 These are proved of the simulated computers, under both ways of voting, for every layout, all
-quorums that are allowed and every sequence of outages and repairs, including outages in the middle
-of an operation:
+quorums that are allowed and every sequence of outages, repairs and replacements, including outages
+in the middle of an operation:
 
 - A read never finds an older schedule than one that was confirmed or read before. What it finds was
   written for that furnace, by a write that wasn't refused.
@@ -157,14 +179,20 @@ of an operation:
   either of its rounds.
 - No computer has a schedule marked as settled unless it was confirmed or read. If W exceeds R, then
   once it is, every running computer within reach has it marked, or holds a newer one.
-- When a write is confirmed, at least one real copy holds it.
+- When a write is confirmed, at least one real copy holds it. A later replacement may take that.
 - Only a dead computer has a ghost, and its host is in the same building. With ghosts, each dead
   computer that has a voting neighbor has exactly one.
-- A restarted computer answers no read, and its copy counts toward none, until it has caught up. At
-  that moment it has every schedule that was confirmed or read, or a later one for the same furnace.
-- A restarted computer goes without a vote only with ghosts, and only while a neighbor is dead and
-  none votes. If a restart or a mend leaves R real computers that vote on writes within
-  reach of where it happened, every running computer within that reach has caught up.
+- A restarted computer or a spare answers no read, and its copy counts toward none, until it has
+  caught up. At that moment it has every schedule that was confirmed or read, or a later one for the
+  same furnace.
+- After a replacement, no disk holds anything but what some computer other than the old one held.
+- If there are other computers, and all of them are caught up and within a spare's reach, it has
+  caught up as soon as it's put in.
+- Under plain majority voting, only a spare runs without a vote. With ghosts, a computer does so only
+  while no neighbor votes, and one in its building is dead or is a spare that hasn't had a vote.
+- If a restart, a replacement or a mend leaves R real computers that vote on writes within reach of
+  where it happened, every running computer within that reach has caught up. If it leaves N − W + 1,
+  no running spare there is still waiting for its first vote.
 - An operation fails only because the computer that was asked is dead, or hasn't caught up for a
   read, or because the votes still within its reach are fewer than the number that it says it
   needed. For a write that's W, and ghosts count. For a read it's R, or a larger W only if some copy
@@ -177,9 +205,10 @@ of an operation:
   just those that the steps have named and not repaired, however each operation turned out.
 - The pairs listed for a sweep are just the allowed ones that add up to N + 1, in order of R.
 
-The simulation runs one operation at a time, a restart or a mend never falls inside one, and a
-message to a building reaches all of its running computers at once. The proofs depend on that. They
-begin at the steps that the parser gives, end at each step's outcome, and don't rule out a panic.
+The simulation runs one operation at a time, a restart, a replacement or a mend never falls inside
+one, and a message to a building reaches all of its running computers at once. The proofs depend on
+that. They begin at the steps that the parser gives, end at each step's outcome, and don't rule out
+a panic.
 
 These are only tested, by examples and against a plain model (src/model.tests) on random layouts of
 up to seven buildings with up to twelve computers each:
@@ -188,7 +217,8 @@ up to seven buildings with up to twelve computers each:
 - Just when a read's second round needs only R, and that a mark survives a crash and is copied
   wherever its schedule is.
 - The exact numbers of copies, ghosts and votes in the report.
-- That nothing but a restart or a mend within its reach could let a computer catch up.
+- That nothing but a restart, a replacement or a mend within its reach could let a computer catch
+  up, and that only `replace` makes a computer a spare.
 - Reading the scenario, and the report and its totals, including which way of voting is which.
   Random scenarios go through the command as text, and the whole report has to be the model's
   (src/sample.tests).
