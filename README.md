@@ -171,32 +171,36 @@ These are the costs of choices that the owner has made, but for the last, which 
 
 These are proved of the simulated computers, under both ways of voting, for every layout, all
 quorums that are allowed and every sequence of outages, repairs and replacements, including outages
-in the middle of an operation:
+in the middle of an operation. N is the number of computers, and R and W are the read and write
+quorums.
 
 - A read never finds an older schedule than one that was confirmed or read before. What it finds was
   written for that furnace, by a write that wasn't refused.
 - A read succeeds only if at least R real computers are running and caught up. No ghost counts in
   either of its rounds.
-- No computer has a schedule marked as settled unless it was confirmed or read. If W exceeds R, then
-  once it is, every running computer within reach has it marked, or holds a newer one.
-- When a write is confirmed, at least one real copy holds it. A later replacement may take that.
+- No computer has a schedule marked as settled unless it was confirmed or read.
+- If W exceeds R, then right after a write or a read succeeds, every running computer within reach
+  of the one that was asked has that schedule marked, or holds a newer one.
+- When a write is confirmed, at least one real copy holds it. A later replacement may destroy it.
 - Only a dead computer has a ghost, and its host is in the same building. With ghosts, each dead
   computer that has a voting neighbor has exactly one.
 - A restarted computer or a spare answers no read, and its copy counts toward none, until it has
   caught up. At that moment it has every schedule that was confirmed or read, or a later one for the
   same furnace.
-- After a replacement, no disk holds anything but what some computer other than the old one held.
-- If there are other computers, and all of them are caught up and within a spare's reach, it has
-  caught up as soon as it's put in.
-- Under plain majority voting, only a spare runs without a vote. With ghosts, a computer does so only
-  while no neighbor votes, and one in its building is dead or is a spare that hasn't had a vote.
-- If a restart, a replacement or a mend leaves R real computers that vote on writes within reach of
-  where it happened, every running computer within that reach has caught up. If it leaves N − W + 1,
-  no running spare there is still waiting for its first vote.
-- An operation fails only because the computer that was asked is dead, or hasn't caught up for a
-  read, or because the votes still within its reach are fewer than the number that it says it
-  needed. For a write that's W, and ghosts count. For a read it's R, or a larger W only if some copy
-  has a schedule for that furnace without a mark.
+- A spare has nothing from the old disk that another computer didn't also hold. That it gets all of
+  that by copying from running computers is only tested.
+- A spare catches up as soon as it's put in, if there are other computers, and all of them are
+  caught up and within its reach.
+- Under plain majority voting, only a spare runs without a vote. With ghosts, a computer runs without
+  one only while nobody in its building votes, and someone there is dead or is a spare that has
+  never had a vote.
+- After a restart, a replacement or a mend, take the computers within reach of where it happened. If
+  R of them vote on writes, all that are running have caught up. If N − W + 1 of them do, every
+  running spare among them has its vote. With fewer, the wait may never end. See Limits.
+- A write fails only if the computer that was asked is dead, or has fewer than W votes within reach,
+  counting ghosts.
+- A read fails only if that computer is dead, hasn't caught up, or has too few votes within reach.
+  It needs R. It may need W instead, but only if some copy has an unmarked schedule for that furnace.
 - Two buildings reach each other if and only if a route of working links joins them.
 - No request or reply of a read or a write crosses a cut link, and a computer that's catching up
   copies nothing across one. A cut leaves every computer, copy and ghost as it was.
@@ -207,18 +211,20 @@ in the middle of an operation:
 
 The simulation runs one operation at a time, a restart, a replacement or a mend never falls inside
 one, and a message to a building reaches all of its running computers at once. The proofs depend on
-that. They begin at the steps that the parser gives, end at each step's outcome, and don't rule out
-a panic.
+that. They don't cover reading the scenario or printing the report, and don't rule out a panic.
 
 These are only tested, by examples and against a plain model (src/model.tests) on random layouts of
 up to seven buildings with up to twelve computers each:
 
+- That a `restart` step keeps the computer's disk, and that a `replace` step puts in a spare with an
+  empty one. The proofs would still pass if either step did the other's job.
 - Whether a write that fails is refused or in doubt, and whether a later read finds one in doubt.
 - Just when a read's second round needs only R, and that a mark survives a crash and is copied
   wherever its schedule is.
 - The exact numbers of copies, ghosts and votes in the report.
-- That nothing but a restart, a replacement or a mend within its reach could let a computer catch
-  up, and that only `replace` makes a computer a spare.
+- That a waiting computer misses no chance to catch up by trying only after a restart, a replacement
+  or a mend within its reach.
+- That only `replace` makes a computer a spare.
 - Reading the scenario, and the report and its totals, including which way of voting is which.
   Random scenarios go through the command as text, and the whole report has to be the model's
   (src/sample.tests).
