@@ -1,13 +1,9 @@
 # Notes
 
 ## Open questions about the spec
-- **Should an operator be able to accept a loss, and start the foundry again?** A replacement can
-  take away the only real copy of a confirmed write, and the other computers can't tell whether it
-  did. A spare that went to work then could break rule 1, so it waits, and reads and writes are
-  refused for the rest of the scenario. That happens if the only computer is replaced, or with ghosts
-  after `crash m1 m2 m3`, `restart m1 m2` and `replace m3` in a foundry of those three. The
-  replacement itself always happens, so rule 3 is read as SPEC.md words it: a write has to *reach* a
-  real copy.
+- **Is a write lost if an older one with the same words survives?** Say that `1450 C` is written to
+  every computer, and then again to one that's replaced. The disks hold the same words, but not that
+  write. The report calls it lost, since rule 14 makes silence the worse mistake.
 
 The owner has decided the earlier ones, and README.md has their costs under Limits.
 
@@ -27,6 +23,9 @@ The owner has decided the earlier ones, and README.md has their costs under Limi
 11. If there are other computers, and all of them are caught up and within a spare's reach, it has
     caught up in the step that puts it in.
 12. Spares change nothing in the report or the sweep of a scenario without `replace`.
+13. No read or write succeeds after the step at which its way of voting is said to have stopped.
+14. A confirmed write is never lost without my being told.
+15. The closing lines about a stop change nothing above them.
 
 ## Other rules
 - A scenario with a mistake isn't played at all, and only its first mistake is reported.
@@ -52,4 +51,8 @@ The owner has decided the earlier ones, and README.md has their costs under Limi
   a read that then fails.
 - A write that's in doubt counts as a failure in the totals. It never outranks a later write.
 - Recovery takes no time: it happens as soon as a restart, a replacement or a mend allows it.
+- Whether a layout could ever read or write is judged for each way of voting, with its own quorums.
+- Mending every link adds none to the layout. Where that's in several parts, a way of voting hasn't
+  stopped while any part could still read, even a furnace that has no schedule.
+- A write in doubt is never reported as lost, even if a read has found it.
 - The report shows a tab in the scenario's text as a space, and other control characters as U+FFFD.
