@@ -604,6 +604,21 @@ test "a mistake about a replacement prints no report" with scenarios {
   })
 }
 
+// A sweep reports a mistake just as an ordinary run does.
+fn expect_mistake(input: Str, message: Str) {
+  with_tool(() => {
+    expect run_command(each("", "--sweep"), input: input)
+      == CommandResult { exit_code: 1, stderr: "ghosts: {message}\n" }
+  })
+}
+
+test "a remark after a building's computers prints no report" with scenarios {
+  expect_mistake(
+    "# The foundry\nbuilding melt: m1 m2 m3 // north hall\ncrash m1 m2\nread m3 kiln\n",
+    "line 2: // can't name a computer: a name begins with a letter or a digit, and has no `#`",
+  )
+}
+
 fn expect_its_report(sample: Sample) {
   with_tool(() => {
     expect run_command("", input: sample.scenario) == CommandResult { stdout: sample.report }

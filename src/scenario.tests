@@ -56,6 +56,22 @@ test "a comment after a building's computers doesn't add computers" {
     == "5: a comment needs a line of its own"
 }
 
+test "nor does any other remark that's set off by a mark" {
+  (members, name) = each(
+    ("e // north hall", "//"),
+    ("e (north hall)", "(north"),
+    ("e# north hall", "e#"),
+    ("e#2", "e#2"),
+  )
+  expect mistake_in("building shed: {members}")
+    == "5: {name} can't name a computer: a name begins with a letter or a digit, and has no `#`"
+}
+
+test "a computer's name may begin with a letter or a digit of any script" {
+  name = each("2a", "Öfen-1", "m.3", "炉", "печь(2)", "٣", "e//")
+  expect parse("building shed: {name}").computers == [[name]]
+}
+
 test "mistakes in the steps" {
   expect mistake_in("crash") == "5: expected `crash COMPUTER...`"
   expect mistake_in("restart a z") == "5: there's no computer named z"
