@@ -1,5 +1,6 @@
 // These tests run the real main on a simulated machine.
 import random
+import unicode
 import server/scenarios { CommandResult, run_command, write_file }
 import ./model { Sizes }
 import ./sample { Sample }
@@ -765,6 +766,42 @@ test "a comment at the end of a line is a mistake on that line" (sizes: Sizes, s
     if line.is_blank() or line.contains("#") or line.contains("write c") { continue }
 
     expect line_of_mistake("{lines[..at + 1].join("\n")} # see the log") == at + 1
+  }
+}
+
+// Adds the ending right after the last word of the lines.
+fn with_ending(lines: [Str], ending: Str) -> Text {
+  text = lines.join("\n")
+  (words, _) = unicode.split_suffix_where(text, char => char.is_space())
+  "{words}{ending}"
+}
+
+// The marks are those in ASCII and Latin-1, and Unicode's dashes, quotes, arrows and CJK brackets.
+fn draw_mark(edit rng: random.Rng) -> Char {
+  loop {
+    (first, last) = match rng.below(4) {
+      0 | 1 => (0x21, 0xff)
+      2 => (0x2010, 0x21ff)
+      else => (0x3001, 0x301f)
+    }
+
+    code = rng.between(first, last)
+    if Char.of(u32(code)) is some(mark) and unicode.is_punctuation_or_symbol(mark) { return mark }
+  }
+}
+
+// A write is left out, since its schedule may have such marks.
+test "a remark that's set off by any mark is a mistake on its line" (sizes: Sizes, seed: Int) {
+  var rng = random.new(seed)
+  lines = Sample(sizes.map(seats => Size(seats)), 10, seed, true, true).scenario.lines()
+  for at, line in lines {
+    if line.is_blank() or line.contains("#") or line.contains("write c") { continue }
+
+    mark = draw_mark(edit rng)
+    remarks: List<Text> = [" {mark} north hall", " {mark}north hall{mark}", "# north hall"]
+    for remark in remarks {
+      expect line_of_mistake(with_ending(lines[..at + 1], remark)) == at + 1
+    }
   }
 }
 
