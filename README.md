@@ -49,7 +49,7 @@ option or input that can't be read, and 3 if the report couldn't be written. A c
 ## Scenarios
 
 The layout comes first. Blank lines, and lines that begin with `#`, are skipped. A comment can't
-share a line with anything else, and a computer's name can't begin with `#`.
+share a line with anything else.
 
 | Line | Meaning |
 |-|-|
@@ -68,6 +68,14 @@ read takes two: it finds the newest schedule, and stores it on a quorum. Each ro
 for each building, in the layout's order. So with two buildings, `after 5 crash m1` strikes when only
 the first has stored the schedule. A write that fails in its last round is *in doubt*: a later read
 may or may not find it.
+
+### Slips that are refused
+
+These are mistakes like any other, so the scenario isn't played.
+
+- **A computer's name** has to begin with a letter or a digit, of any script, and can't contain `#`.
+  So `// north hall`, `(north hall)` and `m3# north hall` can't add computers. That misses a remark
+  in plain words: `building melt: m1 m2 m3 north hall` has five.
 
 ## Replacing a computer
 

@@ -79,6 +79,20 @@ fn Parser.building_named(self, name: Str) -> Size {
   @buildings.get(name) else fail Problem { message: "there's no building named {name}" }
 }
 
+// A remark after a building's computers would otherwise add to them.
+fn check_computer_name(name: Str) {
+  if name.starts_with("#") {
+    fail Problem { message: "a comment needs a line of its own" }
+  }
+
+  (initials, _) =
+    unicode.split_prefix_where(name, char => unicode.is_letter(char) or unicode.is_digit(char))
+  if initials.is_empty() or name.contains("#") {
+    rule = "a name begins with a letter or a digit, and has no `#`"
+    fail Problem { message: "{name} can't name a computer: {rule}" }
+  }
+}
+
 fn Parser.add_building(edit self, operands: Str) {
   form = "building NAME: COMPUTER..."
   (label, some(members)) = operands.cut(':') else fail expected(form)
@@ -91,10 +105,7 @@ fn Parser.add_building(edit self, operands: Str) {
 
   building = @computers.size
   for seat, computer in names {
-    if computer.starts_with("#") {
-      fail Problem { message: "a comment needs a line of its own" }
-    }
-
+    check_computer_name(computer)
     if @addresses.has(computer) {
       fail Problem { message: "there's already a computer named {computer}" }
     }
