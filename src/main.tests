@@ -620,6 +620,13 @@ test "a remark after a building's computers prints no report" with scenarios {
   )
 }
 
+test "an outage on a write's line prints no report" with scenarios {
+  expect_mistake(
+    "{layout}write a kiln hot after 5 crash a\nread b kiln\n",
+    "line 4: `after` needs its own line",
+  )
+}
+
 fn expect_its_report(sample: Sample) {
   with_tool(() => {
     expect run_command("", input: sample.scenario) == CommandResult { stdout: sample.report }

@@ -103,6 +103,35 @@ test "mistakes in an `after` line" {
     == "6: expected `after TURNS crash ...` or `after TURNS cut ...`"
 }
 
+test "an outage on a write's line is a mistake" {
+  schedule = each(
+    "hot after 5 crash a",
+    "after 0 cut west east",
+    "hot after 007 crash",
+    "after after 99999999999999999999 cut",
+    "hot\u{a0}after\t5  crash\u{3000}a, then cool",
+  )
+  expect mistake_in("write a kiln {schedule}") == "5: `after` needs its own line"
+}
+
+test "a schedule may come close to an outage" {
+  (furnace, schedule) = each(
+    ("kiln", "cut gas after 20 min"),
+    ("kiln", "hot after 5"),
+    ("kiln", "after crash"),
+    ("kiln", "after 5 restart a"),
+    ("kiln", "after 5 cuts"),
+    ("kiln", "after 5, cut gas"),
+    ("kiln", "after +5 cut gas"),
+    ("kiln", "after ٥ cut gas"),
+    ("kiln", "After 5 cut gas"),
+    ("kiln", "thereafter 5 cut"),
+    ("after", "5 crash a"),
+  )
+  expect action_of("write a {furnace} {schedule}")
+    == :write(Operation { sender: a, furnace }, schedule)
+}
+
 test "the quorums are majorities, unless a line before or after the links chooses others" {
   expect parse(layout).quorums == Quorums { read: 3, write: 3 }
   chosen = parse("{layout}quorums  read 1\twrite 4\n{each("", "link west yard\n")}crash a")
