@@ -776,6 +776,8 @@ test "a comment at the end of a line is a mistake on that line" (sizes: Sizes, s
   }
 }
 
+fn is_skipped(line: Str) -> Bool { line.is_blank() or unicode.trim(line).starts_with("#") }
+
 // Adds the ending right after the last word of the lines.
 fn with_ending(lines: [Str], ending: Str) -> Text {
   text = lines.join("\n")
@@ -802,13 +804,27 @@ test "a remark that's set off by any mark is a mistake on its line" (sizes: Size
   var rng = random.new(seed)
   lines = Sample(sizes.map(seats => Size(seats)), 10, seed, true, true).scenario.lines()
   for at, line in lines {
-    if line.is_blank() or line.contains("#") or line.contains("write c") { continue }
+    if is_skipped(line) or line.contains("write c") { continue }
 
     mark = draw_mark(edit rng)
     remarks: List<Text> = [" {mark} north hall", " {mark}north hall{mark}", "# north hall"]
     for remark in remarks {
       expect line_of_mistake(with_ending(lines[..at + 1], remark)) == at + 1
     }
+  }
+}
+
+test "an `after` line that's joined to the line above is a mistake there" (
+  sizes: Sizes,
+  seed: Int,
+) {
+  sample = Sample(sizes.map(seats => Size(seats)), 20, seed, false, true)
+  lines = sample.scenario.lines()
+  for at, line in lines {
+    if not unicode.trim(line).starts_with("after ") { continue }
+
+    above = lines[..at].find_last_where(other => not is_skipped(other)) else panic("no operation")
+    expect line_of_mistake(with_ending(lines[..above + 1], " {line}")) == above + 1
   }
 }
 
