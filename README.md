@@ -76,6 +76,9 @@ These are mistakes like any other, so the scenario isn't played.
 - **A computer's name** has to begin with a letter or a digit, of any script, and can't contain `#`.
   So `// north hall`, `(north hall)` and `m3# north hall` can't add computers. That misses a remark
   in plain words: `building melt: m1 m2 m3 north hall` has five.
+- **An outage on a write's line.** A schedule can't have, as three words in a row, `after`, a word
+  of digits 0 to 9, and `crash` or `cut`. `cut gas after 20 min` is still a schedule. That misses an
+  outage in other words, such as `hot after five crash m1` or `hot crash m1`.
 
 ## Replacing a computer
 

@@ -190,13 +190,35 @@ fn Parser.parse_computers(self, verb: Str, operands: Str) -> List<Address> {
   unicode.words(operands).map(name => @address_of(name))
 }
 
+// Whether the text begins with a number of any size, and then `crash` or `cut`.
+fn begins_with_outage(text: Str) -> Bool {
+  (number, event) = split_word(text)
+  (verb, _) = split_word(event)
+  number.bytes.all(byte => byte.is_digit()) and verb is "crash" | "cut"
+}
+
+// A schedule is the rest of its line, so it would swallow what belongs on the next.
+fn check_schedule(schedule: Str) {
+  var rest = schedule
+  while not rest.is_empty() {
+    (word, later) = split_word(rest)
+    if word == "after" and begins_with_outage(later) {
+      fail Problem { message: "`after` needs its own line" }
+    }
+
+    rest = later
+  }
+}
+
 fn Parser.parse_action(self, verb: Str, operands: Str) -> Action {
   match verb {
     "write" => {
       (computer, rest) = split_word(operands)
       (furnace, schedule) = split_word(rest)
       if schedule.is_empty() { fail expected("write COMPUTER FURNACE SCHEDULE") }
-      :write(Operation { sender: @address_of(computer), furnace }, schedule)
+      sender = @address_of(computer)
+      check_schedule(schedule)
+      :write(Operation { sender, furnace }, schedule)
     }
     "read" => {
       [computer, furnace] = unicode.words(operands) else fail expected("read COMPUTER FURNACE")
