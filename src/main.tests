@@ -627,6 +627,13 @@ test "an outage on a write's line prints no report" with scenarios {
   )
 }
 
+test "a comment on a write's line prints no report" with scenarios {
+  expect_mistake(
+    "{layout}read a kiln\nwrite a kiln 1450 C # hot\n",
+    "line 5: a comment needs a line of its own",
+  )
+}
+
 fn expect_its_report(sample: Sample) {
   with_tool(() => {
     expect run_command("", input: sample.scenario) == CommandResult { stdout: sample.report }

@@ -132,6 +132,18 @@ test "a schedule may come close to an outage" {
     == :write(Operation { sender: a, furnace }, schedule)
 }
 
+test "a `#` by itself in a write's furnace or schedule is a mistake" {
+  rest = each("kiln 1450 C # hot", "kiln 1450 C #", "kiln #", "# hot", "kiln hot\u{a0}#\tnow")
+  expect mistake_in("write a {rest}") == "5: a comment needs a line of its own"
+}
+
+test "a `#` in a longer word may be part of a write" {
+  furnace = each("kiln", "#2")
+  schedule = each("heat #4512", "#hot", "C# hot", "## hot")
+  expect action_of("write a {furnace} {schedule}")
+    == :write(Operation { sender: a, furnace }, schedule)
+}
+
 test "the quorums are majorities, unless a line before or after the links chooses others" {
   expect parse(layout).quorums == Quorums { read: 3, write: 3 }
   chosen = parse("{layout}quorums  read 1\twrite 4\n{each("", "link west yard\n")}crash a")
