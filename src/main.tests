@@ -772,18 +772,22 @@ fn line_of_mistake(text: Str) -> Size? {
   none
 }
 
-// A write is left out, since its schedule is the rest of its line.
-test "a comment at the end of a line is a mistake on that line" (sizes: Sizes, seed: Int) {
+fn is_skipped(line: Str) -> Bool { line.is_blank() or unicode.trim(line).starts_with("#") }
+
+test "a comment after any word of a line is a mistake on that line" (sizes: Sizes, seed: Int) {
   sample = Sample(sizes.map(seats => Size(seats)), 10, seed, each(false, true), each(false, true))
   lines = sample.scenario.lines()
   for at, line in lines {
-    if line.is_blank() or line.contains("#") or line.contains("write c") { continue }
+    if is_skipped(line) { continue }
 
     expect line_of_mistake("{lines[..at + 1].join("\n")} # see the log") == at + 1
+    above = lines[..at].map(earlier => "{earlier}\n").join("")
+    words = unicode.words(line)
+    for kept in 1..words.size {
+      expect line_of_mistake("{above}{words[..kept].join(" ")} # see the log") == at + 1
+    }
   }
 }
-
-fn is_skipped(line: Str) -> Bool { line.is_blank() or unicode.trim(line).starts_with("#") }
 
 // Adds the ending right after the last word of the lines.
 fn with_ending(lines: [Str], ending: Str) -> Text {
