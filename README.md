@@ -79,6 +79,11 @@ These are mistakes like any other, so the scenario isn't played.
 - **An outage on a write's line.** A schedule can't have, as three words in a row, `after`, a word
   of digits 0 to 9, and `crash` or `cut`. `cut gas after 20 min` is still a schedule. That misses an
   outage in other words, such as `hot after five crash m1` or `hot crash m1`.
+- **A comment on a write's line.** A `#` can't be a word by itself in a write's furnace or schedule.
+  `heat #4512` is still a schedule, so that misses `1450 C #hot`, and any remark without a `#`.
+
+Nothing catches a write without its furnace, if two words are left: `write m1 1480 C` gives a
+furnace named `1480` the schedule `C`.
 
 ## Replacing a computer
 
@@ -243,4 +248,5 @@ up to seven buildings with up to twelve computers each:
 That each row of a sweep has the successes of an ordinary run is only tested too, by making those
 runs of random scenarios on up to four buildings of four computers.
 
-Mistakes in a scenario are tested by examples alone, except for a comment at the end of a line.
+Mistakes in a scenario are tested by examples. Comments, remarks and `after` lines are also joined
+to the lines of random scenarios.

@@ -54,6 +54,8 @@ type Problem { message: Text }
 
 fn expected(form: Str) -> Problem { Problem { message: "expected `{form}`" } }
 
+fn stray_comment() -> Problem { Problem { message: "a comment needs a line of its own" } }
+
 type Parser {
   buildings: Map<Text, Size> = Map(),
   addresses: Map<Text, Address> = Map(),
@@ -81,10 +83,7 @@ fn Parser.building_named(self, name: Str) -> Size {
 
 // A remark after a building's computers would otherwise add to them.
 fn check_computer_name(name: Str) {
-  if name.starts_with("#") {
-    fail Problem { message: "a comment needs a line of its own" }
-  }
-
+  if name.starts_with("#") { fail stray_comment() }
   (initials, _) =
     unicode.split_prefix_where(name, char => unicode.is_letter(char) or unicode.is_digit(char))
   if initials.is_empty() or name.contains("#") {
@@ -202,6 +201,7 @@ fn check_schedule(schedule: Str) {
   var rest = schedule
   while not rest.is_empty() {
     (word, later) = split_word(rest)
+    if word == "#" { fail stray_comment() }
     if word == "after" and begins_with_outage(later) {
       fail Problem { message: "`after` needs its own line" }
     }
@@ -217,6 +217,7 @@ fn Parser.parse_action(self, verb: Str, operands: Str) -> Action {
       (furnace, schedule) = split_word(rest)
       if schedule.is_empty() { fail expected("write COMPUTER FURNACE SCHEDULE") }
       sender = @address_of(computer)
+      if furnace == "#" { fail stray_comment() }
       check_schedule(schedule)
       :write(Operation { sender, furnace }, schedule)
     }
