@@ -67,7 +67,8 @@ A write takes three rounds: it finds the last version, reserves the next, and st
 read takes two: it finds the newest schedule, and stores it on a quorum. Each round has one *turn*
 for each building, in the layout's order. So with two buildings, `after 5 crash m1` strikes when only
 the first has stored the schedule. A write that fails in its last round is *in doubt*: a later read
-may or may not find it.
+may or may not find it. It may take effect even after reads have found the older schedule, as when
+the only computer that stored it restarts. A later confirmed write to that furnace ends the doubt.
 
 ### Slips that are refused
 
@@ -145,8 +146,9 @@ for each row, so it takes up to about N / 2 times as long.
   Under plain majority voting, that's at once. A building isn't whole while it has a spare without a
   vote.
 - A spare has **no vote yet** either, since it lacks the writes that the old disk voted for. It's
-  **voting on writes** once it has copied from N − W + 1 computers that do, the fewest that can't
-  miss a confirmed write. With ghosts, one voting neighbor is enough too.
+  **voting on writes** once it has copied from N − W + 1 computers that do, since that many can't
+  miss a confirmed write. With ghosts, one voting neighbor is enough too. Fewer computers in other
+  buildings sometimes would do with ghosts, but the spare still waits for N − W + 1.
 - Either has **caught up**, and answers reads, once it has copied from R computers that vote on
   writes, counting itself if it does. That also gives it its vote, if it had none.
 
@@ -163,7 +165,7 @@ network. Marks can't change an outcome unless W exceeds R, so the simulation mak
 
 ## Limits
 
-These are the costs of choices that the owner has made, but for the last, which NOTES.md asks about.
+These are the costs of choices that the owner has made.
 
 - **A voting neighbor hosts the ghost.** So a building has no ghosts if its computers are all dead
   or without a vote.
@@ -175,8 +177,10 @@ These are the costs of choices that the owner has made, but for the last, which 
 - **Furnaces aren't declared.** So a read of a misspelled one succeeds and finds no schedule. So
   does one that only looks the same, as when an accent is encoded another way.
 - **A building that lost power waits for its dead,** unless it can catch up from other buildings. If
-  the whole foundry loses power and a computer in each building never comes back, ghosts stop for
-  good, where plain majority voting carries on. Replacing those computers doesn't help.
+  the whole foundry loses power, only the buildings whose computers all come back get their votes,
+  and those may be too few. With buildings of three and two, one computer that stays dead among the
+  three is enough to stop ghosts, where plain majority voting carries on. Restarting it ends the
+  wait, but replacing it doesn't.
 - **A write that may be lost stops the foundry for good,** since no read may go back. The computers
   can't tell what a replaced disk held. So they stop if W spares are all running without a vote, as
   when the only computer is replaced. With ghosts, a building that has such a spare counts in full,
