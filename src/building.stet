@@ -337,6 +337,18 @@ pub fn Building.has_waiting_spare(self) -> Bool {
   @nodes.any(node => node.is_waiting_spare())
 }
 
+// How many computers would vote on writes if the dead restarted, with no help from other buildings.
+pub fn Building.potential_voters(self) -> Size {
+  match @scheme {
+    :ghosts => {
+      can_rejoin =
+        @nodes.any(node => has_vote(node.state, :writing)) or @nodes.all(node => not node.is_spare)
+      if can_rejoin { @nodes.size } else { 0 }
+    }
+    :majority => @nodes.count(node => not node.is_spare)
+  }
+}
+
 // Each running spare gets its vote from the survey, and then its neighbors can rejoin by it.
 pub fn Building.admit_spares(edit self, survey: Survey) {
   claim @nodes.size == (old @nodes).size and not @has_running_spare()

@@ -176,6 +176,7 @@ test "an interrupted operation ends as the model says" (sizes: Sizes, seed: Int)
     for outage in timeline.leftovers() { trial.cluster.strike(outage) }
     trial.expect_the_same_ghosts()
     trial.expect_the_same_marks()
+    expect trial.cluster.network.has_stopped() == trial.model.has_stopped()
     for _ in 0..trial.rng.below(10) { trial.repair_something() }
   }
 }

@@ -10,8 +10,13 @@ pub fn Link.between(a: Size, b: Size) -> Link { Link { low: min(a, b), high: max
 // `sides` divides the buildings into groups, by giving each the number of its group.
 pub spec fn Link.crosses(self, sides: [Size]) -> Bool { sides.get(@low) != sides.get(@high) }
 
-// Buildings that can reach each other have the same zone.
-pub type Links { pub readonly working: Set<Link>, zones: List<Size> }
+// Buildings that can reach each other have the same zone. Those that could, if no link were cut,
+// have the same region.
+pub type Links {
+  pub readonly working: Set<Link>,
+  zones: List<Size>,
+  pub readonly regions: List<Size>,
+}
   claim every link in @working { link.low < @zones.size and link.high < @zones.size }
   claim are_zones_of(@zones, @working)
 
@@ -55,7 +60,8 @@ pub fn Links.new(buildings: Size, links: [Link]) -> Links {
   claim every link: Link { result.working.has(link) == links.has(link) }
 
   working = Set.of(links)
-  Links { zones: find_zones(buildings, working), working }
+  zones = find_zones(buildings, working)
+  Links { working, zones, regions: zones }
 }
 
 pub fn Links.cut(edit self, link: Link) {

@@ -31,6 +31,7 @@ pub type Model {
   pub readonly quorums: Quorums,
   building_of: List<Size>,
   is_linked: List<List<Bool>>,
+  links: Set<(Int, Int)> = Set(),  // working or not
   is_running: List<Bool>,
   may_write: List<Bool>,
   may_read: List<Bool>,
@@ -226,6 +227,7 @@ pub fn Model.replace(edit self, computer: Int) {
 }
 
 pub fn Model.set_link(edit self, a: Int, b: Int, is_working: Bool) {
+  @links.add((a, b))
   @is_linked[a][b] = is_working
   @is_linked[b][a] = is_working
   @recover()
@@ -335,4 +337,23 @@ pub fn Model.read(edit self, sender: Address, furnace: Str, plan: [Interruption]
   outcome = @try_read(edit attempt, furnace)
   @finish(attempt)
   outcome
+}
+
+// Restarts every dead computer and mends every link of a copy, and then asks each computer in turn.
+pub fn Model.has_stopped(self) -> Bool {
+  var repaired = copy self
+  for computer in @computers().filter(each_one => @is_down(each_one)) { repaired.restart(computer) }
+  for (a, b) in @links {
+    if not @is_linked[a][b] { repaired.set_link(a, b, true) }
+  }
+
+  for from in @computers() {
+    var reading = Attempt { from, is_read: true, plan: [] }
+    if repaired.try_read(edit reading, "unused") is :found(_) { return false }
+    var writing = Attempt { from, is_read: false, plan: [] }
+    write = Write { furnace: "unused", text: "any" }
+    if repaired.try_write(edit writing, write) is :confirmed(_, _) { return false }
+  }
+
+  true
 }

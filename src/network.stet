@@ -254,6 +254,24 @@ pub fn Network.node_at(self, address: Address) -> read Node {
   @buildings[address.building].nodes[address.seat]
 }
 
+// Whether no read or write could succeed, even if every dead computer restarted and every link were
+// mended. That takes enough voters to admit the spares of one region, after which all its computers
+// vote, and they have to be a quorum of some kind.
+pub fn Network.has_stopped(self) -> Bool {
+  var voters = List.filled(@buildings.size, 0), seats = List.filled(@buildings.size, 0)
+  for at, building in @buildings {
+    region = @links.regions[at]
+    voters[region] += building.potential_voters()
+    seats[region] += building.nodes.size
+    if voters[region] >= @quorums.witnesses(@computers)
+        and seats[region] >= min(@quorums.read, @quorums.write) {
+      return false
+    }
+  }
+
+  true
+}
+
 pub fn Network.strike(edit self, outage: Outage) {
   claim each_keeps_backing(@buildings, old @buildings) and @computers == old @computers
   claim each_has_no_more_ready(@buildings, old @buildings)

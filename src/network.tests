@@ -95,3 +95,24 @@ test "a spare that gets its vote from another building brings back its neighbor"
   network.repair(:replace(west_1))
   expect network.node_at(each(west_0, west_1)).state == :ready
 }
+
+test "a foundry hasn't stopped while restarting its dead would bring it back" {
+  var network = foundry()
+  for seat in 0..3 { network.strike(:crash(Address { building: 1, seat })) }
+  network.strike(:cut(road))
+  expect not network.has_stopped()
+
+  network.repair(:replace(east_1))
+  expect network.has_stopped()
+}
+
+test "parts of a layout that no link joins stop one by one, and a small one doesn't count" {
+  var network = Network(:ghosts, Quorums { read: 2, write: 5 }, [2, 2, 1], [])
+  for (first, second) in [(west_0, west_1), (east_0, east_1)] {
+    expect not network.has_stopped()
+    network.strike(:crash(first))
+    network.repair(:replace(second))
+  }
+
+  expect network.has_stopped()
+}
