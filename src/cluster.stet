@@ -46,6 +46,7 @@ pub data Written { slot: Slot, entry: Entry }
 // The two histories are only for the claims, which say what a user can rely on.
 pub type Cluster {
   pub readonly network: Network,
+  confirmed: Map<Slot, Size> = Map(),                  // each furnace's last confirmed version
   sent: ProofOnly<List<Written>> = proof_only([]),     // each write that wasn't refused, in order
   settled: ProofOnly<List<Written>> = proof_only([]),  // each entry that was confirmed or read
 }
@@ -81,6 +82,11 @@ pub fn Cluster.new(scheme: Scheme, quorums: Quorums, sizes: [Size], links: [Link
   claim result.network.quorums == quorums
 
   Cluster { network: Network(scheme, quorums, sizes, links) }
+}
+
+// Whether no disk, running or dead, has some furnace's last confirmed schedule or a later one.
+pub fn Cluster.has_lost_a_write(self) -> Bool {
+  @confirmed.any((slot, version) => not @network.has_copy_of(slot, version))
 }
 
 pub fn Cluster.strike(edit self, outage: Outage) {
@@ -279,6 +285,7 @@ pub fn Cluster.write(
     return :in_doubt(obstacle)
   }
 
+  @confirmed[store.slot] = version
   @settled = proof_only(@settled + [written])
   mark_settled(edit @network, sender, :writing, store.slot, Entry { version, text })
   proof held_is_stored(@network, written.slot, version)

@@ -177,6 +177,7 @@ test "an interrupted operation ends as the model says" (sizes: Sizes, seed: Int)
     trial.expect_the_same_ghosts()
     trial.expect_the_same_marks()
     expect trial.cluster.network.has_stopped() == trial.model.has_stopped()
+    expect trial.cluster.has_lost_a_write() == trial.model.has_lost_a_write()
     for _ in 0..trial.rng.below(10) { trial.repair_something() }
   }
 }
@@ -223,6 +224,7 @@ test "routine swaps of every computer lose nothing" (sizes: Sizes, seed: Int) {
 
 const first = Address { building: 0, seat: 0 }
 const second = Address { building: 1, seat: 0 }
+const third = Address { building: 2, seat: 0 }
 
 // Three buildings have a computer each. The first dies when only it has stored "doubtful".
 fn with_a_write_in_doubt(scheme: Scheme) -> Cluster {
@@ -311,4 +313,44 @@ test "a read that fails in its second round has still copied the mark" {
   timeline = Timeline([Interruption { after_turns: 3, outage: :crash(second) }])
   expect cluster.read(second, "kiln", edit timeline) == :refused(:down)
   expect cluster.read_kiln(first) == "hot"
+}
+
+test "a confirmed write isn't lost while a dead disk has it, or a later one in doubt" {
+  var cluster =
+    Cluster(each(Scheme.all), majorities(3), [1, 1, 1], [Link.between(0, 1), Link.between(1, 2)])
+  var timeline = Timeline()
+  cluster.strike(:crash(first))
+  expect cluster.write(second, "kiln", "hot", edit timeline) == :confirmed(2, 0)
+  has_later = each(false, true)
+  if has_later {
+    cluster.repair(:restart(first))
+    timeline = Timeline([Interruption { after_turns: 7, outage: :crash(first) }])
+    expect cluster.write(first, "kiln", "doubtful", edit timeline) == :in_doubt(:down)
+  }
+
+  cluster.strike(:crash(third))
+  cluster.repair(:replace(second))
+  expect not cluster.has_lost_a_write()
+
+  cluster.repair(:replace(third))
+  expect cluster.has_lost_a_write() == not has_later
+}
+
+test "a write is lost even if an older one had the same words" {
+  neighbor = Address { building: 0, seat: 1 }
+  var cluster = Cluster(:ghosts, majorities(2), [2], []), timeline = Timeline()
+  expect cluster.write(first, "kiln", "hot", edit timeline) == :confirmed(2, 0)
+  cluster.strike(:crash(neighbor))
+  expect cluster.write(first, "kiln", "hot", edit timeline) == :confirmed(1, 1)
+  cluster.repair(:replace(first))
+  expect cluster.has_lost_a_write()
+}
+
+test "a write in doubt isn't a confirmed one, even once it has been read" {
+  var cluster = with_a_write_in_doubt(each(Scheme.all))
+  cluster.repair(:restart(first))
+  expect cluster.read_kiln(first) == "doubtful"
+  for address in [first, second, third] { cluster.strike(:crash(address)) }
+  for address in [first, second, third] { cluster.repair(:replace(address)) }
+  expect cluster.network.has_stopped() and not cluster.has_lost_a_write()
 }

@@ -35,10 +35,11 @@ pub type Model {
   is_running: List<Bool>,
   may_write: List<Bool>,
   may_read: List<Bool>,
-  is_spare: List<Bool>,      // until its first vote
-  writes: List<Write>,       // those that weren't refused, in order
-  has_seen: List<Set<Int>>,  // for each computer, the positions in `writes` that have reached it
-  marks: List<Set<Int>>,     // and those that it knows to be settled
+  is_spare: List<Bool>,       // until its first vote
+  writes: List<Write>,        // those that weren't refused, in order
+  confirmed: List<Int> = [],  // the positions in `writes` of those that were confirmed
+  has_seen: List<Set<Int>>,   // for each computer, the positions in `writes` that have reached it
+  marks: List<Set<Int>>,      // and those that it knows to be settled
 }
 
 // Computers are numbered through the buildings in order. There are no links at first.
@@ -298,6 +299,7 @@ fn Model.try_write(edit self, edit attempt: Attempt, write: Write) -> WriteOutco
     return :in_doubt(obstacle)
   }
 
+  @confirmed.push(@writes.size - 1)
   @settle(attempt.from, @writes.size - 1)
   :confirmed(quorum.voters.size, quorum.ghosts)
 }
@@ -356,4 +358,10 @@ pub fn Model.has_stopped(self) -> Bool {
   }
 
   true
+}
+
+pub fn Model.has_lost_a_write(self) -> Bool {
+  @confirmed.any(write => {
+    not (@latest_seen_by(@computers(), @writes[write].furnace) is some(held) and held >= write)
+  })
 }

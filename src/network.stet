@@ -254,6 +254,10 @@ pub fn Network.node_at(self, address: Address) -> read Node {
   @buildings[address.building].nodes[address.seat]
 }
 
+pub fn Network.has_copy_of(self, slot: Slot, version: Size) -> Bool {
+  @buildings.any(building => building.nodes.any(node => node.replica.get(slot).version >= version))
+}
+
 // Whether no read or write could succeed, even if every dead computer restarted and every link were
 // mended. That takes enough voters to admit the spares of one region, after which all its computers
 // vote, and they have to be a quorum of some kind.
