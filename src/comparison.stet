@@ -129,35 +129,62 @@ fn perform(edit cluster: Cluster, action: Action) -> Verdict {
   verdict
 }
 
-// Performs the action, and adds what it did to each computer to the verdict.
-fn play(edit cluster: Cluster, action: Action, names: [List<Text>]) -> Verdict {
-  before = standings_of(cluster.network)
-  var verdict = perform(edit cluster, action)
-  verdict.lines.append(describe_changes(before, standings_of(cluster.network), names))
+type Fate = working | never_worked | stopped(line_number: Size)
+
+// One way of voting, and what has come of it so far.
+type Run { cluster: Cluster, fate: Fate }
+
+fn Run.new(scenario: Scenario, scheme: Scheme, quorums: Quorums) -> Run {
+  cluster = Cluster(scheme, quorums, scenario.sizes(), scenario.links)
+  Run { fate: if cluster.network.has_stopped() { :never_worked } else { :working }, cluster }
+}
+
+fn Run.advance(edit self, step: Step) -> Verdict {
+  verdict = perform(edit @cluster, step.action)
+  if @fate is :working and @cluster.network.has_stopped() { @fate = :stopped(step.lines[0].number) }
   verdict
 }
 
+// Performs the step, and adds what it did to each computer to the verdict.
+fn Run.play(edit self, step: Step, names: [List<Text>]) -> Verdict {
+  before = standings_of(@cluster.network)
+  var verdict = @advance(step)
+  verdict.lines.append(describe_changes(before, standings_of(@cluster.network), names))
+  verdict
+}
+
+// This is empty unless the run has stopped.
+fn Run.closing_line(self, label: Str) -> Text {
+  :stopped(line_number) = @fate else return ""
+  loss = if @cluster.has_lost_a_write() { ", and lost a confirmed write" } else { "" }
+  "{label}: stopped for good at line {line_number}{loss}\n"
+}
+
+fn with_closing(totals: Str, closing: Str) -> Text {
+  if closing.is_empty() { totals } else { "{totals}\n{closing}" }
+}
+
 // One foundry, with ghosts and without.
-type Contest { haunted: Cluster, plain: Cluster }
+type Contest { haunted: Run, plain: Run }
   // Between steps, the same computers are dead in both, and the same links are cut.
   claim every outage: Outage {
-    @haunted.network.suffers(outage) == @plain.network.suffers(outage)
+    @haunted.cluster.network.suffers(outage) == @plain.cluster.network.suffers(outage)
   }
 
 fn Contest.new(scenario: Scenario) -> Contest {
   // The scenario's quorums are for ghosts only. Plain voting keeps its majorities.
-  claim result.haunted.network.quorums == scenario.quorums
-  claim result.plain.network.quorums == Quorums.majority(result.plain.network.computers)
+  claim result.haunted.cluster.network.quorums == scenario.quorums
+  claim result.plain.cluster.network.quorums
+    == Quorums.majority(result.plain.cluster.network.computers)
 
-  sizes = scenario.sizes()
   Contest {
-    haunted: Cluster(:ghosts, scenario.quorums, sizes, scenario.links),
-    plain: Cluster(:majority, Quorums.majority(sizes.sum()), sizes, scenario.links),
+    haunted: Run(scenario, :ghosts, scenario.quorums),
+    plain: Run(scenario, :majority, Quorums.majority(scenario.sizes().sum())),
   }
 }
 
-fn Contest.play_both(edit self, action: Action, names: [List<Text>]) -> (Verdict, Verdict) {
-  (play(edit @haunted, action, names), play(edit @plain, action, names))
+fn Contest.play_both(edit self, step: Step, names: [List<Text>]) -> (Verdict, Verdict) {
+  (@haunted.play(step, names), @plain.play(step, names))
 }
 
 // The scenario's own words end up in these lines, so they may hold anything.
@@ -188,7 +215,7 @@ pub fn compare<E>(scenario: Scenario, print: fn(Str) fails E) {
   var contest = Contest(scenario)
   var writes = Score {}, reads = Score {}
   for step in scenario.steps {
-    (with_ghosts, with_majority) = contest.play_both(step.action, scenario.computers)
+    (with_ghosts, with_majority) = contest.play_both(step, scenario.computers)
     match step.action {
       :write(_, _) => writes.record(with_ghosts.succeeded, with_majority.succeeded)
       :read(_) => reads.record(with_ghosts.succeeded, with_majority.succeeded)
@@ -199,7 +226,9 @@ pub fn compare<E>(scenario: Scenario, print: fn(Str) fails E) {
   }
 
   if not scenario.steps.is_empty() { print("\n") }
-  print(summarize(writes, reads))
+  closing = contest.haunted.closing_line(Scheme.ghosts.title)
+    + contest.plain.closing_line(Scheme.majority.title)
+  print(with_closing(summarize(writes, reads), closing))
 }
 
 // A row of a sweep.

@@ -548,6 +548,8 @@ test "a spare never votes if the old disk may have had the only copy" with scena
     succeeded  both ways  only with ghosts  only by majority  neither
     writes             1                 1                 1        0
     reads              0                 0                 1        0
+
+    with ghosts: stopped for good at line 5, and lost a confirmed write
     """)
 }
 
@@ -603,6 +605,228 @@ test "a mistake about a replacement prints no report" with scenarios {
     expect run_command("", input: "{layout}{steps}")
       == CommandResult { exit_code: 1, stderr: "ghosts: line 5: {message}\n" }
   })
+}
+
+test "the report says when the only copy of a confirmed write is destroyed" with scenarios {
+  input = """
+    building melt: m1 m2 m3
+    crash m2 m3
+    write m1 kiln 1480 C
+    replace m1
+    restart m2 m3
+    read m2 kiln
+    """
+  expect_output("", input, """
+    2: crash m2 m3
+        with ghosts     m2 m3: dead, ghost on m1
+        plain majority  m2 m3: dead
+    3: write m1 kiln 1480 C
+        with ghosts     confirmed by 1 copy and 2 ghosts
+        plain majority  refused: 1 vote, 2 needed
+    4: replace m1
+        with ghosts     m1: running, no vote yet
+        with ghosts     m2 m3: dead
+        plain majority  m1: running, no vote yet
+    5: restart m2 m3
+        with ghosts     m2 m3: running, no vote yet
+        plain majority  m1 m2 m3: caught up
+    6: read m2 kiln
+        with ghosts     refused: that computer hasn't caught up
+        plain majority  found no schedule
+
+    succeeded  both ways  only with ghosts  only by majority  neither
+    writes             0                 1                 0        0
+    reads              0                 0                 1        0
+
+    with ghosts: stopped for good at line 4, and lost a confirmed write
+    """)
+}
+
+test "each way of voting stops for good at its own step" with scenarios {
+  input = """
+    building melt: m1 m2 m3
+    building office: o1 o2
+    link melt office
+    crash m3
+    write m1 kiln 1450 C
+    crash m1 m2
+    restart m1 m2
+    replace m3
+    read o1 kiln
+    crash m1 m2
+    replace m3 m1 m2
+    write o1 kiln 1480 C
+    """
+  expect_output("", input, """
+    4: crash m3
+        with ghosts     m3: dead, ghost on m1
+        plain majority  m3: dead
+    5: write m1 kiln 1450 C
+        with ghosts     confirmed by 4 copies and 1 ghost
+        plain majority  confirmed by 4 copies
+    6: crash m1 m2
+        with ghosts     m1 m2 m3: dead
+        plain majority  m1 m2: dead
+    7: restart m1 m2
+        with ghosts     m1 m2: running, no vote yet
+        plain majority  m1 m2: caught up
+    8: replace m3
+        with ghosts     m3: running, no vote yet
+        plain majority  m3: caught up
+    9: read o1 kiln
+        with ghosts     refused: 2 votes, 3 needed
+        plain majority  found "1450 C"
+    10: crash m1 m2
+        both            m1 m2: dead
+    11: replace m3 m1 m2
+        with ghosts     m1 m2: running, no vote yet
+        plain majority  m1 m2 m3: running, no vote yet
+    12: write o1 kiln 1480 C
+        both            refused: 2 votes, 3 needed
+
+    succeeded  both ways  only with ghosts  only by majority  neither
+    writes             1                 0                 0        1
+    reads              0                 0                 1        0
+
+    with ghosts: stopped for good at line 8
+    plain majority: stopped for good at line 11
+    """)
+}
+
+test "a stop has the number of its step, and not of an `after` line" with scenarios {
+  input = """
+    building melt: m1 m2
+    building office: o1 o2
+    link melt office
+    quorums read 1 write 4
+    cut melt office
+    crash m1 m2
+    replace m2
+    crash m2
+    restart m1
+    mend melt office
+    cut melt office
+    crash o1 o2
+    replace o2
+    crash o2
+    restart o1
+    mend melt office
+    read o1 kiln
+    after 9 crash m1 o1
+    """
+  expect_output("", input, """
+    5: cut melt office
+    6: crash m1 m2
+        both            m1 m2: dead
+    7: replace m2
+        both            m2: running, no vote yet
+    8: crash m2
+        both            m2: dead
+    9: restart m1
+        with ghosts     m1: running, no vote yet
+        plain majority  m1: voting on writes, not caught up
+    10: mend melt office
+        with ghosts     m1: caught up
+        with ghosts     m2: dead, ghost on m1
+        plain majority  m1: caught up
+    11: cut melt office
+    12: crash o1 o2
+        both            o1 o2: dead
+    13: replace o2
+        both            o2: running, no vote yet
+    14: crash o2
+        both            o2: dead
+    15: restart o1
+        with ghosts     o1: running, no vote yet
+        plain majority  o1: voting on writes, not caught up
+    16: mend melt office
+        with ghosts     o1: caught up
+        with ghosts     o2: dead, ghost on o1
+    17: read o1 kiln
+    18: after 9 crash m1 o1
+        with ghosts     found no schedule
+        with ghosts     m1 m2 o1 o2: dead
+        plain majority  refused: that computer hasn't caught up
+        plain majority  m1 o1: dead
+
+    succeeded  both ways  only with ghosts  only by majority  neither
+    writes             0                 0                 0        0
+    reads              0                 1                 0        0
+
+    with ghosts: stopped for good at line 17
+    """)
+}
+
+test "a wait isn't a stop, and odd names and schedules are still accepted" with scenarios {
+  input = """
+    building melt: 2a Öfen-1 m.3
+    write 2a kiln heat #4512, cut gas after 20 min
+    read m.3 kiln
+    crash 2a Öfen-1 m.3
+    restart 2a
+    """
+  expect_output("", input, """
+    2: write 2a kiln heat #4512, cut gas after 20 min
+        both            confirmed by 3 copies
+    3: read m.3 kiln
+        both            found "heat #4512, cut gas after 20 min"
+    4: crash 2a Öfen-1 m.3
+        both            2a Öfen-1 m.3: dead
+    5: restart 2a
+        with ghosts     2a: running, no vote yet
+        plain majority  2a: voting on writes, not caught up
+
+    succeeded  both ways  only with ghosts  only by majority  neither
+    writes             1                 0                 0        0
+    reads              1                 0                 0        0
+    """)
+}
+
+// What follows the table that has `last_row` at the start of its last line.
+fn expect_closing(arguments: Str, input: Str, last_row: Str, closing: [Str]) {
+  with_tool(() => {
+    lines = run_command(arguments, input: input).stdout.lines()
+    last = lines.find_last_where(line => line.starts_with(last_row)) else panic("no table")
+    expect lines[last + 1..] == closing
+  })
+}
+
+test "a write may be lost after the step that stopped its way of voting" with scenarios {
+  input = "building melt: m1 m2 m3\nwrite m1 kiln hot\ncrash m1 m2 m3\nreplace m1\nreplace m2 m3"
+  expect_closing("", input, "reads", [
+    "",
+    "with ghosts: stopped for good at line 4, and lost a confirmed write",
+    "plain majority: stopped for good at line 5, and lost a confirmed write",
+  ])
+}
+
+test "rebooting a building's last voter can stop it, if a spare there is dead" with scenarios {
+  input = """
+    building melt: m1 m2
+    building office: o1 o2
+    link melt office
+    quorums read 2 write 3
+    cut melt office
+    crash m1 m2
+    replace m2
+    crash m2
+    restart m1
+    mend melt office
+    cut melt office
+    crash o1
+    replace o2
+    restart m1
+    """
+  expect_closing("", input, "reads", ["", "with ghosts: stopped for good at line 14"])
+}
+
+test "a way of voting that could never read or write hasn't stopped" with scenarios {
+  unlinked = "building melt: m1\nbuilding office: o1\n"
+  expect_closing("", "{unlinked}replace m1 o1", "reads", [])
+  expect_closing("", "{unlinked}quorums read 1 write 2\nreplace m1\nreplace o1", "reads", [
+    "",
+    "with ghosts: stopped for good at line 5",
+  ])
 }
 
 // A sweep reports a mistake just as an ordinary run does.
@@ -733,9 +957,16 @@ test "a sweep checks the quorums, and fails as an ordinary run does" with scenar
   })
 }
 
-// The numbers on each line of the table that ends the output, without the line's label.
+// The output up to the end of its table, and its closing lines.
+fn split_closing(output: Str) -> (List<Str>, List<Str>) {
+  lines = output.lines()
+  first = lines.find_where(line => line.contains(": stopped for good")) else return (lines, [])
+  (lines[..first - 1], lines[first..])
+}
+
+// The numbers on each line of the output's table, without the line's label.
 fn last_numbers(output: Str, lines: Size, columns: Size) -> List<List<Int>> {
-  output.lines().last_items(lines).map(line => {
+  split_closing(output).0.last_items(lines).map(line => {
     line.words().list().last_items(columns).map(word => word.to_int() else panic("not a number"))
   })
 }

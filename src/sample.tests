@@ -16,6 +16,9 @@ pub type Sample {
   models: List<Model>,  // with ghosts, and then without
   line_number: Int = 0,
   successes: List<(Text, Bool, Bool)> = [],  // each operation's kind, and how each model fared
+  step_line_number: Int = 0,                 // the line that the last step began on
+  could_work: List<Bool> = [],               // for each model, at the start
+  stops: List<Int?> = [none, none],          // the line at which each stopped
 }
 
 fn names_of(computers: [Int]) -> Text { computers.map(computer => "c{computer}").join(" ") }
@@ -38,6 +41,7 @@ fn Sample.add_line(edit self, line: Str) {
 
 fn Sample.add_step_line(edit self, line: Str) {
   @add_line(line)
+  if not line.starts_with("after") { @step_line_number = @line_number }
   @report.add("{@line_number}: {line}\n")
 }
 
@@ -208,6 +212,10 @@ fn Sample.add_step(edit self) {
     else => @add_repairs()
   }
 
+  for side, model in @models {
+    if @stops[side] is none and model.has_stopped() { @stops[side] = @step_line_number }
+  }
+
   var lines = List.filled_by(2, side => changes_between(before[side], @models[side]))
   for side, ending in endings { lines[side].insert(0, ending) }
   if lines[0] == lines[1] {
@@ -232,6 +240,20 @@ fn Sample.add_totals(edit self) {
   }
 }
 
+fn Sample.add_closing_lines(edit self) {
+  var closing = ""
+  for side, label in ["with ghosts", "plain majority"] {
+    if @could_work[side] and @stops[side] is some(line) {
+      closing.add("{label}: stopped for good at line {line}")
+      closing.add(
+        if @models[side].has_lost_a_write() { ", and lost a confirmed write\n" } else { "\n" }
+      )
+    }
+  }
+
+  if not closing.is_empty() { @report.add("\n{closing}") }
+}
+
 // `sizes` has the number of computers in each building.
 pub fn Sample.new(
   sizes: [Size],
@@ -250,8 +272,10 @@ pub fn Sample.new(
     sample.add_line("quorums read {quorums.read} write {quorums.write}")
   }
 
+  sample.could_work = sample.models.map(model => not model.has_stopped())
   for _ in 0..steps { sample.add_step() }
   if steps > 0 { sample.report.add("\n") }
   sample.add_totals()
+  sample.add_closing_lines()
   sample
 }
