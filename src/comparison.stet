@@ -244,28 +244,35 @@ fn Counts.add(edit self, action: Action) {
 
 fn Counts.row(self, label: Str) -> List<Text> { [label, "{@writes}", "{@reads}"] }
 
-fn count_successes(scenario: Scenario, scheme: Scheme, quorums: Quorums) -> Counts {
-  var cluster = Cluster(scheme, quorums, scenario.sizes(), scenario.links), counts = Counts {}
-  for step in scenario.steps {
-    if perform(edit cluster, step.action).succeeded { counts.add(step.action) }
+fn Run.count_successes(edit self, steps: [Step]) -> Counts {
+  var counts = Counts {}
+  for step in steps {
+    if @advance(step).succeeded { counts.add(step.action) }
   }
 
   counts
 }
 
 // Plays the scenario under plain majority voting, and with ghosts for each choice of quorums, and
-// returns a table of the successes. The scenario's own quorums play no part.
+// returns a table of the successes, and its closing lines. The scenario's own quorums play no part.
 pub fn sweep(scenario: Scenario) -> Text {
   computers = scenario.sizes().sum()
-  plain = count_successes(scenario, :majority, Quorums.majority(computers))
-  var rows: List<List<Text>> = [["succeeded", "writes", "reads"], plain.row(Scheme.majority.title)]
+  var ways: List<(Text, Scheme, Quorums)> = [
+    (Scheme.majority.title, :majority, Quorums.majority(computers)),
+  ]
   for quorums in trade_offs(computers) {
-    haunted = count_successes(scenario, :ghosts, quorums)
-    rows.push(haunted.row("ghosts, read {quorums.read} write {quorums.write}"))
+    ways.push(("ghosts, read {quorums.read} write {quorums.write}", :ghosts, quorums))
+  }
+
+  var rows: List<List<Text>> = [["succeeded", "writes", "reads"]], closing = ""
+  for (label, scheme, quorums) in ways {
+    var run = Run(scenario, scheme, quorums)
+    rows.push(run.count_successes(scenario.steps).row(label))
+    closing.add(run.closing_line(label))
   }
 
   var asked = Counts {}
   for step in scenario.steps { asked.add(step.action) }
   rows.push(asked.row("out of"))
-  unicode.format_table(rows, [:left, :right, :right])
+  with_closing(unicode.format_table(rows, [:left, :right, :right]), closing)
 }

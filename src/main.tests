@@ -934,6 +934,43 @@ test "a sweep of a file ignores its quorums" with scenarios {
   })
 }
 
+test "a sweep says which of its rows stopped for good" with scenarios {
+  input = """
+    building melt: m1 m2 m3
+    building office: o1 o2
+    link melt office
+    write m1 kiln 1450 C
+    crash m2 m3
+    cut melt office
+    write m1 kiln 1480 C
+    replace m1
+    mend melt office
+    read o1 kiln
+    crash o1 o2
+    replace o1
+    """
+  expect_output("--sweep", input, """
+    succeeded               writes  reads
+    plain majority               1      0
+    ghosts, read 1 write 5       1      1
+    ghosts, read 2 write 4       1      1
+    ghosts, read 3 write 3       2      0
+    out of                       2      1
+
+    ghosts, read 3 write 3: stopped for good at line 8, and lost a confirmed write
+    """)
+}
+
+test "a sweep's closing lines are in the order of its rows" with scenarios {
+  input = "building melt: m1 m2 m3\nwrite m1 kiln hot\ncrash m1 m2 m3\nreplace m1\nreplace m2"
+  expect_closing("--sweep", input, "out of", [
+    "",
+    "plain majority: stopped for good at line 5",
+    "ghosts, read 1 write 3: stopped for good at line 4",
+    "ghosts, read 2 write 2: stopped for good at line 4",
+  ])
+}
+
 test "a sweep with no steps is all zeros" with scenarios {
   expect_output(
     "--sweep",
@@ -977,23 +1014,39 @@ fn add_up_totals(input: Str, columns: [Int]) -> List<Int> {
   totals.map(row => columns.sum(column => row[column]))
 }
 
-test "each row of a sweep has the successes of an ordinary run" (sizes: Sizes, seed: Int)
-    with scenarios {
+// The closing line, if any, that an ordinary run has for one way of voting.
+fn closing_of(input: Str, way: Str) -> List<Text> {
+  split_closing(run_command("", input: input).stdout).1
+    .filter(line => line.starts_with(way))
+    .map(line => "{line}")
+}
+
+test "each row of a sweep has the successes and the stop of an ordinary run" (
+  sizes: Sizes,
+  seed: Int,
+) with scenarios {
   set_time_limit(120s)
   computers = sizes.sum()
   input = Sample(sizes.map(seats => Size(seats)), 40, seed, true, each(false, true)).scenario
   own_line = input.lines().first_where(line => line.contains("quorums")) else panic("no quorums")
   with_tool(() => {
     var rows: List<List<Int>> = [add_up_totals(input, [0, 2])]
+    var closing = closing_of(input, "plain majority")
     for read in 1..=computers {
       write = computers - read + 1
       if 2 * write <= computers { break }
-      rows.push(add_up_totals(input.replace(own_line, "quorums read {read} write {write}"), [0, 1]))
+      chosen = input.replace(own_line, "quorums read {read} write {write}")
+      rows.push(add_up_totals(chosen, [0, 1]))
+      for line in closing_of(chosen, "with ghosts") {
+        closing.push(line.replace("with ghosts", "ghosts, read {read} write {write}"))
+      }
     }
 
     rows.push(add_up_totals(input, [0, 1, 2, 3]))
     swept = run_command("--sweep", input: input).stdout
-    expect swept.lines().size == rows.size + 1
+    (table_lines, closing_lines) = split_closing(swept)
+    expect table_lines.size == rows.size + 1
+    expect closing_lines.join("\n") == closing.join("\n")
     expect last_numbers(swept, rows.size, 2) == rows
   })
 }
