@@ -145,10 +145,11 @@ pub spec fn Building.has_caught_up(self) -> Bool {
   every node in @nodes { node.state is :ready | :dead }
 }
 
-// Each computer has died, or is in the state that it was.
+// Each computer has died, or is in the state that it was, and the spares are the same.
 pub spec fn Building.nobody_recovered_since(self, before: Building) -> Bool {
-  @nodes.size == before.nodes.size and every seat, node in @nodes {
-    node.state is :dead or node.state == before.nodes[seat].state
+  @scheme == before.scheme and @nodes.size == before.nodes.size and every seat, node in @nodes {
+    (node.state is :dead or node.state == before.nodes[seat].state)
+      and node.is_spare == before.nodes[seat].is_spare
   }
 }
 
@@ -282,6 +283,7 @@ pub fn Building.crash(edit self, seat: Size) {
 
 // If this was the last computer that was missing, the others that were waiting rejoin too.
 pub fn Building.restart(edit self, seat: Size) {
+  claim @potential_voters() <= (old self).potential_voters()
   claim @keeps_backing_of(old self) and @stores_nothing_new(old self)
   claim @nodes[seat].state is not :ready
   claim every at, node in @nodes {
@@ -299,6 +301,7 @@ pub fn Building.restart(edit self, seat: Size) {
 
 // Leaves a spare in the seat, which is dead until it's started.
 fn Building.take_out(edit self, seat: Size) {
+  claim @potential_voters() <= (old self).potential_voters()
   claim @keeps_backing_of(old self) and @stores_nothing_new(old self)
   claim every slot: Slot, entry: Entry {
     not @stores(slot, entry) or (old self).stores_apart_from(seat, slot, entry)
@@ -314,6 +317,7 @@ fn Building.take_out(edit self, seat: Size) {
 
 // Puts a spare in the seat, and starts it.
 pub fn Building.replace(edit self, seat: Size) {
+  claim @potential_voters() <= (old self).potential_voters()
   claim @keeps_backing_of(old self) and @stores_nothing_new(old self)
   claim every slot: Slot, entry: Entry {
     not @stores(slot, entry) or (old self).stores_apart_from(seat, slot, entry)
@@ -339,6 +343,14 @@ pub fn Building.has_waiting_spare(self) -> Bool {
 
 // How many computers would vote on writes if the dead restarted, with no help from other buildings.
 pub fn Building.potential_voters(self) -> Size {
+  claim voters_in(@nodes, :writing) <= result <= @nodes.size
+  claim every purpose: Purpose { @votes(purpose) <= result }
+
+  // Only spares, and those who wait for them, can back a version that no disk here has.
+  claim every slot: Slot, version: Size {
+    @holds(slot, version) or result + @backing(slot, version) <= @nodes.size
+  }
+
   match @scheme {
     :ghosts => {
       can_rejoin =
@@ -478,6 +490,7 @@ pub fn Building.catch_up(edit self, survey: Survey, read_quorum: Size) {
   }
 
   claim every seat: Size { @is_dead(seat) == (old self).is_dead(seat) }
+  claim survey.copies >= read_quorum or @potential_voters() <= (old self).potential_voters()
   claim (old self).has_running_spare() or not @has_running_spare()
   claim every seat, node in @nodes {
     node.state is :ready or (old @nodes)[seat].state is not :ready

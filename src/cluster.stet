@@ -1,7 +1,10 @@
 // Reads and writes, as the computer that's asked carries them out.
 import ./building { has_version }
 import ./links { Link }
-import ./network { Address, Network, Outage, Repair, blank_is_safe, held_is_stored, ready_in }
+import ./network {
+  Address, Network, Outage, Repair, a_loss_stops, a_quorum_means_work, blank_is_safe,
+  held_is_stored, ready_in,
+}
 import ./node { Purpose, Request, Scheme }
 import ./quorums { Quorums }
 import ./replica { Entry, Slot }
@@ -46,7 +49,7 @@ pub data Written { slot: Slot, entry: Entry }
 // The two histories are only for the claims, which say what a user can rely on.
 pub type Cluster {
   pub readonly network: Network,
-  confirmed: Map<Slot, Size> = Map(),                  // each furnace's last confirmed version
+  pub readonly confirmed: Map<Slot, Size> = Map(),     // each furnace's last confirmed version
   sent: ProofOnly<List<Written>> = proof_only([]),     // each write that wasn't refused, in order
   settled: ProofOnly<List<Written>> = proof_only([]),  // each entry that was confirmed or read
 }
@@ -56,6 +59,7 @@ pub type Cluster {
   }
   claim every written in @sent { @network.is_safe(:counter, written.entry.version) }
   claim every written in @settled { @network.is_safe(written.slot, written.entry.version) }
+  claim every slot, version in @confirmed { @network.is_safe(slot, version) }
 
   // No copy holds a schedule that nobody wrote, or whose write was refused.
   claim every slot: Slot, entry: Entry {
@@ -74,11 +78,12 @@ pub type Cluster {
   claim every method { @network.quorums == old @network.quorums }
   claim every method { (old @settled).is_prefix_of(@settled) }
   claim every method except [write, read] { @settled == old @settled }
-  claim every method except [write] { @sent == old @sent }
+  claim every method except [write] { @sent == old @sent and @confirmed == old @confirmed }
+  claim every method { @network.has_layout_of(old @network) }
   claim every method except [repair] { @network.nobody_recovered_since(old @network) }
 
 pub fn Cluster.new(scheme: Scheme, quorums: Quorums, sizes: [Size], links: [Link]) -> Cluster {
-  claim result.sent.is_empty() and result.settled.is_empty()
+  claim result.sent.is_empty() and result.settled.is_empty() and result.confirmed.is_empty()
   claim result.network.quorums == quorums
 
   Cluster { network: Network(scheme, quorums, sizes, links) }
@@ -86,6 +91,15 @@ pub fn Cluster.new(scheme: Scheme, quorums: Quorums, sizes: [Size], links: [Link
 
 // Whether no disk, running or dead, has some furnace's last confirmed schedule or a later one.
 pub fn Cluster.has_lost_a_write(self) -> Bool {
+  claim result == any slot, version in @confirmed { not @network.holds(slot, version) }
+  claim if result { @network.is_stopped() }
+
+  prove every slot, version in @confirmed {
+    @network.holds(slot, version) or @network.is_stopped()
+  } by {
+    if not @network.holds(slot, version) { a_loss_stops(@network, slot, version) }
+  }
+
   @confirmed.any((slot, version) => not @network.has_copy_of(slot, version))
 }
 
@@ -119,6 +133,9 @@ pub fn Cluster.repair(edit self, repair: Repair) {
   // A spare has nothing from the old disk, except what it gets from another computer.
   claim if repair is :replace(address) { @network.owes_nothing_to(address, old @network) }
 
+  // No repair brings back a foundry that has stopped.
+  claim @network.is_stopped() or not (old @network).is_stopped()
+
   // A routine swap costs nothing.
   claim if repair is :replace(address) and (old @network).is_routine_for(address) {
     @network.buildings[address.building].nodes[address.seat].state is :ready
@@ -148,6 +165,7 @@ fn gather_quorum(
 
   claim if fails Obstacle(:too_few_votes(_, shown)) { shown == needed }
   claim if succeeds { network.node_at(sender).state is not :dead }
+  claim if succeeds { not (old network).is_stopped() }
   claim if succeeds and request.purpose is :reading { ready_in(old network.buildings) >= needed }
 
   claim if succeeds {
@@ -166,6 +184,7 @@ fn gather_quorum(
       or request.carries(request.slot, result.newest)
   }
 
+  proof a_quorum_means_work(network, sender.building, request.purpose)
   tally = network.send_round(sender, request, edit timeline)
   if network.node_at(sender).state is :dead { fail Obstacle.down }
   if not tally.has_quorum(request.purpose, needed) {
@@ -179,6 +198,7 @@ fn gather_quorum(
 // doubt could outrank a later one that was confirmed.
 fn reserve_version(edit network: Network, sender: Address, edit timeline: Timeline) -> Size {
   claim if succeeds { result > 0 and network.is_safe(:counter, result) }
+  claim if succeeds { not (old network).is_stopped() }
   claim if succeeds {
     every taken: Size { not (old network).is_safe(:counter, taken) or result > taken }
   }
@@ -266,6 +286,17 @@ pub fn Cluster.write(
     @settled == old @settled
   }
 
+  // A confirmed write becomes its furnace's last, and no other write changes those.
+  claim every slot: Slot {
+    if result is :confirmed(_, _) and slot == :schedule(furnace) {
+      @sent.last() is some(written) and @confirmed.get(slot) == written.entry.version
+    } else {
+      @confirmed.get(slot) == (old @confirmed).get(slot)
+    }
+  }
+
+  claim if (old @network).is_stopped() { result is :refused(_) }
+
   // A write fails only if its computer is dead, or has too few votes within its reach.
   claim if result is :refused(obstacle) | :in_doubt(obstacle) {
     obstacle is not :catching_up and obstacle.is_real(@network, sender, :writing)
@@ -318,6 +349,7 @@ fn read_slot(edit network: Network, sender: Address, slot: Slot, edit timeline: 
 
   claim if succeeds and not result.is_settled { network.is_safe(slot, result.version) }
   claim if succeeds { ready_in(old network.buildings) >= network.quorums.read }
+  claim if succeeds { not (old network).is_stopped() }
   claim if succeeds { result.version == 0 or (old network).stores(slot, result) }
   claim network.keeps_safe(old network) and network.stores_nothing_new(old network)
   claim network.nobody_recovered_since(old network)
@@ -381,6 +413,7 @@ pub fn Cluster.read(
   }
 
   claim if result is :refused(obstacle) { obstacle.is_real(@network, sender, :reading) }
+  claim if (old @network).is_stopped() { result is :refused(_) }
 
   // It needs more than a read quorum only if some copy has a schedule without a mark.
   claim if result is :refused(:too_few_votes(_, needed)) and needed > @network.quorums.read {

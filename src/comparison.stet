@@ -2,9 +2,10 @@
 import printf
 import unicode
 import ./cluster { Cluster, Obstacle, ReadOutcome, WriteOutcome }
-import ./network { Address, Outage, Repair }
+import ./network { Address, Outage, Repair, only_recovery_helps }
 import ./node { Scheme }
 import ./quorums { Quorums, trade_offs }
+import ./replica { Slot }
 import ./scenario { Action, Operation, Scenario, Step }
 import ./standing { describe_changes, standings_of }
 import ./timeline { Timeline }
@@ -62,16 +63,26 @@ fn judge_read(outcome: ReadOutcome, read_quorum: Size) -> Verdict {
   Verdict { succeeded: outcome is :found(_), lines: [line] }
 }
 
+// Whether a cluster that had stopped still has, and has confirmed nothing more.
+spec fn keeps_its_stop(now: Cluster, before: Cluster) -> Bool {
+  not before.network.is_stopped()
+    or (now.network.is_stopped()
+      and every slot: Slot { now.confirmed.get(slot) == before.confirmed.get(slot) })
+}
+
 fn strike_all(edit cluster: Cluster, outages: [Outage]) {
+  claim keeps_its_stop(cluster, old cluster)
   claim every outage: Outage {
     cluster.network.suffers(outage)
       == (outages.has(outage) or (old cluster.network).suffers(outage))
   }
 
   for outage in outages { cluster.strike(outage) }
+  proof only_recovery_helps(cluster.network, old cluster.network)
 }
 
 fn repair_all(edit cluster: Cluster, repairs: [Repair]) {
+  claim keeps_its_stop(cluster, old cluster)
   claim every outage: Outage {
     cluster.network.suffers(outage)
       == ((old cluster.network).suffers(outage)
@@ -90,6 +101,11 @@ spec fn asks_for(operation: Operation, sender: Address, furnace: Str, timeline: 
 
 fn perform(edit cluster: Cluster, action: Action) -> Verdict {
   claim cluster.network.quorums == old cluster.network.quorums
+  claim keeps_its_stop(cluster, old cluster)
+  claim if (old cluster.network).is_stopped() and action is :write(_, _) | :read(_) {
+    not result.succeeded
+  }
+
   claim every outage: Outage {
     cluster.network.suffers(outage) == action.leaves(outage, (old cluster.network).suffers(outage))
   }
@@ -109,10 +125,12 @@ fn perform(edit cluster: Cluster, action: Action) -> Verdict {
   verdict = match action {
     :write(operation, schedule) => {
       outcome = cluster.write(operation.sender, operation.furnace, schedule, edit timeline)
+      proof only_recovery_helps(cluster.network, old cluster.network)
       judge_write(outcome)
     }
     :read(operation) => {
       outcome = cluster.read(operation.sender, operation.furnace, edit timeline)
+      proof only_recovery_helps(cluster.network, old cluster.network)
       judge_read(outcome, cluster.network.quorums.read)
     }
     :strike(outages) => {
@@ -133,6 +151,10 @@ type Fate = working | never_worked | stopped(line_number: Size)
 
 // One way of voting, and what has come of it so far.
 type Run { cluster: Cluster, fate: Fate }
+  claim (@fate is :working) == not @cluster.network.is_stopped()
+  claim if @fate is :never_worked {
+    every slot: Slot { @cluster.confirmed.get(slot) is none }
+  }
 
 fn Run.new(scenario: Scenario, scheme: Scheme, quorums: Quorums) -> Run {
   cluster = Cluster(scheme, quorums, scenario.sizes(), scenario.links)
@@ -140,6 +162,13 @@ fn Run.new(scenario: Scenario, scheme: Scheme, quorums: Quorums) -> Run {
 }
 
 fn Run.advance(edit self, step: Step) -> Verdict {
+  // No read or write succeeds after the step at which the run is said to have stopped.
+  claim if old @fate is :stopped(_) {
+    @fate == old @fate and (step.action is :strike(_) | :repair(_) or not result.succeeded)
+  }
+
+  claim @fate == old @fate or @fate == :stopped(step.lines[0].number)
+
   verdict = perform(edit @cluster, step.action)
   if @fate is :working and @cluster.network.has_stopped() { @fate = :stopped(step.lines[0].number) }
   verdict
@@ -155,6 +184,9 @@ fn Run.play(edit self, step: Step, names: [List<Text>]) -> Verdict {
 
 // This is empty unless the run has stopped.
 fn Run.closing_line(self, label: Str) -> Text {
+  // A confirmed write is never lost without a word.
+  claim if @cluster.has_lost_a_write() { result.ends_with(", and lost a confirmed write\n") }
+
   :stopped(line_number) = @fate else return ""
   loss = if @cluster.has_lost_a_write() { ", and lost a confirmed write" } else { "" }
   "{label}: stopped for good at line {line_number}{loss}\n"

@@ -19,6 +19,7 @@ pub type Links {
 }
   claim every link in @working { link.low < @zones.size and link.high < @zones.size }
   claim are_zones_of(@zones, @working)
+  claim @regions.size == @zones.size and every link in @working { not link.crosses(@regions) }
 
 // No working link leaves a zone, and no zone can be divided without crossing one.
 spec fn are_zones_of(zones: [Size], working: Set<Link>) -> Bool {
@@ -77,6 +78,7 @@ pub fn Links.cut(edit self, link: Link) {
 
 pub fn Links.mend(edit self, link: Link) {
   require link.low < @zones.size and link.high < @zones.size
+  require @regions[link.low] == @regions[link.high]
   claim every other: Link {
     @working.has(other) == (other == link or (old @working).has(other))
   }
@@ -98,6 +100,12 @@ pub fn Links.connects(self, a: Size, b: Size) -> Bool {
   }
 
   @zones[a] == @zones[b]
+}
+
+pub proof fn routes_stay_in_regions(links: Links) {
+  claim every a: Int, b: Int {
+    not links.has_route(a, b) or links.regions.get(a) == links.regions.get(b)
+  }
 }
 
 // A route of working links connects its two ends, however long it is.

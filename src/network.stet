@@ -1,6 +1,8 @@
 // The simulated foundry: its buildings, the links between them, and what goes wrong with both.
+part stopping
+
 import ./building { Building, has_version, is_voting, voters_in }
-import ./links { Link, Links }
+import ./links { Link, Links, routes_stay_in_regions }
 import ./node { Node, Purpose, Request, Scheme, Survey }
 import ./quorums { Quorums }
 import ./replica { Entry, Replica, Slot }
@@ -139,6 +141,8 @@ spec fn Network.votes_from(self, origin: Int, at: Int, purpose: Purpose) -> Int 
 
 // The votes that `origin` can get from the buildings before `end`.
 spec fn Network.votes_before(self, origin: Int, end: Int, purpose: Purpose) -> Int {
+  claim result >= 0
+
   if end <= 0 { return 0 }
   @votes_before(origin, end - 1, purpose) + @votes_from(origin, end - 1, purpose)
 }
@@ -255,25 +259,9 @@ pub fn Network.node_at(self, address: Address) -> read Node {
 }
 
 pub fn Network.has_copy_of(self, slot: Slot, version: Size) -> Bool {
+  claim result == @holds(slot, version)
+
   @buildings.any(building => building.nodes.any(node => node.replica.get(slot).version >= version))
-}
-
-// Whether no read or write could succeed, even if every dead computer restarted and every link were
-// mended. That takes enough voters to admit the spares of one region, after which all its computers
-// vote, and they have to be a quorum of some kind.
-pub fn Network.has_stopped(self) -> Bool {
-  var voters = List.filled(@buildings.size, 0), seats = List.filled(@buildings.size, 0)
-  for at, building in @buildings {
-    region = @links.regions[at]
-    voters[region] += building.potential_voters()
-    seats[region] += building.nodes.size
-    if voters[region] >= @quorums.witnesses(@computers)
-        and seats[region] >= min(@quorums.read, @quorums.write) {
-      return false
-    }
-  }
-
-  true
 }
 
 pub fn Network.strike(edit self, outage: Outage) {
@@ -322,6 +310,7 @@ pub fn Network.repair(edit self, repair: Repair) {
     @node_at(address).state is :ready
   }
 
+  claim @is_stopped() or not (old self).is_stopped()
   claim @is_recovered_around(repair.site()) and @has_admitted_around(repair.site())
   claim @keeps_safe(old self) and @stores_nothing_new(old self)
   claim @copied_only_along_routes(old self)
@@ -332,11 +321,13 @@ pub fn Network.repair(edit self, repair: Repair) {
   match repair {
     :restart(address) => {
       @buildings[address.building].restart(address.seat)
+      proof stays_stopped(self, old self)
       proof backing_grows(@buildings, old @buildings)
       @recover_around(address.building)
     }
     :replace(address) => {
       @buildings[address.building].replace(address.seat)
+      proof stays_stopped(self, old self)
       proof backing_grows(@buildings, old @buildings)
       @recover_around(address.building)
       prove if (old self).is_routine_for(address) { @node_at(address).state is :ready } by {
@@ -346,6 +337,7 @@ pub fn Network.repair(edit self, repair: Repair) {
     }
     :mend(link) => {
       @links.mend(link)
+      proof stays_stopped(self, old self)
       @recover_around(link.low)
     }
   }
@@ -355,6 +347,7 @@ pub fn Network.repair(edit self, repair: Repair) {
 // complete a read quorum.
 fn Network.recover_around(edit self, origin: Size) {
   claim @is_recovered_around(origin) and @has_admitted_around(origin)
+  claim @is_stopped() or not (old self).is_stopped()
   claim @keeps_ready(old self)
   claim @keeps_safe(old self) and @stores_nothing_new(old self)
   claim @copied_only_along_routes(old self)
@@ -382,6 +375,7 @@ fn Network.recover_around(edit self, origin: Size) {
 
 fn Network.admit_spares_around(edit self, origin: Size) {
   proved require @writers_before(origin, @buildings.size) >= @quorums.witnesses(@computers)
+  claim @is_stopped() or not (old self).is_stopped()
   claim every at, building in @buildings {
     not @links.has_route(origin, at) or not building.has_running_spare()
   }
@@ -399,6 +393,10 @@ fn Network.admit_spares_around(edit self, origin: Size) {
   for at in 0..@buildings.size {
     if @links.connects(origin, at) { @buildings[at].admit_spares(survey) }
   }
+
+  proof routes_stay_in_regions(@links)
+  proof votes_are_potential(old self, origin, @buildings.size, :writing)
+  proof stays_stopped(self, old self)
 }
 
 fn Network.survey(self, origin: Size) -> Survey {
@@ -452,6 +450,7 @@ fn Network.catch_up_around(edit self, origin: Size) -> Size {
   }
 
   claim @is_recovered_around(origin)
+  claim @is_stopped() or not (old self).is_stopped()
   claim @keeps_safe(old self) and @stores_nothing_new(old self)
   claim @copied_only_along_routes(old self)
   claim every outage: Outage { @suffers(outage) == (old self).suffers(outage) }
@@ -482,9 +481,18 @@ fn Network.catch_up_around(edit self, origin: Size) -> Size {
       }
     }
 
+    invariant every other, building in @buildings {
+      (survey.copies >= @quorums.read and @links.has_route(origin, other))
+        or building.potential_voters() <= (old @buildings)[other].potential_voters()
+    }
+
     if @links.connects(origin, at) { @buildings[at].catch_up(survey, @quorums.read) }
   }
 
+  proof routes_stay_in_regions(@links)
+  proof votes_are_potential(old self, origin, @buildings.size, :writing)
+  prove survey.copies < @quorums.read or (old self).can_admit_in(@links.regions.get(origin))
+  proof stays_stopped(self, old self)
   survey.copies
 }
 
@@ -560,7 +568,9 @@ pub fn Network.send_round(
   claim @kept_to_plan(old self, old timeline, timeline)
   claim @suffers(:crash(sender)) or timeline.turns == old timeline.turns + @buildings.size
 
-  // It gets every vote that's still within reach when it ends.
+  // It gets no vote that was out of reach when it began, and every one that's within reach when it
+  // ends.
+  claim votes <= (old self).votes_within_reach(sender.building, request.purpose)
   claim @suffers(:crash(sender)) or votes >= @votes_within_reach(sender.building, request.purpose)
 
   // Every message goes through `carry`, and starts from the sender's building.
@@ -574,6 +584,9 @@ pub fn Network.send_round(
     invariant each_keeps_backing(@buildings, old @buildings)
     invariant each_has_no_more_ready(@buildings, old @buildings)
     invariant tally.copies + tally.ghosts >= @votes_before(sender.building, at, request.purpose)
+    invariant @gained_no_votes_since(old self)
+    invariant tally.copies + tally.ghosts
+      <= (old self).votes_before(sender.building, at, request.purpose)
 
     // Whatever is stored or shown was there before the round, or came with it.
     invariant @stores_only(old self, request)
