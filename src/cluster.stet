@@ -94,6 +94,7 @@ pub fn Cluster.has_lost_a_write(self) -> Bool {
   claim result == any slot, version in @confirmed { not @network.holds(slot, version) }
   claim if result { @network.is_stopped() }
 
+  // A confirmed write stays backed by a write quorum, even once it's on no disk.
   prove every slot, version in @confirmed {
     @network.holds(slot, version) or @network.is_stopped()
   } by {

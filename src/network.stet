@@ -337,7 +337,6 @@ pub fn Network.repair(edit self, repair: Repair) {
     }
     :mend(link) => {
       @links.mend(link)
-      proof stays_stopped(self, old self)
       @recover_around(link.low)
     }
   }

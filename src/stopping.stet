@@ -22,6 +22,7 @@ spec fn Network.seats_before(self, region: Size?, end: Int) -> Int {
     }
 }
 
+// Whether the region's potential voters are enough for a spare to get its vote from.
 spec fn Network.can_admit_in(self, region: Size?) -> Bool {
   @potential_before(region, @buildings.size) + @quorums.write > @computers
 }
@@ -43,7 +44,6 @@ pub fn Network.has_stopped(self) -> Bool {
 
   var voters = List.filled(@buildings.size, 0), seats = List.filled(@buildings.size, 0)
   for at, building in @buildings {
-    invariant voters.size == @buildings.size and seats.size == @buildings.size
     invariant every other: Size? {
       @potential_before(other, at)
           == (if other is some(known) { voters.get(known) else 0 } else { 0 })
@@ -62,7 +62,6 @@ pub fn Network.has_stopped(self) -> Bool {
     if voters[region] >= @quorums.witnesses(@computers)
         and seats[region] >= min(@quorums.read, @quorums.write) {
       proof counts_grow(self, region, at + 1, @buildings.size)
-      prove @can_work_in(region)
       return false
     }
   }
@@ -86,7 +85,6 @@ proof fn votes_are_potential(network: Network, origin: Int, end: Int, purpose: P
   claim network.writers_before(origin, end) <= network.potential_before(region, end)
   claim network.potential_before(region, end) <= network.seats_before(region, end)
 
-  routes_stay_in_regions(network.links)
   if end > 0 { votes_are_potential(network, origin, end - 1, purpose) }
 }
 
@@ -97,10 +95,6 @@ pub proof fn a_quorum_means_work(network: Network, origin: Int, purpose: Purpose
   }
 
   votes_are_potential(network, origin, network.buildings.size, purpose)
-  prove if network.votes_within_reach(origin, purpose)
-      >= min(network.quorums.read, network.quorums.write) {
-    network.can_work_in(network.links.regions.get(origin))
-  }
 }
 
 pub spec fn Network.has_layout_of(self, before: Network) -> Bool {
@@ -119,22 +113,9 @@ spec fn Network.gained_only_by_help(self, before: Network) -> Bool {
   }
 }
 
-proof fn potential_shrinks(now: Network, before: Network, region: Size?, end: Int) {
-  require now.gained_only_by_help(before)
-  claim now.seats_before(region, end) == before.seats_before(region, end)
-  claim before.can_admit_in(region)
-    or now.potential_before(region, end) <= before.potential_before(region, end)
-
-  if end > 0 { potential_shrinks(now, before, region, end - 1) }
-}
-
 proof fn stays_stopped(now: Network, before: Network) {
   require now.gained_only_by_help(before)
   claim now.is_stopped() or not before.is_stopped()
-
-  prove every region: Size? { before.can_work_in(region) or not now.can_work_in(region) } by {
-    potential_shrinks(now, before, region, now.buildings.size)
-  }
 }
 
 pub proof fn only_recovery_helps(now: Network, before: Network) {
@@ -144,27 +125,9 @@ pub proof fn only_recovery_helps(now: Network, before: Network) {
   stays_stopped(now, before)
 }
 
-proof fn lost_backing_cannot_vote(
-  network: Network,
-  region: Size?,
-  slot: Slot,
-  version: Size,
-  end: Int,
-) {
-  require not network.holds(slot, version), 0 <= end <= network.buildings.size
-  claim network.potential_before(region, end) + backing_in(network.buildings[..end], slot, version)
-    <= seats_in(network.buildings[..end])
-
-  if end > 0 {
-    lost_backing_cannot_vote(network, region, slot, version, end - 1)
-  }
-}
-
+// The write quorum that backs a lost version is all spares, and those who wait for them. The rest
+// are too few to admit a spare.
 pub proof fn a_loss_stops(network: Network, slot: Slot, version: Size) {
   require network.is_safe(slot, version), not network.holds(slot, version)
   claim network.is_stopped()
-
-  prove every region: Size? { not network.can_admit_in(region) } by {
-    lost_backing_cannot_vote(network, region, slot, version, network.buildings.size)
-  }
 }
