@@ -98,6 +98,21 @@ caught up in that same step. So the report lists no change for a routine swap of
 Otherwise the spare may have to wait, and gets to work by itself as soon as a later step lets it
 copy enough. If a confirmed write may have gone with the old disks, it waits for good. See Limits.
 
+## Stopping for good
+
+A way of voting has **stopped for good** at the first step after which restarting every dead
+computer and mending every link would still let no read or write succeed. That takes a replacement,
+though a later crash or restart may be the step that does it. The totals are then followed by a
+blank line, and a line for each way that has stopped:
+
+    with ghosts: stopped for good at line 4, and lost a confirmed write
+    plain majority: stopped for good at line 9
+
+The number is the step's own line, never that of an `after` line. A confirmed write is *lost* if,
+when the scenario ends, no disk, running or dead, holds some furnace's last confirmed schedule or a
+later one for that furnace. The totals still count that write as a success. A layout that could
+never read or write, even at the start, gets no such line.
+
 ## Choosing the quorums
 
 Ghosts can fill a large write quorum, which pays for a small read quorum. A scenario may have one
@@ -128,7 +143,8 @@ That prints only how many writes and reads succeeded:
 There's a row for each R from 1 upward, with W = N − R + 1, for as long as that pair is allowed. So
 if N is even, no row has ghosts with two majorities. A sweep checks a `quorums` line and otherwise
 ignores it, and its mistakes and exit codes are an ordinary run's. It plays the whole scenario once
-for each row, so it takes up to about N / 2 times as long.
+for each row, so it takes up to about N / 2 times as long. Each row that has stopped for good gets a
+line after the table, with the row's label, in the rows' order.
 
 ## The rules that a computer follows
 
@@ -161,7 +177,8 @@ write.
 
 src/quorums.stet, src/replica.stet, src/node.stet and src/tally.stet have these rules, and
 src/cluster.stet has the rounds. src/building.stet, src/links.stet and src/network.stet simulate the
-network. Marks can't change an outcome unless W exceeds R, so the simulation makes them only then.
+network, and src/stopping.stet says when it has stopped for good. Marks can't change an outcome
+unless W exceeds R, so the simulation makes them only then.
 
 ## Limits
 
@@ -185,7 +202,7 @@ These are the costs of choices that the owner has made.
   can't tell what a replaced disk held. So they stop if W spares are all running without a vote, as
   when the only computer is replaced. With ghosts, a building that has such a spare counts in full,
   so replacing its last voter, or any of its computers during a power cut, can be enough. An
-  operator has no way to accept the loss.
+  operator has no way to accept the loss and start again.
 
 ## What's proved, and what's only tested
 
@@ -227,6 +244,11 @@ quorums.
 - An `after` outage strikes just before its turn, or else when its operation has ended.
 - Both ways of voting meet the same outages. After each step, the dead computers and cut links are
   just those that the steps have named and not repaired, however each operation turned out.
+- No read or write succeeds after the step at which its way of voting is found to have stopped for
+  good, whatever is restarted, mended or replaced later.
+- If no disk holds a furnace's last confirmed write or a later one, that way of voting has been found
+  to have stopped, and its closing line ends with ", and lost a confirmed write". That the line is
+  printed is only tested.
 - The pairs listed for a sweep are just the allowed ones that add up to N + 1, in order of R.
 
 The simulation runs one operation at a time, a restart, a replacement or a mend never falls inside
@@ -245,12 +267,14 @@ up to seven buildings with up to twelve computers each:
 - That a waiting computer misses no chance to catch up by trying only after a restart, a replacement
   or a mend within its reach.
 - That only `replace` makes a computer a spare.
+- That a stop is found at the first step that it could be: until then, restarting the dead and
+  mending the links would let a read or a write succeed. And that no loss is reported falsely.
 - Reading the scenario, and the report and its totals, including which way of voting is which.
   Random scenarios go through the command as text, and the whole report has to be the model's
   (src/sample.tests).
 
-That each row of a sweep has the successes of an ordinary run is only tested too, by making those
-runs of random scenarios on up to four buildings of four computers.
+That each row of a sweep has the successes and the closing line of an ordinary run is only tested
+too, by making those runs of random scenarios on up to four buildings of four computers.
 
 Mistakes in a scenario are tested by examples. Comments, remarks and `after` lines are also joined
 to the lines of random scenarios.

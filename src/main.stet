@@ -16,6 +16,7 @@ import ./scenario
 //
 // The step `replace COMPUTER...` swaps each computer, dead or running, for a spare with the same
 // name and an empty disk. A spare votes only once it has copied enough from other computers.
+// A closing line names each way of voting that has stopped for good, and says if it lost a write.
 data Options {
   file: cli.File?,
   sweep: Bool,  // print only how many writes and reads succeed with each choice of quorums
