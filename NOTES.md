@@ -18,8 +18,8 @@ The owner has decided the earlier ones, and README.md has their costs under Limi
 7. The comparison is fair: both ways of voting meet the same outages, and neither refuses an
    operation that it has the votes for. Chosen quorums apply only to the side with ghosts.
 8. No computer marks a schedule as settled unless it was confirmed or read.
-9. Each row of a sweep has just the successes, and the stop, that an ordinary run gives with that way
-   of voting.
+9. Each row of a sweep has just the successes, and the stop, that an ordinary run gives with that
+   way of voting.
 10. A spare has nothing from the old disk, except what it gets from another computer.
 11. If there are other computers, and all of them are caught up and within a spare's reach, it has
     caught up in the step that puts it in.

@@ -246,9 +246,9 @@ quorums.
   just those that the steps have named and not repaired, however each operation turned out.
 - No read or write succeeds after the step at which its way of voting is found to have stopped for
   good, whatever is restarted, mended or replaced later.
-- If no disk holds a furnace's last confirmed write or a later one, that way of voting has been found
-  to have stopped, and its closing line ends with ", and lost a confirmed write". That the line is
-  printed is only tested.
+- If no disk holds a furnace's last confirmed write or a later one, that way of voting has been
+  found to have stopped, and its closing line ends with ", and lost a confirmed write". That the
+  line is printed is only tested.
 - The pairs listed for a sweep are just the allowed ones that add up to N + 1, in order of R.
 
 The simulation runs one operation at a time, a restart, a replacement or a mend never falls inside

@@ -1,6 +1,6 @@
 #!/bin/sh
-# Stops 5,000 computers for good, a step at a time, in layouts of each shape. As in power_cut.sh, the
-# time may grow with the square of that number, but not with its cube.
+# Stops 5,000 computers for good, a step at a time, in layouts of each shape. As in power_cut.sh,
+# the time may grow with the square of that number, but not with its cube.
 set -eu
 
 # Takes the number of buildings, which are linked in a row, and the replacements that it takes to
