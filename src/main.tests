@@ -119,6 +119,80 @@ test "ghosts change hosts, and a computer behind a cut link can't catch up" with
     """)
 }
 
+test "traffic passes through a building whose only computer is dead" with scenarios {
+  input = """
+    building melt: m1 m2
+    building cast: c1
+    building office: o1 o2
+    link melt cast
+    link cast office
+    crash c1
+    write m1 kiln 1450 C
+    cut cast office
+    write m1 kiln 1480 C
+    restart c1
+    read c1 kiln
+    """
+  expect_output("", input, """
+    6: crash c1
+        both            c1: dead
+    7: write m1 kiln 1450 C
+        both            confirmed by 4 copies
+    8: cut cast office
+    9: write m1 kiln 1480 C
+        both            refused: 2 votes, 3 needed
+    10: restart c1
+        both            c1: caught up
+    11: read c1 kiln
+        both            found "1450 C"
+
+    succeeded  both ways  only with ghosts  only by majority  neither
+    writes             1                 0                 0        1
+    reads              1                 0                 0        0
+    """)
+}
+
+test "after a power cut everywhere, one computer that stays dead holds up ghosts" with scenarios {
+  input = """
+    building melt: m1 m2 m3
+    building office: o1 o2
+    link melt office
+    write m1 kiln 1450 C
+    crash m1 m2 m3 o1 o2
+    restart m1 m2 o1 o2
+    read o1 kiln
+    write m1 kiln 1480 C
+    restart m3
+    read o1 kiln
+    """
+  expect_output("", input, """
+    4: write m1 kiln 1450 C
+        both            confirmed by 5 copies
+    5: crash m1 m2 m3 o1 o2
+        both            m1 m2 m3 o1 o2: dead
+    6: restart m1 m2 o1 o2
+        with ghosts     m1 m2: running, no vote yet
+        with ghosts     o1 o2: voting on writes, not caught up
+        plain majority  m1 m2 o1 o2: caught up
+    7: read o1 kiln
+        with ghosts     refused: that computer hasn't caught up
+        plain majority  found "1450 C"
+    8: write m1 kiln 1480 C
+        with ghosts     refused: 2 votes, 3 needed
+        plain majority  confirmed by 4 copies
+    9: restart m3
+        with ghosts     m1 m2 m3 o1 o2: caught up
+        plain majority  m3: caught up
+    10: read o1 kiln
+        with ghosts     found "1450 C"
+        plain majority  found "1480 C"
+
+    succeeded  both ways  only with ghosts  only by majority  neither
+    writes             1                 0                 1        0
+    reads              1                 0                 1        0
+    """)
+}
+
 test "outages in the middle of an operation, and one that it ends too soon to meet" with scenarios {
   steps = """
     write d kiln 1450 C
@@ -167,6 +241,44 @@ test "an outage strikes both ways, even where its operation was refused first" w
     succeeded  both ways  only with ghosts  only by majority  neither
     writes             0                 1                 0        0
     reads              0                 0                 0        0
+    """)
+}
+
+test "a write in doubt may take effect after a read has found the older schedule" with scenarios {
+  input = """
+    building melt: m1
+    building cast: c1
+    building office: o1
+    link melt cast
+    link cast office
+    write m1 kiln 1450 C
+    write m1 kiln 1480 C
+    after 99 cut cast office
+    after 7 crash m1
+    mend cast office
+    read o1 kiln
+    restart m1
+    read o1 kiln
+    """
+  expect_output("", input, """
+    6: write m1 kiln 1450 C
+        both            confirmed by 3 copies
+    7: write m1 kiln 1480 C
+    8: after 99 cut cast office
+    9: after 7 crash m1
+        both            in doubt: that computer is down
+        both            m1: dead
+    10: mend cast office
+    11: read o1 kiln
+        both            found "1450 C"
+    12: restart m1
+        both            m1: caught up
+    13: read o1 kiln
+        both            found "1480 C"
+
+    succeeded  both ways  only with ghosts  only by majority  neither
+    writes             1                 0                 0        1
+    reads              2                 0                 0        0
     """)
 }
 
@@ -491,6 +603,36 @@ test "a spare catches up from the only other computer" with scenarios {
     """)
 }
 
+test "a spare with too few voters to catch up from gets its vote, and completes the quorum"
+    with scenarios {
+  input = """
+    building melt: m1 m2
+    building office: o1 o2 o3
+    link melt office
+    quorums read 4 write 3
+    write o1 kiln 1450 C
+    crash m1 m2
+    replace m1
+    read m1 kiln
+    """
+  expect_output("", input, """
+    5: write o1 kiln 1450 C
+        both            confirmed by 5 copies
+    6: crash m1 m2
+        both            m1 m2: dead
+    7: replace m1
+        with ghosts     m1: caught up
+        with ghosts     m2: dead, ghost on m1
+        plain majority  m1: caught up
+    8: read m1 kiln
+        both            found "1450 C"
+
+    succeeded  both ways  only with ghosts  only by majority  neither
+    writes             1                 0                 0        0
+    reads              1                 0                 0        0
+    """)
+}
+
 test "a sweep plays a replacement" with scenarios {
   input = """
     building melt: m1 m2 m3
@@ -639,6 +781,36 @@ test "the report says when the only copy of a confirmed write is destroyed" with
     reads              0                 0                 1        0
 
     with ghosts: stopped for good at line 4, and lost a confirmed write
+    """)
+}
+
+test "the report calls a write lost even if an older one had the same words" with scenarios {
+  input = """
+    building melt: m1 m2
+    write m1 kiln 1450 C
+    crash m2
+    write m1 kiln 1450 C
+    replace m1
+    """
+  expect_output("", input, """
+    2: write m1 kiln 1450 C
+        both            confirmed by 2 copies
+    3: crash m2
+        with ghosts     m2: dead, ghost on m1
+        plain majority  m2: dead
+    4: write m1 kiln 1450 C
+        with ghosts     confirmed by 1 copy and 1 ghost
+        plain majority  refused: 1 vote, 2 needed
+    5: replace m1
+        with ghosts     m1: running, no vote yet
+        with ghosts     m2: dead
+        plain majority  m1: running, no vote yet
+
+    succeeded  both ways  only with ghosts  only by majority  neither
+    writes             1                 1                 0        0
+    reads              0                 0                 0        0
+
+    with ghosts: stopped for good at line 5, and lost a confirmed write
     """)
 }
 
@@ -837,6 +1009,17 @@ fn expect_mistake(input: Str, message: Str) {
   })
 }
 
+test "a building after the `quorums` line prints no report" with scenarios {
+  input = """
+    building melt: m1 m2 m3
+    quorums read 1 write 5
+    building office: o1 o2
+    link melt office
+    read m1 kiln
+    """
+  expect_mistake(input, "line 3: every building has to come before the `quorums` line")
+}
+
 test "a remark after a building's computers prints no report" with scenarios {
   expect_mistake(
     "# The foundry\nbuilding melt: m1 m2 m3 // north hall\ncrash m1 m2\nread m3 kiln\n",
@@ -958,6 +1141,25 @@ test "a sweep says which of its rows stopped for good" with scenarios {
     out of                       2      1
 
     ghosts, read 3 write 3: stopped for good at line 8, and lost a confirmed write
+    """)
+}
+
+test "a sweep has no closing line for a row that could never read or write" with scenarios {
+  input = """
+    building melt: m1
+    building office: o1
+    write m1 kiln 1450 C
+    read o1 kiln
+    replace m1
+    replace o1
+    """
+  expect_output("--sweep", input, """
+    succeeded               writes  reads
+    plain majority               0      0
+    ghosts, read 1 write 2       0      1
+    out of                       1      1
+
+    ghosts, read 1 write 2: stopped for good at line 6
     """)
 }
 
@@ -1125,6 +1327,27 @@ test "an `after` line that's joined to the line above is a mistake there" (
 
 test "a layout with no steps gets only the totals" with scenarios {
   expect_its_report(Sample([2, 1], 0, 1, each(false, true), false))
+}
+
+test "a file may have a byte order mark, CR LF, tabs and no last line end" with scenarios {
+  plant = "\u{feff}# The melt shop\r\n\r\nbuilding melt: m1 m2 m3\r\n"
+    + "  write m1 kiln 1450\tC\r\nread m2 kiln\r\nread m2 Kiln"
+  report = """
+    4: write m1 kiln 1450 C
+        both            confirmed by 3 copies
+    5: read m2 kiln
+        both            found "1450 C"
+    6: read m2 Kiln
+        both            found no schedule
+
+    succeeded  both ways  only with ghosts  only by majority  neither
+    writes             1                 0                 0        0
+    reads              2                 0                 0        0
+    """
+  with_tool(() => {
+    write_file("plant.txt", plant)
+    expect run_command("plant.txt") == CommandResult { stdout: "{report}\n" }
+  })
 }
 
 test "a schedule can't send control characters to the terminal" with scenarios {
