@@ -97,14 +97,6 @@ pub proof fn a_quorum_means_work(network: Network, origin: Int, purpose: Purpose
   votes_are_potential(network, origin, network.buildings.size, purpose)
 }
 
-pub spec fn Network.has_layout_of(self, before: Network) -> Bool {
-  @links.regions == before.links.regions
-    and @quorums == before.quorums
-    and @computers == before.computers
-    and @buildings.size == before.buildings.size
-    and every at, building in @buildings { building.nodes.size == before.buildings[at].nodes.size }
-}
-
 // Whether potential voters were gained only in regions that had enough to admit their spares.
 spec fn Network.gained_only_by_help(self, before: Network) -> Bool {
   @has_layout_of(before) and every at, building in @buildings {

@@ -1,0 +1,63 @@
+// Crashes and cut links.
+part of network
+
+pub type Outage = crash(Address) | cut(Link)
+
+// Whether that computer is dead, or that link isn't working.
+pub spec fn Network.suffers(self, outage: Outage) -> Bool {
+  match outage {
+    :crash(address) =>
+      address.building < @buildings.size and @buildings[address.building].is_dead(address.seat)
+    :cut(link) => not @links.working.has(link)
+  }
+}
+
+// Whether the new outages are just those that were planned for the turns between the two timelines.
+pub spec fn Network.kept_to_plan(self, before: Network, start: Timeline, end: Timeline) -> Bool {
+  end.plan == start.plan and end.turns >= start.turns and every outage: Outage {
+    @suffers(outage) == (before.suffers(outage) or start.brings(outage, start.turns, end.turns))
+  }
+}
+
+pub spec fn Network.nobody_recovered_since(self, before: Network) -> Bool {
+  @buildings.size == before.buildings.size
+    and every at, building in @buildings { building.nobody_recovered_since(before.buildings[at]) }
+}
+
+spec fn each_has_no_more_ready(now: [Building], before: [Building]) -> Bool {
+  every at in 0..now.size {
+    at < before.size and now[at].ready_count() <= before[at].ready_count()
+  }
+}
+
+pub fn Network.strike(edit self, outage: Outage) {
+  claim each_keeps_backing(@buildings, old @buildings) and @computers == old @computers
+  claim each_has_no_more_ready(@buildings, old @buildings)
+  claim @keeps_safe(old self)
+  claim @gained_no_votes_since(old self)
+  claim @stores_nothing_new(old self)
+  claim @nobody_recovered_since(old self)
+  claim every at, building in @buildings { building.has_disks_of((old @buildings)[at]) }
+  claim every other: Outage {
+    @suffers(other) == (other == outage or (old self).suffers(other))
+  }
+
+  match outage {
+    :crash(address) => @buildings[address.building].crash(address.seat)
+    :cut(link) => @links.cut(link)
+  }
+}
+
+fn Network.strike_all(edit self, outages: [Outage]) {
+  claim each_keeps_backing(@buildings, old @buildings) and @computers == old @computers
+  claim each_has_no_more_ready(@buildings, old @buildings)
+  claim @gained_no_votes_since(old self)
+  claim @stores_nothing_new(old self)
+  claim @nobody_recovered_since(old self)
+  claim every at, building in @buildings { building.has_disks_of((old @buildings)[at]) }
+  claim every other: Outage {
+    @suffers(other) == (outages.has(other) or (old self).suffers(other))
+  }
+
+  for outage in outages { @strike(outage) }
+}
