@@ -241,7 +241,7 @@ fn mark_settled(
 ) {
   claim is_marked_around(network, sender, slot, entry)
   claim network.keeps_safe(old network) and network.nobody_recovered_since(old network)
-  claim every outage: Outage { network.suffers(outage) == (old network).suffers(outage) }
+  claim network.has_outages_of(old network)
   claim network.stores_only(old network, Request { purpose, slot, entry: entry.marked() })
   claim network.holds(slot, entry.version) or not (old network).holds(slot, entry.version)
 

@@ -130,6 +130,7 @@ fn perform(edit cluster: Cluster, action: Action) -> Verdict {
     }
     :read(operation) => {
       outcome = cluster.read(operation.sender, operation.furnace, edit timeline)
+      proof only_recovery_helps(cluster.network, old cluster.network)
       judge_read(outcome, cluster.network.quorums.read)
     }
     :strike(outages) => {

@@ -12,6 +12,10 @@ pub spec fn Network.suffers(self, outage: Outage) -> Bool {
   }
 }
 
+pub spec fn Network.has_outages_of(self, before: Network) -> Bool {
+  every outage: Outage { @suffers(outage) == before.suffers(outage) }
+}
+
 // Whether the new outages are just those that were planned for the turns between the two timelines.
 pub spec fn Network.kept_to_plan(self, before: Network, start: Timeline, end: Timeline) -> Bool {
   end.plan == start.plan and end.turns >= start.turns and every outage: Outage {

@@ -42,9 +42,27 @@ spec fn Network.copied_only_along_routes(self, before: Network) -> Bool {
   }
 }
 
+// What every stage of recovery promises: it copies only what it can reach, and leaves safe what was
+// safe.
+spec fn Network.recovered_soundly_from(self, before: Network) -> Bool {
+  @has_layout_of(before)
+    and @stores_nothing_new(before)
+    and @copied_only_along_routes(before)
+    and @keeps_safe(before)
+}
+
 pub spec fn Network.is_matched_by(self, node: Node) -> Bool {
   every slot: Slot, version: Size {
     not @is_safe(slot, version) or has_version(node, slot, version)
+  }
+}
+
+// Whether each computer that has become ready has every version that was safe.
+spec fn Network.caught_up_fully_since(self, before: Network) -> Bool {
+  every at, building in @buildings, seat, node in building.nodes {
+    if node.state is :ready and before.buildings[at].nodes[seat].state is not :ready {
+      before.is_matched_by(node)
+    }
   }
 }
 
@@ -126,10 +144,8 @@ pub fn Network.repair(edit self, repair: Repair) {
     @node_at(address).state is :ready
   }
 
-  claim @is_stopped() or not (old self).is_stopped()
   claim @is_recovered_around(repair.site()) and @has_admitted_around(repair.site())
-  claim @keeps_safe(old self) and @stores_nothing_new(old self)
-  claim @copied_only_along_routes(old self)
+  claim @recovered_soundly_from(old self) and @keeps_stop_of(old self)
   claim every outage: Outage {
     @suffers(outage) == ((old self).suffers(outage) and not repair.ends(outage))
   }
@@ -162,18 +178,9 @@ pub fn Network.repair(edit self, repair: Repair) {
 // complete a read quorum.
 fn Network.recover_around(edit self, origin: Size) {
   claim @is_recovered_around(origin) and @has_admitted_around(origin)
-  claim @is_stopped() or not (old self).is_stopped()
   claim @keeps_ready(old self)
-  claim @keeps_safe(old self) and @stores_nothing_new(old self)
-  claim @copied_only_along_routes(old self)
-  claim every outage: Outage { @suffers(outage) == (old self).suffers(outage) }
-  claim @buildings.size == (old @buildings).size
-  claim every at, building in @buildings { building.nodes.size == (old @buildings)[at].nodes.size }
-  claim every at, building in @buildings, seat, node in building.nodes {
-    if node.state is :ready and (old @buildings)[at].nodes[seat].state is not :ready {
-      (old self).is_matched_by(node)
-    }
-  }
+  claim @recovered_soundly_from(old self) and @has_outages_of(old self) and @keeps_stop_of(old self)
+  claim @caught_up_fully_since(old self)
 
   voters = @catch_up_around(origin)
   if @quorums.witnesses(@computers) <= voters < @quorums.read
@@ -190,16 +197,11 @@ fn Network.recover_around(edit self, origin: Size) {
 
 fn Network.admit_spares_around(edit self, origin: Size) {
   proved require @writers_before(origin, @buildings.size) >= @quorums.witnesses(@computers)
-  claim @is_stopped() or not (old self).is_stopped()
   claim every at, building in @buildings {
     not @links.has_route(origin, at) or not building.has_running_spare()
   }
 
-  claim @keeps_safe(old self) and @stores_nothing_new(old self)
-  claim @copied_only_along_routes(old self)
-  claim every outage: Outage { @suffers(outage) == (old self).suffers(outage) }
-  claim @buildings.size == (old @buildings).size
-  claim every at, building in @buildings { building.nodes.size == (old @buildings)[at].nodes.size }
+  claim @recovered_soundly_from(old self) and @has_outages_of(old self) and @keeps_stop_of(old self)
   claim every at, building in @buildings, seat, node in building.nodes {
     (node.state is :ready) == ((old @buildings)[at].nodes[seat].state is :ready)
   }
@@ -265,27 +267,12 @@ fn Network.catch_up_around(edit self, origin: Size) -> Size {
   }
 
   claim @is_recovered_around(origin)
-  claim @is_stopped() or not (old self).is_stopped()
-  claim @keeps_safe(old self) and @stores_nothing_new(old self)
-  claim @copied_only_along_routes(old self)
-  claim every outage: Outage { @suffers(outage) == (old self).suffers(outage) }
-  claim @buildings.size == (old @buildings).size
-  claim every at, building in @buildings { building.nodes.size == (old @buildings)[at].nodes.size }
-  claim every at, building in @buildings, seat, node in building.nodes {
-    if node.state is :ready and (old @buildings)[at].nodes[seat].state is not :ready {
-      (old self).is_matched_by(node)
-    }
-  }
+  claim @recovered_soundly_from(old self) and @has_outages_of(old self) and @keeps_stop_of(old self)
+  claim @caught_up_fully_since(old self)
 
   survey = @survey(origin)
   for at in 0..@buildings.size {
-    // Whoever has caught up so far has every safe version.
-    invariant every done, building in @buildings, seat, node in building.nodes {
-      if node.state is :ready and (old @buildings)[done].nodes[seat].state is not :ready {
-        (old self).is_matched_by(node)
-      }
-    }
-
+    invariant @caught_up_fully_since(old self)
     invariant if survey.copies >= @quorums.read {
       every done in 0..at {
         not @links.has_route(origin, done) or @buildings[done].has_caught_up()

@@ -150,7 +150,7 @@ pub fn Network.announce(edit self, origin: Size, request: Request) {
   claim @keeps_safe(old self)
   claim @stores_only(old self, request)
   claim @nobody_recovered_since(old self)
-  claim every outage: Outage { @suffers(outage) == (old self).suffers(outage) }
+  claim @has_outages_of(old self)
 
   // Every message goes through `carry`, and starts from `origin`.
   claim never uses Building.deliver except [Network.carry]

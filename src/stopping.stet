@@ -36,6 +36,10 @@ pub spec fn Network.is_stopped(self) -> Bool {
   every region: Size? { not @can_work_in(region) }
 }
 
+pub spec fn Network.keeps_stop_of(self, before: Network) -> Bool {
+  @is_stopped() or not before.is_stopped()
+}
+
 // Whether no read or write could succeed, even if every dead computer restarted and every link were
 // mended. That takes enough voters to admit the spares of one region, after which all its computers
 // vote, and they have to be a quorum of some kind.
@@ -107,12 +111,12 @@ spec fn Network.gained_only_by_help(self, before: Network) -> Bool {
 
 proof fn stays_stopped(now: Network, before: Network) {
   require now.gained_only_by_help(before)
-  claim now.is_stopped() or not before.is_stopped()
+  claim now.keeps_stop_of(before)
 }
 
 pub proof fn only_recovery_helps(now: Network, before: Network) {
   require now.has_layout_of(before), now.nobody_recovered_since(before)
-  claim now.is_stopped() or not before.is_stopped()
+  claim now.keeps_stop_of(before)
 
   stays_stopped(now, before)
 }
