@@ -34,14 +34,20 @@ spec fn each_has_no_more_ready(now: [Building], before: [Building]) -> Bool {
   }
 }
 
+// What every outage promises: it may take votes away, but it revives nobody and changes no disk.
+spec fn Network.only_lost_votes_since(self, before: Network) -> Bool {
+  @computers == before.computers
+    and each_keeps_backing(@buildings, before.buildings)
+    and @keeps_safe(before)
+    and each_has_no_more_ready(@buildings, before.buildings)
+    and @gained_no_votes_since(before)
+    and @nobody_recovered_since(before)
+    and @stores_nothing_new(before)
+    and every at, building in @buildings { building.has_disks_of(before.buildings[at]) }
+}
+
 pub fn Network.strike(edit self, outage: Outage) {
-  claim each_keeps_backing(@buildings, old @buildings) and @computers == old @computers
-  claim each_has_no_more_ready(@buildings, old @buildings)
-  claim @keeps_safe(old self)
-  claim @gained_no_votes_since(old self)
-  claim @stores_nothing_new(old self)
-  claim @nobody_recovered_since(old self)
-  claim every at, building in @buildings { building.has_disks_of((old @buildings)[at]) }
+  claim @only_lost_votes_since(old self)
   claim every other: Outage {
     @suffers(other) == (other == outage or (old self).suffers(other))
   }
@@ -53,12 +59,7 @@ pub fn Network.strike(edit self, outage: Outage) {
 }
 
 fn Network.strike_all(edit self, outages: [Outage]) {
-  claim each_keeps_backing(@buildings, old @buildings) and @computers == old @computers
-  claim each_has_no_more_ready(@buildings, old @buildings)
-  claim @gained_no_votes_since(old self)
-  claim @stores_nothing_new(old self)
-  claim @nobody_recovered_since(old self)
-  claim every at, building in @buildings { building.has_disks_of((old @buildings)[at]) }
+  claim @only_lost_votes_since(old self)
   claim every other: Outage {
     @suffers(other) == (outages.has(other) or (old self).suffers(other))
   }
