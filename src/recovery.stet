@@ -151,25 +151,25 @@ pub fn Network.repair(edit self, repair: Repair) {
   }
 
   match repair {
-    :restart(address) => {
-      @buildings[address.building].restart(address.seat)
-      proof stays_stopped(self, old self)
-      proof backing_grows(@buildings, old @buildings)
-      @recover_around(address.building)
-    }
-    :replace(address) => {
-      @buildings[address.building].replace(address.seat)
-      proof stays_stopped(self, old self)
-      proof backing_grows(@buildings, old @buildings)
-      @recover_around(address.building)
-      prove if (old self).is_routine_for(address) { @node_at(address).state is :ready } by {
-        prove @is_routine_for(address)
-        routine_swap_catches_up(self, address)
-      }
-    }
-    :mend(link) => {
-      @links.mend(link)
-      @recover_around(link.low)
+    :restart(address) => @buildings[address.building].restart(address.seat)
+    :replace(address) => @buildings[address.building].replace(address.seat)
+    :mend(link) => @links.mend(link)
+  }
+
+  proof stays_stopped(self, old self)
+  proof backing_grows(@buildings, old @buildings)
+  origin = match repair {
+    :restart(address) | :replace(address) => address.building
+    :mend(link) => link.low
+  }
+
+  @recover_around(origin)
+  prove if repair is :replace(address) and (old self).is_routine_for(address) {
+    @node_at(address).state is :ready
+  } by {
+    if repair is :replace(address) {
+      prove @is_routine_for(address)
+      routine_swap_catches_up(self, address)
     }
   }
 }
