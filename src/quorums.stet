@@ -13,6 +13,9 @@ pub spec fn Quorums.suit(self, computers: Int) -> Bool {
     and 2 * @write > computers
 }
 
+// No read or write succeeds with fewer votes than this.
+pub spec fn Quorums.smaller(self) -> Int { min(@read, @write) }
+
 pub fn Quorums.flaw(self, computers: Size) -> Flaw? {
   claim (result is none) == @suit(computers)
 

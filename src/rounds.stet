@@ -64,7 +64,7 @@ pub fn Network.send_round(
 
   // Either quorum shows every safe version, and a write quorum makes safe what it stores.
   claim every version: Size {
-    if votes >= min(@quorums.read, @quorums.write) and (old self).is_safe(request.slot, version) {
+    if votes >= @quorums.smaller() and (old self).is_safe(request.slot, version) {
       result.newest.version >= version
     }
   }

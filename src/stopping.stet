@@ -28,8 +28,7 @@ spec fn Network.can_admit_in(self, region: Size?) -> Bool {
 }
 
 spec fn Network.can_work_in(self, region: Size?) -> Bool {
-  @can_admit_in(region)
-    and @seats_before(region, @buildings.size) >= min(@quorums.read, @quorums.write)
+  @can_admit_in(region) and @seats_before(region, @buildings.size) >= @quorums.smaller()
 }
 
 pub spec fn Network.is_stopped(self) -> Bool {
@@ -46,6 +45,8 @@ pub spec fn Network.keeps_stop_of(self, before: Network) -> Bool {
 pub fn Network.has_stopped(self) -> Bool {
   claim result == @is_stopped()
 
+  witnesses = @quorums.witnesses(@computers)
+  smaller_quorum = min(@quorums.read, @quorums.write)
   var voters = List.filled(@buildings.size, 0), seats = List.filled(@buildings.size, 0)
   for at, building in @buildings {
     invariant every other: Size? {
@@ -57,14 +58,13 @@ pub fn Network.has_stopped(self) -> Bool {
 
     invariant every other: Size? {
       @potential_before(other, at) + @quorums.write <= @computers
-        or @seats_before(other, at) < min(@quorums.read, @quorums.write)
+        or @seats_before(other, at) < @quorums.smaller()
     }
 
     region = @links.regions[at]
     voters[region] += building.potential_voters()
     seats[region] += building.nodes.size
-    if voters[region] >= @quorums.witnesses(@computers)
-        and seats[region] >= min(@quorums.read, @quorums.write) {
+    if voters[region] >= witnesses and seats[region] >= smaller_quorum {
       proof counts_grow(self, region, at + 1, @buildings.size)
       return false
     }
@@ -93,8 +93,7 @@ proof fn votes_are_potential(network: Network, origin: Int, end: Int, purpose: P
 }
 
 pub proof fn a_quorum_means_work(network: Network, origin: Int, purpose: Purpose) {
-  claim if network.votes_within_reach(origin, purpose)
-      >= min(network.quorums.read, network.quorums.write) {
+  claim if network.votes_within_reach(origin, purpose) >= network.quorums.smaller() {
     not network.is_stopped()
   }
 
