@@ -2,21 +2,11 @@
 import random
 import unicode
 import server/scenarios { CommandResult, run_command, write_file }
+import ./command {
+  expect_closing, expect_mistake, expect_output, expect_report, layout, run_and_split, with_tool,
+}
 import ./model { Sizes }
 import ./sample { Sample }
-
-const layout = "building west: a b c\nbuilding east: d e\nlink west east\n"
-
-fn with_tool(scene: fn()) { scenarios.run(main, autostart: false, scene) }
-
-fn expect_output(arguments: Str, input: Str, output: Str) {
-  with_tool(() => {
-    expect run_command(arguments, input: input) == CommandResult { stdout: "{output}\n" }
-  })
-}
-
-// The steps begin on line 4.
-fn expect_report(steps: Str, report: Str) { expect_output("", "{layout}{steps}", report) }
 
 test "ghosts carry a write, but not a read" with scenarios {
   steps = """
@@ -472,10 +462,7 @@ test "a read quorum may be larger than the write quorum, and then catching up ne
 
 test "quorums that let a read miss a write print no report" with scenarios {
   message = "line 4: the two quorums have to add up to more than 5, the number of computers"
-  with_tool(() => {
-    expect run_command("", input: "{layout}quorums read 2 write 3\nread a kiln")
-      == CommandResult { exit_code: 1, stderr: "ghosts: {message}\n" }
-  })
+  expect_mistake("{layout}quorums read 2 write 3\nread a kiln", message)
 }
 
 test "a spare takes over from a ghost, with the writes that it voted for" with scenarios {
@@ -743,10 +730,7 @@ test "a mistake about a replacement prints no report" with scenarios {
     ),
     ("replace b\nafter 1 crash a", "`after` has to follow a read or a write"),
   )
-  with_tool(() => {
-    expect run_command("", input: "{layout}{steps}")
-      == CommandResult { exit_code: 1, stderr: "ghosts: line 5: {message}\n" }
-  })
+  expect_mistake("{layout}{steps}", "line 5: {message}")
 }
 
 test "the report says when the only copy of a confirmed write is destroyed" with scenarios {
@@ -954,19 +938,9 @@ test "a wait isn't a stop, and odd names and schedules are still accepted" with 
     """)
 }
 
-// What follows the table that has `last_row` at the start of its last line.
-fn expect_closing(arguments: Str, input: Str, last_row: Str, closing: [Str]) {
-  with_tool(() => {
-    lines = run_command(arguments, input: input).stdout.lines()
-    last = lines.find_last_where(line => line.starts_with(last_row)) else panic("no table")
-    expect lines[last + 1..] == closing
-  })
-}
-
 test "a write may be lost after the step that stopped its way of voting" with scenarios {
   input = "building melt: m1 m2 m3\nwrite m1 kiln hot\ncrash m1 m2 m3\nreplace m1\nreplace m2 m3"
-  expect_closing("", input, "reads", [
-    "",
+  expect_closing("", input, [
     "with ghosts: stopped for good at line 4, and lost a confirmed write",
     "plain majority: stopped for good at line 5, and lost a confirmed write",
   ])
@@ -989,24 +963,15 @@ test "rebooting a building's last voter can stop it, if a spare there is dead" w
     replace o2
     restart m1
     """
-  expect_closing("", input, "reads", ["", "with ghosts: stopped for good at line 14"])
+  expect_closing("", input, ["with ghosts: stopped for good at line 14"])
 }
 
 test "a way of voting that could never read or write hasn't stopped" with scenarios {
   unlinked = "building melt: m1\nbuilding office: o1\n"
-  expect_closing("", "{unlinked}replace m1 o1", "reads", [])
-  expect_closing("", "{unlinked}quorums read 1 write 2\nreplace m1\nreplace o1", "reads", [
-    "",
+  expect_closing("", "{unlinked}replace m1 o1", [])
+  expect_closing("", "{unlinked}quorums read 1 write 2\nreplace m1\nreplace o1", [
     "with ghosts: stopped for good at line 5",
   ])
-}
-
-// A sweep reports a mistake just as an ordinary run does.
-fn expect_mistake(input: Str, message: Str) {
-  with_tool(() => {
-    expect run_command(each("", "--sweep"), input: input)
-      == CommandResult { exit_code: 1, stderr: "ghosts: {message}\n" }
-  })
 }
 
 test "a building after the `quorums` line prints no report" with scenarios {
@@ -1165,8 +1130,7 @@ test "a sweep has no closing line for a row that could never read or write" with
 
 test "a sweep's closing lines are in the order of its rows" with scenarios {
   input = "building melt: m1 m2 m3\nwrite m1 kiln hot\ncrash m1 m2 m3\nreplace m1\nreplace m2"
-  expect_closing("--sweep", input, "out of", [
-    "",
+  expect_closing("--sweep", input, [
     "plain majority: stopped for good at line 5",
     "ghosts, read 1 write 3: stopped for good at line 4",
     "ghosts, read 2 write 2: stopped for good at line 4",
@@ -1189,38 +1153,26 @@ test "a sweep with no steps is all zeros" with scenarios {
 test "a sweep checks the quorums, and fails as an ordinary run does" with scenarios {
   input = "building melt: m1 m2\nbuilding office: o1 o2\nlink melt office\nquorums read 3 write 2"
   message = "line 4: the write quorum has to be more than half of 4, the number of computers"
-  with_tool(() => {
-    expect run_command("--sweep", input: "{input}\nread m1 kiln")
-      == CommandResult { exit_code: 1, stderr: "ghosts: {message}\n" }
-    expect run_command("--sweep x") == run_command("x")
-  })
+  expect_mistake("{input}\nread m1 kiln", message)
+  with_tool(() => { expect run_command("--sweep x") == run_command("x") })
 }
 
-// The output up to the end of its table, and its closing lines.
-fn split_closing(output: Str) -> (List<Str>, List<Str>) {
-  lines = output.lines()
-  first = lines.find_where(line => line.contains(": stopped for good")) else return (lines, [])
-  (lines[..first - 1], lines[first..])
-}
-
-// The numbers on each line of the output's table, without the line's label.
-fn last_numbers(output: Str, lines: Size, columns: Size) -> List<List<Int>> {
-  split_closing(output).0.last_items(lines).map(line => {
+// The numbers in the last rows of a table, without the rows' labels.
+fn last_numbers(lines: [Text], rows: Size, columns: Size) -> List<List<Int>> {
+  lines.last_items(rows).map(line => {
     line.words().list().last_items(columns).map(word => word.to_int() else panic("not a number"))
   })
 }
 
 // The writes and the reads that an ordinary run has in some of the columns of its totals.
 fn add_up_totals(input: Str, columns: [Int]) -> List<Int> {
-  totals = last_numbers(run_command("", input: input).stdout, 2, 4)
+  totals = last_numbers(run_and_split("", input).body, 2, 4)
   totals.map(row => columns.sum(column => row[column]))
 }
 
 // The closing line, if any, that an ordinary run has for one way of voting.
 fn closing_of(input: Str, way: Str) -> List<Text> {
-  split_closing(run_command("", input: input).stdout).1
-    .filter(line => line.starts_with(way))
-    .map(line => "{line}")
+  run_and_split("", input).closing.filter(line => line.starts_with(way))
 }
 
 test "each row of a sweep has the successes and the stop of an ordinary run" (
@@ -1245,11 +1197,10 @@ test "each row of a sweep has the successes and the stop of an ordinary run" (
     }
 
     rows.push(add_up_totals(input, [0, 1, 2, 3]))
-    swept = run_command("--sweep", input: input).stdout
-    (table_lines, closing_lines) = split_closing(swept)
-    expect table_lines.size == rows.size + 1
-    expect closing_lines.join("\n") == closing.join("\n")
-    expect last_numbers(swept, rows.size, 2) == rows
+    swept = run_and_split("--sweep", input)
+    expect swept.body.size == rows.size + 1
+    expect swept.closing == closing
+    expect last_numbers(swept.body, rows.size, 2) == rows
   })
 }
 
@@ -1358,12 +1309,13 @@ test "a schedule can't send control characters to the terminal" with scenarios {
 }
 
 test "a bad scenario prints no report" with scenarios {
+  expect_mistake("{layout}read a kiln\ncrash z", "line 5: there's no computer named z")
+  expect_mistake("", "the scenario has no buildings")
+}
+
+test "a file that's missing or isn't text prints no report" with scenarios {
   with_tool(() => {
     write_file("latin1", [0xe9])
-    expect run_command("", input: "{layout}read a kiln\ncrash z")
-      == CommandResult { exit_code: 1, stderr: "ghosts: line 5: there's no computer named z\n" }
-    expect run_command("", input: "")
-      == CommandResult { exit_code: 1, stderr: "ghosts: the scenario has no buildings\n" }
     expect run_command("latin1")
       == CommandResult { exit_code: 1, stderr: "ghosts: the scenario isn't UTF-8 text\n" }
     expect run_command("x")
