@@ -1,3 +1,7 @@
+import random
+import ./model { Sizes }
+import ./sample { Sample }
+
 const layout = "building west: a b\nbuilding east: c\nbuilding yard: d\nlink east west\n"
 const a = Address { building: 0, seat: 0 }
 const b = Address { building: 0, seat: 1 }
@@ -12,6 +16,34 @@ fn mistake_in(lines: Str) -> Text {
   }
 
   "none"
+}
+
+fn line_of_mistake(text: Str) -> Size? {
+  _ = parse(text) catch mistake { return mistake.line_number }
+  none
+}
+
+fn is_skipped(line: Str) -> Bool { line.is_blank() or unicode.trim(line).starts_with("#") }
+
+// Adds the ending right after the last word of the lines.
+fn with_ending(lines: [Str], ending: Str) -> Text {
+  text = lines.join("\n")
+  (words, _) = unicode.split_suffix_where(text, char => char.is_space())
+  "{words}{ending}"
+}
+
+// The marks are those in ASCII and Latin-1, and Unicode's dashes, quotes, arrows and CJK brackets.
+fn draw_mark(edit rng: random.Rng) -> Char {
+  loop {
+    (first, last) = match rng.below(4) {
+      0 | 1 => (0x21, 0xff)
+      2 => (0x2010, 0x21ff)
+      else => (0x3001, 0x301f)
+    }
+
+    code = rng.between(first, last)
+    if Char.of(u32(code)) is some(mark) and unicode.is_punctuation_or_symbol(mark) { return mark }
+  }
 }
 
 test "a layout, with comments, blank lines and Windows line ends" {
@@ -176,4 +208,48 @@ test "a building after the `quorums` line is the mistake, unless the numbers are
   expect parse("quorums read 1 write 4\n{layout}") fails Mistake { line_number: 2, .. }
   expect mistake_in("quorums read 1 write 6\nbuilding shed: e")
     == "5: the write quorum has to be a whole number from 1 to 5, the number of computers"
+}
+
+test "a comment after any word of a line is a mistake on that line" (sizes: Sizes, seed: Int) {
+  sample = Sample(sizes.map(seats => Size(seats)), 10, seed, each(false, true), each(false, true))
+  lines = sample.scenario.lines()
+  for at, line in lines {
+    if is_skipped(line) { continue }
+
+    expect line_of_mistake("{lines[..at + 1].join("\n")} # see the log") == at + 1
+    above = lines[..at].map(earlier => "{earlier}\n").join("")
+    words = unicode.words(line)
+    for kept in 1..words.size {
+      expect line_of_mistake("{above}{words[..kept].join(" ")} # see the log") == at + 1
+    }
+  }
+}
+
+// A write is left out, since its schedule may have such marks.
+test "a remark that's set off by any mark is a mistake on its line" (sizes: Sizes, seed: Int) {
+  var rng = random.new(seed)
+  lines = Sample(sizes.map(seats => Size(seats)), 10, seed, true, true).scenario.lines()
+  for at, line in lines {
+    if is_skipped(line) or line.contains("write c") { continue }
+
+    mark = draw_mark(edit rng)
+    remarks: List<Text> = [" {mark} north hall", " {mark}north hall{mark}", "# north hall"]
+    for remark in remarks {
+      expect line_of_mistake(with_ending(lines[..at + 1], remark)) == at + 1
+    }
+  }
+}
+
+test "an `after` line that's joined to the line above is a mistake there" (
+  sizes: Sizes,
+  seed: Int,
+) {
+  sample = Sample(sizes.map(seats => Size(seats)), 20, seed, false, true)
+  lines = sample.scenario.lines()
+  for at, line in lines {
+    if not unicode.trim(line).starts_with("after ") { continue }
+
+    above = lines[..at].find_last_where(other => not is_skipped(other)) else panic("no operation")
+    expect line_of_mistake(with_ending(lines[..above + 1], " {line}")) == above + 1
+  }
 }
