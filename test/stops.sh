@@ -1,24 +1,16 @@
 #!/bin/sh
-# Stops 5,000 computers for good, a step at a time, in layouts of each shape. As in power_cut.sh,
-# the time may grow with the square of that number, but not with its cube.
+# Stops 5,000 computers for good, a step at a time, in layouts of each shape.
 set -eu
+. "$(dirname "$0")/large_layout.sh"
 
-# Takes the number of buildings, which are linked in a row, and the replacements that it takes to
-# stop ghosts. Every computer dies, and then each is replaced on a line of its own.
+# Takes the number of buildings, and the replacements that it takes to stop ghosts. Every computer
+# dies, and then each is replaced on a line of its own.
 play() {
-  awk -v buildings="$1" 'BEGIN {
-    for (b = 0; b < buildings; b++) {
-      line = "building b" b ":"
-      for (c = b; c < 5000; c += buildings) line = line " c" c
-      print line
-      if (b > 0) print "link b" b - 1 " b" b
-    }
-    for (c = 0; c < 5000; c++) everyone = everyone " c" c
-    print "write c0 kiln hot\ncrash" everyone
-    for (c = 0; c < 5000; c++) print "replace c" c
-  }' > scenario
-
-  timeout 60 "$PROGRAM" scenario > out || { echo "$*: exit code $? (124 is too slow)"; exit 1; }
+  play_in_time "$1" <<END
+write c0 kiln hot
+crash $(computers 0 4999)
+$(printf 'replace %s\n' $(computers 0 4999))
+END
   crash_line=$((2 * $1 + 1))
   tail -n 2 out > closing
   diff closing - <<END
