@@ -12,7 +12,11 @@ import ./tally { Tally }
 import ./timeline { Timeline }
 
 // Why an operation stopped: the state of the computer that was asked, or the votes that it got.
-pub type Obstacle = down | catching_up | too_few_votes(votes: Size, needed: Size)
+pub type Obstacle =
+  | down
+  | catching_up
+  | too_few_votes(votes: Size, needed: Size)
+  | too_few_to_settle(votes: Size, needed: Size)  // A read needed more than a read quorum.
 
 spec fn may_need(quorums: Quorums, purpose: Purpose, needed: Int) -> Bool {
   match purpose {
@@ -30,6 +34,11 @@ spec fn Obstacle.is_real(self, network: Network, sender: Address, purpose: Purpo
     :too_few_votes(votes, needed) => {
       network.votes_within_reach(sender.building, purpose) <= votes < needed
         and may_need(network.quorums, purpose, needed)
+    }
+    :too_few_to_settle(votes, needed) => {
+      purpose is :reading
+        and network.votes_within_reach(sender.building, purpose) <= votes < needed
+        and needed == network.quorums.write > network.quorums.read
     }
   }
 }
@@ -161,7 +170,7 @@ fn gather_quorum(
   claim network.nobody_recovered_since(old network)
   claim network.kept_to_plan(old network, old timeline, timeline)
   claim if fails Obstacle(obstacle) {
-    obstacle is not :catching_up and obstacle.is_real(network, sender, request.purpose)
+    obstacle is :down | :too_few_votes(_, _) and obstacle.is_real(network, sender, request.purpose)
   }
 
   claim if fails Obstacle(:too_few_votes(_, shown)) { shown == needed }
@@ -331,10 +340,10 @@ pub fn Cluster.write(
 }
 
 // A schedule without a mark may be from a write that's in doubt. It's stored on a write quorum
-// before it's shown, so that no later read can go back on it. One with a mark already has been.
-fn votes_to_show(newest: Entry, quorums: Quorums) -> Size {
-  if newest.is_settled or newest.version == 0 { return quorums.read }
-  max(quorums.read, quorums.write)
+// before it's shown, so that no later read can go back on it. One with a mark already has been, and
+// where marks aren't used, any read quorum is large enough.
+fn must_settle(newest: Entry, quorums: Quorums) -> Bool {
+  quorums.use_marks() and newest.version > 0 and not newest.is_settled
 }
 
 spec fn holds_unmarked(network: Network, slot: Slot) -> Bool {
@@ -359,17 +368,24 @@ fn read_slot(edit network: Network, sender: Address, slot: Slot, edit timeline: 
     obstacle is not :catching_up and obstacle.is_real(network, sender, :reading)
   }
 
-  claim if fails Obstacle(:too_few_votes(_, needed)) and needed > network.quorums.read {
-    holds_unmarked(old network, slot)
-  }
-
+  claim if fails Obstacle(:too_few_votes(_, needed)) { needed == network.quorums.read }
+  claim if fails Obstacle(:too_few_to_settle(_, _)) { holds_unmarked(old network, slot) }
   claim if succeeds { network.node_at(sender).state is not :dead }
 
   lookup = Request { purpose: :reading, slot }
   quorums = network.quorums
   entry = gather_quorum(edit network, sender, lookup, quorums.read, edit timeline).newest
-  to_show = votes_to_show(entry, quorums)
-  _ = gather_quorum(edit network, sender, Request { ..lookup, entry }, to_show, edit timeline)
+  is_settling = must_settle(entry, quorums)
+  needed = if is_settling { quorums.write } else { quorums.read }
+  store = Request { ..lookup, entry }
+  _ = gather_quorum(edit network, sender, store, needed, edit timeline) catch obstacle {
+    if is_settling and obstacle is :too_few_votes(votes, _) {
+      fail Obstacle.too_few_to_settle(votes, needed)
+    }
+
+    fail obstacle
+  }
+
   proof blank_is_safe(network, slot)
   entry
 }
@@ -417,7 +433,8 @@ pub fn Cluster.read(
   claim if (old @network).is_stopped() { result is :refused(_) }
 
   // It needs more than a read quorum only if some copy has a schedule without a mark.
-  claim if result is :refused(:too_few_votes(_, needed)) and needed > @network.quorums.read {
+  claim if result is :refused(:too_few_votes(_, needed)) { needed == @network.quorums.read }
+  claim if result is :refused(:too_few_to_settle(_, _)) {
     holds_unmarked(old @network, :schedule(furnace))
   }
 

@@ -280,7 +280,7 @@ test "a read can't show a write in doubt with less than a write quorum" {
   var cluster = Cluster(:ghosts, Quorums { read: 1, write: 2 }, [1, 1], [road])
   var timeline = Timeline([Interruption { after_turns: 5, outage: :cut(road) }])
   expect cluster.write(first, "kiln", "hot", edit timeline) == :in_doubt(:too_few_votes(1, 2))
-  expect cluster.read(first, "kiln", edit timeline) == :refused(:too_few_votes(1, 2))
+  expect cluster.read(first, "kiln", edit timeline) == :refused(:too_few_to_settle(1, 2))
   expect cluster.read_kiln(second) == ""
 
   cluster.repair(:mend(road))
@@ -307,7 +307,7 @@ test "a read that fails in its second round has still copied the mark" {
   // The first computer stores the schedule, and is cut off before it can mark it.
   var timeline = Timeline([Interruption { after_turns: 5, outage: :cut(road) }])
   expect cluster.write(second, "kiln", "hot", edit timeline) == :confirmed(2, 0)
-  expect cluster.read(first, "kiln", edit timeline) == :refused(:too_few_votes(1, 2))
+  expect cluster.read(first, "kiln", edit timeline) == :refused(:too_few_to_settle(1, 2))
 
   cluster.repair(:mend(road))
   timeline = Timeline([Interruption { after_turns: 3, outage: :crash(second) }])

@@ -29,11 +29,16 @@ fn Score.row(self, kind: Str) -> List<Text> {
   [kind, "{@both}", "{@only_ghosts}", "{@only_majority}", "{@neither}"]
 }
 
+fn describe_votes(votes: Size, needed: Size) -> Text {
+  "{votes.with_noun("vote", "votes")}, {needed} needed"
+}
+
 fn describe_obstacle(obstacle: Obstacle) -> Text {
   match obstacle {
     :down => "that computer is down"
     :catching_up => "that computer hasn't caught up"
-    :too_few_votes(votes, needed) => "{votes.with_noun("vote", "votes")}, {needed} needed"
+    :too_few_votes(votes, needed) => describe_votes(votes, needed)
+    :too_few_to_settle(votes, needed) => "{describe_votes(votes, needed)} to settle the schedule"
   }
 }
 
@@ -50,13 +55,10 @@ fn judge_write(outcome: WriteOutcome) -> Verdict {
   Verdict { succeeded: outcome is :confirmed(_, _), lines: [line] }
 }
 
-fn judge_read(outcome: ReadOutcome, read_quorum: Size) -> Verdict {
+fn judge_read(outcome: ReadOutcome) -> Verdict {
   line = match outcome {
     :found(entry) if entry.version == 0 => "found no schedule"
     :found(entry) => "found \"{entry.text}\""
-    :refused(obstacle) if obstacle is :too_few_votes(_, needed) and needed > read_quorum => {
-      "refused: {describe_obstacle(obstacle)} to settle the schedule"
-    }
     :refused(obstacle) => "refused: {describe_obstacle(obstacle)}"
   }
 
@@ -131,7 +133,7 @@ fn perform(edit cluster: Cluster, action: Action) -> Verdict {
     :read(operation) => {
       outcome = cluster.read(operation.sender, operation.furnace, edit timeline)
       proof only_recovery_helps(cluster.network, old cluster.network)
-      judge_read(outcome, cluster.network.quorums.read)
+      judge_read(outcome)
     }
     :strike(outages) => {
       strike_all(edit cluster, outages)

@@ -328,7 +328,14 @@ fn Model.try_read(edit self, edit attempt: Attempt, furnace: Str) -> Reading {
     max(@quorums.read, @quorums.write)
   }
 
-  _ = @round(edit attempt, needed, latest) catch obstacle { return :refused(obstacle) }
+  _ = @round(edit attempt, needed, latest) catch obstacle {
+    if obstacle is :too_few_votes(votes, _) and needed != @quorums.read {
+      return :refused(:too_few_to_settle(votes, needed))
+    }
+
+    return :refused(obstacle)
+  }
+
   write = latest else return :found("")
   @settle(attempt.from, write)
   :found(@writes[write].text)

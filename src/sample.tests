@@ -139,6 +139,9 @@ fn explain(obstacle: Obstacle) -> Text {
     :catching_up => "that computer hasn't caught up"
     :too_few_votes(1, needed) => "1 vote, {needed} needed"
     :too_few_votes(votes, needed) => "{votes} votes, {needed} needed"
+    :too_few_to_settle(votes, needed) => {
+      "{explain(:too_few_votes(votes, needed))} to settle the schedule"
+    }
   }
 }
 
@@ -157,12 +160,9 @@ fn describe_write(outcome: WriteOutcome) -> Text {
   }
 }
 
-fn describe_read(reading: Reading, model: Model) -> Text {
+fn describe_read(reading: Reading) -> Text {
   match reading {
     :found(text) => if text.is_empty() { "found no schedule" } else { "found \"{text}\"" }
-    :refused(:too_few_votes(votes, needed)) if needed != model.quorums.read => {
-      "refused: {explain(:too_few_votes(votes, needed))} to settle the schedule"
-    }
     :refused(obstacle) => "refused: {explain(obstacle)}"
   }
 }
@@ -184,7 +184,7 @@ fn Sample.add_read(edit self, computer: Int, furnace: Str) -> List<Text> {
   haunted = @models[0].read(@addresses[computer], furnace, plan)
   plain = @models[1].read(@addresses[computer], furnace, plan)
   @successes.push(("reads", haunted is :found(_), plain is :found(_)))
-  [describe_read(haunted, @models[0]), describe_read(plain, @models[1])]
+  [describe_read(haunted), describe_read(plain)]
 }
 
 fn changes_between(before: Model, after: Model) -> List<Text> {
