@@ -10,8 +10,10 @@ import ./scenario { Action, Operation, Scenario, Step }
 import ./standing { describe_changes, standings_of }
 import ./timeline { Timeline }
 
-// What one scheme made of one step.
-data Verdict { succeeded: Bool = true, lines: List<Text> = [] }
+// How a write or a read ended. No other step has an outcome.
+type Outcome = write(WriteOutcome) | read(ReadOutcome)
+
+fn Outcome.succeeded(self) -> Bool { self is :write(:confirmed(_, _)) | :read(:found(_)) }
 
 // How many operations of one kind succeeded, by where they did.
 type Score { both: Size = 0, only_ghosts: Size = 0, only_majority: Size = 0, neither: Size = 0 }
@@ -42,8 +44,8 @@ fn describe_obstacle(obstacle: Obstacle) -> Text {
   }
 }
 
-fn judge_write(outcome: WriteOutcome) -> Verdict {
-  line = match outcome {
+fn describe_write(outcome: WriteOutcome) -> Text {
+  match outcome {
     :confirmed(copies, 0) => "confirmed by {copies.with_noun("copy", "copies")}"
     :confirmed(copies, ghosts) => {
       "confirmed by {copies.with_noun("copy", "copies")} and {ghosts.with_noun("ghost", "ghosts")}"
@@ -51,18 +53,21 @@ fn judge_write(outcome: WriteOutcome) -> Verdict {
     :refused(obstacle) => "refused: {describe_obstacle(obstacle)}"
     :in_doubt(obstacle) => "in doubt: {describe_obstacle(obstacle)}"
   }
-
-  Verdict { succeeded: outcome is :confirmed(_, _), lines: [line] }
 }
 
-fn judge_read(outcome: ReadOutcome) -> Verdict {
-  line = match outcome {
+fn describe_read(outcome: ReadOutcome) -> Text {
+  match outcome {
     :found(entry) if entry.version == 0 => "found no schedule"
     :found(entry) => "found \"{entry.text}\""
     :refused(obstacle) => "refused: {describe_obstacle(obstacle)}"
   }
+}
 
-  Verdict { succeeded: outcome is :found(_), lines: [line] }
+fn describe_outcome(outcome: Outcome) -> Text {
+  match outcome {
+    :write(write) => describe_write(write)
+    :read(read) => describe_read(read)
+  }
 }
 
 // Whether a cluster that had stopped still has, and has confirmed nothing more.
@@ -101,13 +106,10 @@ spec fn asks_for(operation: Operation, sender: Address, furnace: Str, timeline: 
     and timeline.plan == operation.interruptions
 }
 
-fn perform(edit cluster: Cluster, action: Action) -> Verdict {
+fn perform(edit cluster: Cluster, action: Action) -> Outcome? {
   claim cluster.network.quorums == old cluster.network.quorums
   claim keeps_its_stop(cluster, old cluster)
-  claim if (old cluster.network).is_stopped() and action is :write(_, _) | :read(_) {
-    not result.succeeded
-  }
-
+  claim if (old cluster.network).is_stopped() and result is some(ended) { not ended.succeeded() }
   claim every outage: Outage {
     cluster.network.suffers(outage) == action.leaves(outage, (old cluster.network).suffers(outage))
   }
@@ -124,29 +126,29 @@ fn perform(edit cluster: Cluster, action: Action) -> Verdict {
   }
 
   var timeline = Timeline(action.interruptions())
-  verdict = match action {
+  outcome: Outcome? = match action {
     :write(operation, schedule) => {
-      outcome = cluster.write(operation.sender, operation.furnace, schedule, edit timeline)
+      written = cluster.write(operation.sender, operation.furnace, schedule, edit timeline)
       proof only_recovery_helps(cluster.network, old cluster.network)
-      judge_write(outcome)
+      :write(written)
     }
     :read(operation) => {
-      outcome = cluster.read(operation.sender, operation.furnace, edit timeline)
+      read = cluster.read(operation.sender, operation.furnace, edit timeline)
       proof only_recovery_helps(cluster.network, old cluster.network)
-      judge_read(outcome)
+      :read(read)
     }
     :strike(outages) => {
       strike_all(edit cluster, outages)
-      Verdict {}
+      none
     }
     :repair(repairs) => {
       repair_all(edit cluster, repairs)
-      Verdict {}
+      none
     }
   }
 
   strike_all(edit cluster, timeline.leftovers())
-  verdict
+  outcome
 }
 
 type Fate = working | never_worked | stopped(line_number: Size)
@@ -163,25 +165,27 @@ fn Run.new(scenario: Scenario, scheme: Scheme, quorums: Quorums) -> Run {
   Run { fate: if cluster.network.has_stopped() { :never_worked } else { :working }, cluster }
 }
 
-fn Run.advance(edit self, step: Step) -> Verdict {
+fn Run.advance(edit self, step: Step) -> Outcome? {
   // No read or write succeeds after the step at which the run is said to have stopped.
-  claim if old @fate is :stopped(_) {
-    @fate == old @fate and (step.action is :strike(_) | :repair(_) or not result.succeeded)
-  }
+  claim if old @fate is :stopped(_) and result is some(ended) { not ended.succeeded() }
 
+  claim if old @fate is :stopped(_) { @fate == old @fate }
   claim @fate == old @fate or @fate == :stopped(step.lines[0].number)
 
-  verdict = perform(edit @cluster, step.action)
+  outcome = perform(edit @cluster, step.action)
   if @fate is :working and @cluster.network.has_stopped() { @fate = :stopped(step.lines[0].number) }
-  verdict
+  outcome
 }
 
-// Performs the step, and adds what it did to each computer to the verdict.
-fn Run.play(edit self, step: Step, names: [List<Text>]) -> Verdict {
-  before = standings_of(@cluster.network)
-  var verdict = @advance(step)
-  verdict.lines.append(describe_changes(before, standings_of(@cluster.network), names))
-  verdict
+// What one way of voting made of one step, and the report's lines about that.
+data Account { outcome: Outcome?, lines: List<Text> }
+
+fn play(edit run: Run, step: Step, names: [List<Text>]) -> Account {
+  before = standings_of(run.cluster.network)
+  outcome = run.advance(step)
+  var lines = describe_changes(before, standings_of(run.cluster.network), names)
+  if outcome is some(ended) { lines.insert(0, describe_outcome(ended)) }
+  Account { outcome, lines }
 }
 
 // This is empty unless the run has stopped.
@@ -217,8 +221,8 @@ fn Contest.new(scenario: Scenario) -> Contest {
   }
 }
 
-fn Contest.play_both(edit self, step: Step, names: [List<Text>]) -> (Verdict, Verdict) {
-  (@haunted.play(step, names), @plain.play(step, names))
+fn Contest.play_both(edit self, step: Step, names: [List<Text>]) -> (Account, Account) {
+  (play(edit @haunted, step, names), play(edit @plain, step, names))
 }
 
 // The scenario's own words end up in these lines, so they may hold anything.
@@ -250,10 +254,9 @@ pub fn compare<E>(scenario: Scenario, print: fn(Str) fails E) {
   var writes = Score {}, reads = Score {}
   for step in scenario.steps {
     (with_ghosts, with_majority) = contest.play_both(step, scenario.computers)
-    match step.action {
-      :write(_, _) => writes.record(with_ghosts.succeeded, with_majority.succeeded)
-      :read(_) => reads.record(with_ghosts.succeeded, with_majority.succeeded)
-      :strike(_) | :repair(_) => {}
+    if with_ghosts.outcome is some(outcome) and with_majority.outcome is some(other) {
+      edit score = if outcome is :write(_) { writes } else { reads }
+      score.record(outcome.succeeded(), other.succeeded())
     }
 
     print(describe_step(step, with_ghosts.lines, with_majority.lines))
@@ -268,20 +271,24 @@ pub fn compare<E>(scenario: Scenario, print: fn(Str) fails E) {
 // A row of a sweep.
 data Counts { writes: Size = 0, reads: Size = 0 }
 
-fn Counts.add(edit self, action: Action) {
-  match action {
-    :write(_, _) => @writes += 1
-    :read(_) => @reads += 1
-    :strike(_) | :repair(_) => {}
+fn Counts.row(self, label: Str) -> List<Text> { [label, "{@writes}", "{@reads}"] }
+
+fn count_operations(steps: [Step]) -> Counts {
+  Counts {
+    writes: steps.count(step => step.action is :write(_, _)),
+    reads: steps.count(step => step.action is :read(_)),
   }
 }
 
-fn Counts.row(self, label: Str) -> List<Text> { [label, "{@writes}", "{@reads}"] }
-
-fn Run.count_successes(edit self, steps: [Step]) -> Counts {
+fn count_successes(edit run: Run, steps: [Step]) -> Counts {
   var counts = Counts {}
   for step in steps {
-    if @advance(step).succeeded { counts.add(step.action) }
+    if run.advance(step) is some(outcome) and outcome.succeeded() {
+      match outcome {
+        :write(_) => counts.writes += 1
+        :read(_) => counts.reads += 1
+      }
+    }
   }
 
   counts
@@ -301,12 +308,10 @@ pub fn sweep(scenario: Scenario) -> Text {
   var rows: List<List<Text>> = [["succeeded", "writes", "reads"]], closing = ""
   for (label, scheme, quorums) in ways {
     var run = Run(scenario, scheme, quorums)
-    rows.push(run.count_successes(scenario.steps).row(label))
+    rows.push(count_successes(edit run, scenario.steps).row(label))
     closing.add(run.closing_line(label))
   }
 
-  var asked = Counts {}
-  for step in scenario.steps { asked.add(step.action) }
-  rows.push(asked.row("out of"))
+  rows.push(count_operations(scenario.steps).row("out of"))
   with_closing(unicode.format_table(rows, [:left, :right, :right]), closing)
 }
