@@ -18,8 +18,8 @@ fn Outcome.succeeded(self) -> Bool { self is :write(:confirmed(_, _)) | :read(:f
 // How many operations of one kind succeeded, by where they did.
 type Score { both: Size = 0, only_ghosts: Size = 0, only_majority: Size = 0, neither: Size = 0 }
 
-fn Score.record(edit self, with_ghosts: Bool, with_majority: Bool) {
-  match (with_ghosts, with_majority) {
+fn Score.record(edit self, with_ghosts: Bool, plain: Bool) {
+  match (with_ghosts, plain) {
     (true, true) => @both += 1
     (true, false) => @only_ghosts += 1
     (false, true) => @only_majority += 1
@@ -165,6 +165,13 @@ fn Run.new(scenario: Scenario, scheme: Scheme, quorums: Quorums) -> Run {
   Run { fate: if cluster.network.has_stopped() { :never_worked } else { :working }, cluster }
 }
 
+fn Run.with_ghosts(scenario: Scenario, quorums: Quorums) -> Run { Run(scenario, :ghosts, quorums) }
+
+// This has no ghosts, and keeps its majorities whatever quorums the scenario chooses.
+fn Run.plain_majority(scenario: Scenario) -> Run {
+  Run(scenario, :majority, Quorums.majority(scenario.sizes().sum()))
+}
+
 fn Run.advance(edit self, step: Step) -> Outcome? {
   // No read or write succeeds after the step at which the run is said to have stopped.
   claim if old @fate is :stopped(_) and result is some(ended) { not ended.succeeded() }
@@ -203,26 +210,26 @@ fn with_closing(totals: Str, closing: Str) -> Text {
 }
 
 // One foundry, with ghosts and without.
-type Contest { haunted: Run, plain: Run }
+type Contest { with_ghosts: Run, plain: Run }
   // Between steps, the same computers are dead in both, and the same links are cut.
   claim every outage: Outage {
-    @haunted.cluster.network.suffers(outage) == @plain.cluster.network.suffers(outage)
+    @with_ghosts.cluster.network.suffers(outage) == @plain.cluster.network.suffers(outage)
   }
 
 fn Contest.new(scenario: Scenario) -> Contest {
   // The scenario's quorums are for ghosts only. Plain voting keeps its majorities.
-  claim result.haunted.cluster.network.quorums == scenario.quorums
+  claim result.with_ghosts.cluster.network.quorums == scenario.quorums
   claim result.plain.cluster.network.quorums
     == Quorums.majority(result.plain.cluster.network.computers)
 
   Contest {
-    haunted: Run(scenario, :ghosts, scenario.quorums),
-    plain: Run(scenario, :majority, Quorums.majority(scenario.sizes().sum())),
+    with_ghosts: Run.with_ghosts(scenario, scenario.quorums),
+    plain: Run.plain_majority(scenario),
   }
 }
 
 fn Contest.play_both(edit self, step: Step, names: [List<Text>]) -> (Account, Account) {
-  (play(edit @haunted, step, names), play(edit @plain, step, names))
+  (play(edit @with_ghosts, step, names), play(edit @plain, step, names))
 }
 
 // The scenario's own words end up in these lines, so they may hold anything.
@@ -232,12 +239,10 @@ fn labeled(label: Str, lines: [Text]) -> Text {
   lines.map(line => safe_line("    {label.pad_end(14)}  {line}")).join("")
 }
 
-fn describe_step(step: Step, with_ghosts: [Text], with_majority: [Text]) -> Text {
+fn describe_step(step: Step, with_ghosts: [Text], plain: [Text]) -> Text {
   heading = step.lines.map(line => safe_line("{line.number}: {line.text}")).join("")
-  if with_ghosts == with_majority { return heading + labeled("both", with_ghosts) }
-  heading
-    + labeled(Scheme.ghosts.title, with_ghosts)
-    + labeled(Scheme.majority.title, with_majority)
+  if with_ghosts == plain { return heading + labeled("both", with_ghosts) }
+  heading + labeled(Scheme.ghosts.title, with_ghosts) + labeled(Scheme.majority.title, plain)
 }
 
 fn summarize(writes: Score, reads: Score) -> Text {
@@ -253,17 +258,17 @@ pub fn compare<E>(scenario: Scenario, print: fn(Str) fails E) {
   var contest = Contest(scenario)
   var writes = Score {}, reads = Score {}
   for step in scenario.steps {
-    (with_ghosts, with_majority) = contest.play_both(step, scenario.computers)
-    if with_ghosts.outcome is some(outcome) and with_majority.outcome is some(other) {
+    (with_ghosts, plain) = contest.play_both(step, scenario.computers)
+    if with_ghosts.outcome is some(outcome) and plain.outcome is some(other) {
       edit score = if outcome is :write(_) { writes } else { reads }
       score.record(outcome.succeeded(), other.succeeded())
     }
 
-    print(describe_step(step, with_ghosts.lines, with_majority.lines))
+    print(describe_step(step, with_ghosts.lines, plain.lines))
   }
 
   if not scenario.steps.is_empty() { print("\n") }
-  closing = contest.haunted.closing_line(Scheme.ghosts.title)
+  closing = contest.with_ghosts.closing_line(Scheme.ghosts.title)
     + contest.plain.closing_line(Scheme.majority.title)
   print(with_closing(summarize(writes, reads), closing))
 }
@@ -294,24 +299,24 @@ fn count_successes(edit run: Run, steps: [Step]) -> Counts {
   counts
 }
 
+// A sweep's table, and the closing lines of its rows.
+type Sheet { rows: List<List<Text>> = [["succeeded", "writes", "reads"]], closing: Text = "" }
+
+fn Sheet.add_run(edit self, label: Str, take run: Run, steps: [Step]) {
+  @rows.push(count_successes(edit run, steps).row(label))
+  @closing.add(run.closing_line(label))
+}
+
 // Plays the scenario under plain majority voting, and with ghosts for each choice of quorums, and
 // returns a table of the successes, and its closing lines. The scenario's own quorums play no part.
 pub fn sweep(scenario: Scenario) -> Text {
-  computers = scenario.sizes().sum()
-  var ways: List<(Text, Scheme, Quorums)> = [
-    (Scheme.majority.title, :majority, Quorums.majority(computers)),
-  ]
-  for quorums in trade_offs(computers) {
-    ways.push(("ghosts, read {quorums.read} write {quorums.write}", :ghosts, quorums))
+  var sheet = Sheet {}
+  sheet.add_run(Scheme.majority.title, Run.plain_majority(scenario), scenario.steps)
+  for quorums in trade_offs(scenario.sizes().sum()) {
+    label = "ghosts, read {quorums.read} write {quorums.write}"
+    sheet.add_run(label, Run.with_ghosts(scenario, quorums), scenario.steps)
   }
 
-  var rows: List<List<Text>> = [["succeeded", "writes", "reads"]], closing = ""
-  for (label, scheme, quorums) in ways {
-    var run = Run(scenario, scheme, quorums)
-    rows.push(count_successes(edit run, scenario.steps).row(label))
-    closing.add(run.closing_line(label))
-  }
-
-  rows.push(count_operations(scenario.steps).row("out of"))
-  with_closing(unicode.format_table(rows, [:left, :right, :right]), closing)
+  sheet.rows.push(count_operations(scenario.steps).row("out of"))
+  with_closing(unicode.format_table(sheet.rows, [:left, :right, :right]), sheet.closing)
 }
