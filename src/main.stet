@@ -6,6 +6,7 @@ import io
 import system
 import ./comparison
 import ./scenario
+import ./sweep { sweep }
 
 // Plays a scenario of outages, reads and writes, and compares voting with ghosts to plain majority
 // voting. Reads standard input if no file is named.
@@ -41,11 +42,7 @@ fn main() -> u8 {
   }
 
   io.with_stdout(add => {
-    if options.sweep {
-      add(comparison.sweep(parsed))
-    } else {
-      comparison.compare(parsed, piece => add(piece))
-    }
+    if options.sweep { add(sweep(parsed)) } else { comparison.compare(parsed, piece => add(piece)) }
   }) catch e {
     return report_error(3, "the output is incomplete: {e}")
   }
