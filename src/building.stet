@@ -171,8 +171,7 @@ fn call_roll(nodes: [Node]) -> Roll {
   claim result.is_full == every node in nodes { node.state is not :dead }
   claim result.has_spare == any node in nodes { node.is_waiting_spare() }
 
-  has_spare = nodes.any(node => node.is_waiting_spare())
-  Roll(nodes.map(node => node.answer_roll()), has_spare)
+  Roll(nodes.map(node => node.answer_roll()))
 }
 
 // This has to follow every change of a node's state.

@@ -81,31 +81,35 @@ pub fn Node.replace(edit self) {
   @is_spare = true
 }
 
-pub fn Node.answer_roll(self) -> State? {
-  if @state is :dead { none } else { @state }
+// What a running node says of itself at a roll call.
+pub data Answer { state: State, is_spare: Bool }
+
+pub fn Node.answer_roll(self) -> Answer? {
+  if @state is :dead { none } else { Answer { state: @state, is_spare: @is_spare } }
 }
 
-pub fn is_voter(answer: State?) -> Bool { answer is some(state) and has_vote(state, :writing) }
+pub fn is_voter(answer: Answer?) -> Bool { answer is some(said) and has_vote(said.state, :writing) }
 
 // Each seat's answer to a roll call of one building. That network can't split, so a silent seat is
 // dead. Silence from another building proves nothing, and is never part of a roll. Every node there
 // would draw the same conclusions, so they're drawn once.
 pub type Roll {
-  pub readonly answers: List<State?>,
+  pub readonly answers: List<Answer?>,
   pub readonly first_voter: Int?,
   pub readonly is_full: Bool,
   pub readonly has_spare: Bool,
 }
   claim @first_voter == @answers.find_where(is_voter)
   claim @is_full == @answers.all(answer => answer is not none)
+  claim @has_spare == @answers.any(answer => answer is some(said) and said.is_spare)
 
-pub fn Roll.new(take answers: List<State?>, has_spare: Bool = false) -> Roll {
-  claim result.answers == answers and result.has_spare == has_spare
+pub fn Roll.new(take answers: List<Answer?>) -> Roll {
+  claim result.answers == answers
 
   Roll {
     first_voter: answers.find_where(is_voter),
     is_full: answers.all(answer => answer is not none),
-    has_spare,
+    has_spare: answers.any(answer => answer is some(said) and said.is_spare),
     answers,
   }
 }
