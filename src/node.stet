@@ -133,6 +133,14 @@ pub fn Node.hear_roll(edit self, roll: Roll) {
   }
 }
 
+// A node that has restarted gets its vote in one of three ways: `rejoin`, `admit` or `catch_up`.
+// Each has its own reason to know that `source` has every write that was voted for in its name.
+fn Node.gain_vote(edit self, source: Replica) {
+  @replica.merge(source)
+  @state = :rejoined
+  @is_spare = false
+}
+
 // A ghost's vote always leaves with its host's, after every running neighbor has stored the write.
 // So a neighbor that still votes has all that the building voted for. So has the building as a
 // whole, unless a disk has been replaced. Without ghosts, a computer answers only for its own disk.
@@ -143,30 +151,23 @@ fn Node.can_rejoin(self, roll: Roll) -> Bool {
   }
 }
 
-// The first half of recovery. `neighbors` merges the replicas of all who answered the roll.
+// Gets a vote from the node's own building. `neighbors` merges the replicas of all who answered the
+// roll.
 pub fn Node.rejoin(edit self, roll: Roll, neighbors: Replica) {
-  if @state is :restarted and @can_rejoin(roll) {
-    @replica.merge(neighbors)
-    @state = :rejoined
-    @is_spare = false
-  }
+  if @state is :restarted and @can_rejoin(roll) { @gain_vote(neighbors) }
 }
 
 pub fn Node.is_waiting_spare(self) -> Bool { @is_spare and @state is :restarted }
 
-// A spare's other way to a vote. The survey is of so many voters that one has each confirmed write.
+// Gets a spare its vote from a survey of so many voters that one of them has each confirmed write.
 pub fn Node.admit(edit self, survey: Survey) {
-  if @is_waiting_spare() {
-    @replica.merge(survey.replica)
-    @state = :rejoined
-    @is_spare = false
-  }
+  if @is_waiting_spare() { @gain_vote(survey.replica) }
 }
 
 pub fn Node.is_recovering(self) -> Bool { @state is :restarted | :rejoined }
 
-// The second half of recovery, which also stands in for the first. The survey is of computers that
-// vote on writes, so if they're a read quorum, one of them has each confirmed write.
+// Makes the node ready for reads, which also gives it a vote if it had none. The survey is of
+// computers that vote on writes, so if they're a read quorum, one of them has each confirmed write.
 pub fn Node.catch_up(edit self, survey: Survey, read_quorum: Size) {
   // A node becomes ready only with all that a read quorum holds.
   claim if @state != old @state {
@@ -183,9 +184,8 @@ pub fn Node.catch_up(edit self, survey: Survey, read_quorum: Size) {
   }
 
   if @is_recovering() and survey.copies >= read_quorum {
-    @replica.merge(survey.replica)
+    @gain_vote(survey.replica)
     @state = :ready
-    @is_spare = false
   }
 }
 
