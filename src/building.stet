@@ -137,7 +137,7 @@ pub spec fn Building.is_dead(self, seat: Size) -> Bool {
   seat < @nodes.size and @nodes[seat].state is :dead
 }
 
-pub spec fn Building.has_running_spare(self) -> Bool {
+pub spec fn Building.has_waiting_spare(self) -> Bool {
   any node in @nodes { node.is_spare and node.state is not :dead }
 }
 
@@ -169,7 +169,7 @@ pub fn Building.new(scheme: Scheme, seats: Size) -> Building {
 fn call_roll(nodes: [Node]) -> Roll {
   claim (result.first_voter is not none) == any node in nodes { is_voting(node) }
   claim result.is_full == every node in nodes { node.state is not :dead }
-  claim result.has_spare == any node in nodes { node.is_waiting_spare() }
+  claim result.has_waiting_spare == any node in nodes { node.is_waiting_spare() }
 
   Roll(nodes.map(node => node.answer_roll()))
 }
@@ -334,8 +334,8 @@ pub fn Building.replace(edit self, seat: Size) {
   @restart(seat)
 }
 
-pub fn Building.has_waiting_spare(self) -> Bool {
-  claim result == @has_running_spare()
+pub fn Building.any_spare_is_waiting(self) -> Bool {
+  claim result == @has_waiting_spare()
 
   @nodes.any(node => node.is_waiting_spare())
 }
@@ -360,9 +360,9 @@ pub fn Building.potential_voters(self) -> Size {
   }
 }
 
-// Each running spare gets its vote from the survey, and then its neighbors can rejoin by it.
+// Each waiting spare gets its vote from the survey, and then its neighbors can rejoin by it.
 pub fn Building.admit_spares(edit self, survey: Survey) {
-  claim @nodes.size == (old @nodes).size and not @has_running_spare()
+  claim @nodes.size == (old @nodes).size and not @has_waiting_spare()
   claim every at, node in @nodes { (node.state is :ready) == ((old @nodes)[at].state is :ready) }
   claim every seat: Size { @is_dead(seat) == (old self).is_dead(seat) }
   claim every slot: Slot, version: Size {
@@ -490,7 +490,7 @@ pub fn Building.catch_up(edit self, survey: Survey, read_quorum: Size) {
 
   claim every seat: Size { @is_dead(seat) == (old self).is_dead(seat) }
   claim survey.copies >= read_quorum or @potential_voters() <= (old self).potential_voters()
-  claim (old self).has_running_spare() or not @has_running_spare()
+  claim (old self).has_waiting_spare() or not @has_waiting_spare()
   claim every seat, node in @nodes {
     node.state is :ready or (old @nodes)[seat].state is not :ready
   }

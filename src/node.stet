@@ -97,11 +97,11 @@ pub type Roll {
   pub readonly answers: List<Answer?>,
   pub readonly first_voter: Int?,
   pub readonly is_full: Bool,
-  pub readonly has_spare: Bool,
+  pub readonly has_waiting_spare: Bool,
 }
   claim @first_voter == @answers.find_where(is_voter)
   claim @is_full == @answers.all(answer => answer is not none)
-  claim @has_spare == @answers.any(answer => answer is some(said) and said.is_spare)
+  claim @has_waiting_spare == @answers.any(answer => answer is some(said) and said.is_spare)
 
 pub fn Roll.new(take answers: List<Answer?>) -> Roll {
   claim result.answers == answers
@@ -109,7 +109,7 @@ pub fn Roll.new(take answers: List<Answer?>) -> Roll {
   Roll {
     first_voter: answers.find_where(is_voter),
     is_full: answers.all(answer => answer is not none),
-    has_spare: answers.any(answer => answer is some(said) and said.is_spare),
+    has_waiting_spare: answers.any(answer => answer is some(said) and said.is_spare),
     answers,
   }
 }
@@ -146,7 +146,7 @@ fn Node.gain_vote(edit self, source: Replica) {
 // whole, unless a disk has been replaced. Without ghosts, a computer answers only for its own disk.
 fn Node.can_rejoin(self, roll: Roll) -> Bool {
   match @scheme {
-    :ghosts => roll.first_voter is not none or (roll.is_full and not roll.has_spare)
+    :ghosts => roll.first_voter is not none or (roll.is_full and not roll.has_waiting_spare)
     :majority => not @is_spare
   }
 }
@@ -157,6 +157,7 @@ pub fn Node.rejoin(edit self, roll: Roll, neighbors: Replica) {
   if @state is :restarted and @can_rejoin(roll) { @gain_vote(neighbors) }
 }
 
+// A spare is waiting whenever it's running, since it stops being a spare as soon as it has a vote.
 pub fn Node.is_waiting_spare(self) -> Bool { @is_spare and @state is :restarted }
 
 // Gets a spare its vote from a survey of so many voters that one of them has each confirmed write.

@@ -90,12 +90,12 @@ pub spec fn Network.is_recovered_around(self, origin: Int) -> Bool {
   }
 }
 
-// Whether each running spare that `origin` reaches has had its vote, or else the computers that it
-// can't copy from are a write quorum.
+// Whether `origin` reaches no waiting spare, or else the computers that one couldn't copy from are
+// a write quorum.
 pub spec fn Network.has_admitted_around(self, origin: Int) -> Bool {
   @computers - @writers_before(origin, @buildings.size) >= @quorums.write
     or every at, building in @buildings {
-      not @links.has_route(origin, at) or not building.has_running_spare()
+      not @links.has_route(origin, at) or not building.has_waiting_spare()
     }
 }
 
@@ -184,7 +184,7 @@ fn Network.recover_around(edit self, origin: Size) {
 
   voters = @catch_up_around(origin)
   if @quorums.witnesses(@computers) <= voters < @quorums.read
-      and @buildings.any(building => building.has_waiting_spare()) {
+      and @buildings.any(building => building.any_spare_is_waiting()) {
     prove every at, building in @buildings, seat, node in building.nodes {
       node.state is not :ready or (old @buildings)[at].nodes[seat].state is :ready
     }
@@ -198,7 +198,7 @@ fn Network.recover_around(edit self, origin: Size) {
 fn Network.admit_spares_around(edit self, origin: Size) {
   proved require @writers_before(origin, @buildings.size) >= @quorums.witnesses(@computers)
   claim every at, building in @buildings {
-    not @links.has_route(origin, at) or not building.has_running_spare()
+    not @links.has_route(origin, at) or not building.has_waiting_spare()
   }
 
   claim @recovered_soundly_from(old self) and @has_outages_of(old self) and @keeps_stop_of(old self)
@@ -263,7 +263,7 @@ fn Network.catch_up_around(edit self, origin: Size) -> Size {
 
   claim @keeps_ready(old self)
   claim every at, building in @buildings {
-    (old @buildings)[at].has_running_spare() or not building.has_running_spare()
+    (old @buildings)[at].has_waiting_spare() or not building.has_waiting_spare()
   }
 
   claim @is_recovered_around(origin)
