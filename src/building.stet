@@ -72,14 +72,9 @@ pub spec fn Building.votes(self, purpose: Purpose) -> Int {
   }
 }
 
-// Whether the node has this version of the slot, or a newer one.
-pub spec fn has_version(node: Node, slot: Slot, version: Int) -> Bool {
-  node.replica.get(slot).version >= version
-}
-
 // A spare answers for all that the old disk held, since it won't vote until it has what's safe.
 spec fn answers_for(node: Node, slot: Slot, version: Int) -> Bool {
-  node.is_spare or has_version(node, slot, version)
+  node.is_spare or node.has_at_least(slot, version)
 }
 
 // How many of the building's votes can't be cast without showing this version, or a newer one.
@@ -95,7 +90,7 @@ pub spec fn Building.backing(self, slot: Slot, version: Int) -> Int {
 
 spec fn is_vouched_for(nodes: [Node], slot: Slot, version: Int) -> Bool {
   (any node in nodes { answers_for(node, slot, version) })
-    and every node in nodes { not is_voting(node) or has_version(node, slot, version) }
+    and every node in nodes { not is_voting(node) or node.has_at_least(slot, version) }
 }
 
 spec fn is_on_disk(nodes: [Node], slot: Slot, entry: Entry) -> Bool {
@@ -108,8 +103,8 @@ pub spec fn Building.stores(self, slot: Slot, entry: Entry) -> Bool {
 }
 
 // Whether a real copy, running or not, has this version of the slot, or a newer one.
-pub spec fn Building.holds(self, slot: Slot, version: Int) -> Bool {
-  any node in @nodes { has_version(node, slot, version) }
+pub spec fn Building.has_at_least(self, slot: Slot, version: Int) -> Bool {
+  any node in @nodes { node.has_at_least(slot, version) }
 }
 
 // Whether a real copy other than the one in `seat` holds this entry.
@@ -228,13 +223,13 @@ fn rejoin_all(scheme: Scheme, edit nodes: List<Node>) {
   }
 
   claim every at, node in nodes, slot: Slot {
-    has_version(node, slot, (old nodes)[at].replica.get(slot).version)
+    node.has_at_least(slot, (old nodes)[at].replica.get(slot).version)
   }
 
   claim every at, node in nodes, neighbor in old nodes, slot: Slot {
     node.state == (old nodes)[at].state
       or neighbor.state is :dead
-      or has_version(node, slot, neighbor.replica.get(slot).version)
+      or node.has_at_least(slot, neighbor.replica.get(slot).version)
   }
 
   roll = call_roll(nodes)
@@ -251,7 +246,7 @@ fn admit_all(edit nodes: List<Node>, survey: Survey) {
   claim every at, node in nodes {
     if (old nodes)[at].is_waiting_spare() {
       node.state is :rejoined
-        and every slot: Slot { has_version(node, slot, survey.version_of(slot)) }
+        and every slot: Slot { node.has_at_least(slot, survey.version_of(slot)) }
     } else {
       identical(node, (old nodes)[at])
     }
@@ -347,7 +342,7 @@ pub fn Building.potential_voters(self) -> Size {
 
   // Only spares, and those who wait for them, can back a version that no disk here has.
   claim every slot: Slot, version: Size {
-    @holds(slot, version) or result + @backing(slot, version) <= @nodes.size
+    @has_at_least(slot, version) or result + @backing(slot, version) <= @nodes.size
   }
 
   match @scheme {
@@ -400,11 +395,11 @@ pub fn Building.deliver(edit self, request: Request) -> Tally {
   claim if request.entry is some(entry) { @backing(request.slot, entry.version) >= votes }
   claim if request.entry is some(entry) { @has_heard(request.slot, entry) }
   claim if result.copies > 0 and request.entry is some(entry) {
-    @holds(request.slot, entry.version)
+    @has_at_least(request.slot, entry.version)
   }
 
   claim every slot: Slot, version: Size {
-    @holds(slot, version) or not (old self).holds(slot, version)
+    @has_at_least(slot, version) or not (old self).has_at_least(slot, version)
   }
 
   claim @keeps_backing_of(old self)
@@ -498,7 +493,7 @@ pub fn Building.catch_up(edit self, survey: Survey, read_quorum: Size) {
   claim every seat, node in @nodes {
     if node.state is :ready and (old @nodes)[seat].state is not :ready {
       survey.copies >= read_quorum
-        and every slot: Slot { has_version(node, slot, survey.version_of(slot)) }
+        and every slot: Slot { node.has_at_least(slot, survey.version_of(slot)) }
     }
   }
 
@@ -535,7 +530,7 @@ proof fn each_votes_or_is_dead(building: Building) {
 // If no voter has more than `newest`, the building can't both vote and back a later version.
 proof fn voters_are_apart(building: Building, purpose: Purpose, slot: Slot, newest: Int) {
   require every node in building.nodes {
-    not has_vote(node.state, purpose) or not has_version(node, slot, newest + 1)
+    not has_vote(node.state, purpose) or not node.has_at_least(slot, newest + 1)
   }
 
   spec voters = voters_in(building.nodes, purpose)
@@ -553,7 +548,7 @@ proof fn voters_are_apart(building: Building, purpose: Purpose, slot: Slot, newe
 
 // If every running computer has the version, then all the votes that the building can cast back it.
 proof fn voters_back(building: Building, purpose: Purpose, slot: Slot, version: Int) {
-  require every node in building.nodes { node.state is :dead or has_version(node, slot, version) }
+  require every node in building.nodes { node.state is :dead or node.has_at_least(slot, version) }
 
   spec voters = voters_in(building.nodes, purpose)
   claim building.backing(slot, version) >= voters

@@ -1,9 +1,8 @@
 // Reads and writes, as the computer that's asked carries them out.
-import ./building { has_version }
 import ./links { Link }
 import ./network {
   Address, Network, Outage, Repair, a_loss_stops, a_quorum_means_work, blank_is_safe,
-  held_is_stored, ready_in,
+  version_is_stored, ready_in,
 }
 import ./node { Purpose, Request, Scheme }
 import ./quorums { Quorums }
@@ -100,17 +99,17 @@ pub fn Cluster.new(scheme: Scheme, quorums: Quorums, sizes: [Size], links: [Link
 
 // Whether no disk, running or dead, has some furnace's last confirmed schedule or a later one.
 pub fn Cluster.has_lost_a_write(self) -> Bool {
-  claim result == any slot, version in @confirmed { not @network.holds(slot, version) }
+  claim result == any slot, version in @confirmed { not @network.has_at_least(slot, version) }
   claim if result { @network.is_stopped() }
 
   // A confirmed write stays backed by a write quorum, even once it's on no disk.
   prove every slot, version in @confirmed {
-    @network.holds(slot, version) or @network.is_stopped()
+    @network.has_at_least(slot, version) or @network.is_stopped()
   } by {
-    if not @network.holds(slot, version) { a_loss_stops(@network, slot, version) }
+    if not @network.has_at_least(slot, version) { a_loss_stops(@network, slot, version) }
   }
 
-  @confirmed.any((slot, version) => not @network.has_copy_of(slot, version))
+  @confirmed.any((slot, version) => not @network.any_disk_has_at_least(slot, version))
 }
 
 pub fn Cluster.strike(edit self, outage: Outage) {
@@ -130,7 +129,7 @@ pub fn Cluster.repair(edit self, repair: Repair) {
     spec was_ready =
       (old @network).buildings[at].nodes[seat].state is :ready and not repair.starts(at, seat)
     if node.state is :ready and not was_ready {
-      every written in @settled { has_version(node, written.slot, written.entry.version) }
+      every written in @settled { node.has_at_least(written.slot, written.entry.version) }
     }
   }
 
@@ -188,7 +187,10 @@ fn gather_quorum(
     network.is_safe(request.slot, entry.version)
   }
 
-  claim if succeeds and request.entry is some(entry) { network.holds(request.slot, entry.version) }
+  claim if succeeds and request.entry is some(entry) {
+    network.has_at_least(request.slot, entry.version)
+  }
+
   claim if succeeds and result.newest.version > 0 {
     (old network).stores(request.slot, result.newest)
       or request.carries(request.slot, result.newest)
@@ -252,7 +254,8 @@ fn mark_settled(
   claim network.keeps_safe(old network) and network.nobody_recovered_since(old network)
   claim network.has_outages_of(old network)
   claim network.stores_only(old network, Request { purpose, slot, entry: entry.marked() })
-  claim network.holds(slot, entry.version) or not (old network).holds(slot, entry.version)
+  claim network.has_at_least(slot, entry.version)
+    or not (old network).has_at_least(slot, entry.version)
 
   if network.quorums.use_marks() and entry.version > 0 {
     network.announce(sender.building, Request {
@@ -329,7 +332,7 @@ pub fn Cluster.write(
   @confirmed[store.slot] = version
   @settled = proof_only(@settled + [written])
   mark_settled(edit @network, sender, :writing, store.slot, Entry { version, text })
-  proof held_is_stored(@network, written.slot, version)
+  proof version_is_stored(@network, written.slot, version)
   prove every entry: Entry {
     not @network.stores(written.slot, entry)
       or entry.version < version
@@ -346,7 +349,7 @@ fn must_settle(newest: Entry, quorums: Quorums) -> Bool {
   quorums.use_marks() and newest.version > 0 and not newest.is_settled
 }
 
-spec fn holds_unmarked(network: Network, slot: Slot) -> Bool {
+spec fn stores_unmarked(network: Network, slot: Slot) -> Bool {
   any entry: Entry { network.stores(slot, entry) and not entry.is_settled }
 }
 
@@ -369,7 +372,7 @@ fn read_slot(edit network: Network, sender: Address, slot: Slot, edit timeline: 
   }
 
   claim if fails Obstacle(:too_few_votes(_, needed)) { needed == network.quorums.read }
-  claim if fails Obstacle(:too_few_to_settle(_, _)) { holds_unmarked(old network, slot) }
+  claim if fails Obstacle(:too_few_to_settle(_, _)) { stores_unmarked(old network, slot) }
   claim if succeeds { network.node_at(sender).state is not :dead }
 
   lookup = Request { purpose: :reading, slot }
@@ -435,7 +438,7 @@ pub fn Cluster.read(
   // It needs more than a read quorum only if some copy has a schedule without a mark.
   claim if result is :refused(:too_few_votes(_, needed)) { needed == @network.quorums.read }
   claim if result is :refused(:too_few_to_settle(_, _)) {
-    holds_unmarked(old @network, :schedule(furnace))
+    stores_unmarked(old @network, :schedule(furnace))
   }
 
   if @network.node_at(sender).is_recovering() { return :refused(:catching_up) }

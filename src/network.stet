@@ -2,7 +2,7 @@
 // terms that claims use to describe that. Its parts have all that happens to it.
 part outages, recovery, rounds, stopping
 
-import ./building { Building, has_version, is_voting, voters_in }
+import ./building { Building, is_voting, voters_in }
 import ./links { Link, Links, routes_stay_in_regions }
 import ./node { Node, Purpose, Request, Scheme, Survey }
 import ./quorums { Quorums }
@@ -43,8 +43,8 @@ pub spec fn Network.stores(self, slot: Slot, entry: Entry) -> Bool {
 }
 
 // Whether a real copy, running or not, has this version of the slot, or a newer one.
-pub spec fn Network.holds(self, slot: Slot, version: Size) -> Bool {
-  any building in @buildings { building.holds(slot, version) }
+pub spec fn Network.has_at_least(self, slot: Slot, version: Size) -> Bool {
+  any building in @buildings { building.has_at_least(slot, version) }
 }
 
 pub spec fn Network.has_layout_of(self, before: Network) -> Bool {
@@ -115,8 +115,8 @@ pub fn Network.node_at(self, address: Address) -> read Node {
   @buildings[address.building].nodes[address.seat]
 }
 
-pub fn Network.has_copy_of(self, slot: Slot, version: Size) -> Bool {
-  claim result == @holds(slot, version)
+pub fn Network.any_disk_has_at_least(self, slot: Slot, version: Size) -> Bool {
+  claim result == @has_at_least(slot, version)
 
   @buildings.any(building => building.nodes.any(node => node.replica.get(slot).version >= version))
 }
@@ -129,10 +129,10 @@ proof fn backing_grows(now: [Building], before: [Building]) {
   }
 }
 
-pub proof fn held_is_stored(network: Network, slot: Slot, version: Size) {
-  require network.holds(slot, version), version > 0
+pub proof fn version_is_stored(network: Network, slot: Slot, version: Size) {
+  require network.has_at_least(slot, version), version > 0
   claim any building in network.buildings, node in building.nodes {
-    has_version(node, slot, version) and network.stores(slot, node.replica.get(slot))
+    node.has_at_least(slot, version) and network.stores(slot, node.replica.get(slot))
   }
 }
 

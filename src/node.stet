@@ -55,6 +55,11 @@ pub fn Node.new(scheme: Scheme, seat: Size) -> Node {
   Node { scheme, seat, state: :ready, replica: Replica(), ghosts: [] }
 }
 
+// Whether the node has this version of the slot, or a newer one.
+pub spec fn Node.has_at_least(self, slot: Slot, version: Int) -> Bool {
+  @replica.get(slot).version >= version
+}
+
 pub spec fn Node.matches_but_for_ghosts(self, other: Node) -> Bool {
   @scheme == other.scheme
     and @seat == other.seat

@@ -53,7 +53,7 @@ spec fn Network.recovered_soundly_from(self, before: Network) -> Bool {
 
 pub spec fn Network.is_matched_by(self, node: Node) -> Bool {
   every slot: Slot, version: Size {
-    not @is_safe(slot, version) or has_version(node, slot, version)
+    not @is_safe(slot, version) or node.has_at_least(slot, version)
   }
 }
 

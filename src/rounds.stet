@@ -32,11 +32,11 @@ fn Network.carry(edit self, from: Size, to: Size, request: Request) -> Tally {
   }
 
   claim if result.copies > 0 and request.entry is some(entry) {
-    @holds(request.slot, entry.version)
+    @has_at_least(request.slot, entry.version)
   }
 
   claim every slot: Slot, version: Size {
-    @holds(slot, version) or not (old self).holds(slot, version)
+    @has_at_least(slot, version) or not (old self).has_at_least(slot, version)
   }
 
   claim every at, building in @buildings { at == to or identical(building, (old @buildings)[at]) }
@@ -74,7 +74,7 @@ pub fn Network.send_round(
   }
 
   claim if result.copies > 0 and request.entry is some(entry) {
-    @holds(request.slot, entry.version)
+    @has_at_least(request.slot, entry.version)
   }
 
   claim @keeps_safe(old self)
@@ -125,12 +125,12 @@ pub fn Network.send_round(
     }
 
     invariant if tally.copies > 0 and request.entry is some(entry) {
-      @holds(request.slot, entry.version)
+      @has_at_least(request.slot, entry.version)
     }
 
     spec calm = self
     @strike_all(timeline.begin_turn())
-    proof disks_hold(self, calm)
+    proof disks_keep_versions(self, calm)
     proof backing_grows(@buildings[..at], calm.buildings[..at])
     if @node_at(sender).state is :dead { return Tally() }
     tally.add(@carry(sender.building, at, request))
@@ -144,7 +144,7 @@ pub fn Network.send_round(
 pub fn Network.announce(edit self, origin: Size, request: Request) {
   claim if request.entry is some(entry) { @has_heard_around(origin, request.slot, entry) }
   claim every slot: Slot, version: Size {
-    @holds(slot, version) or not (old self).holds(slot, version)
+    @has_at_least(slot, version) or not (old self).has_at_least(slot, version)
   }
 
   claim @keeps_safe(old self)
@@ -166,10 +166,10 @@ proof fn votes_shrink(now: Network, before: Network, origin: Int, end: Int, purp
   if end > 0 { votes_shrink(now, before, origin, end - 1, purpose) }
 }
 
-proof fn disks_hold(now: Network, before: Network) {
+proof fn disks_keep_versions(now: Network, before: Network) {
   require now.buildings.size == before.buildings.size
   require every at, building in now.buildings { building.has_disks_of(before.buildings[at]) }
   claim every slot: Slot, version: Size {
-    now.holds(slot, version) or not before.holds(slot, version)
+    now.has_at_least(slot, version) or not before.has_at_least(slot, version)
   }
 }

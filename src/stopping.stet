@@ -123,6 +123,6 @@ pub proof fn only_recovery_helps(now: Network, before: Network) {
 // The write quorum that backs a lost version is all spares, and those who wait for them. The rest
 // are too few to admit a spare.
 pub proof fn a_loss_stops(network: Network, slot: Slot, version: Size) {
-  require network.is_safe(slot, version), not network.holds(slot, version)
+  require network.is_safe(slot, version), not network.has_at_least(slot, version)
   claim network.is_stopped()
 }
