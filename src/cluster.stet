@@ -54,10 +54,14 @@ pub type ReadOutcome =
 // The histories below leave out the entry's mark.
 pub data Written { slot: Slot, entry: Entry }
 
-// The two histories are only for the claims, which say what a user can rely on.
+// A foundry under one way of voting, and what has been written to it.
 pub type Cluster {
   pub readonly network: Network,
-  pub readonly confirmed: Map<Slot, Size> = Map(),     // each furnace's last confirmed version
+
+  // Each furnace's last confirmed version, from which the report tells whether a write was lost.
+  pub readonly confirmed: Map<Slot, Size> = Map(),
+
+  // These two histories are only for the claims, which say what a user can rely on.
   sent: ProofOnly<List<Written>> = proof_only([]),     // each write that wasn't refused, in order
   settled: ProofOnly<List<Written>> = proof_only([]),  // each entry that was confirmed or read
 }
