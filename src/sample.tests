@@ -6,6 +6,96 @@ import ./model { Model, Reading, draw_quorums, majorities }
 import ./network { Address, Outage }
 import ./timeline { Interruption }
 
+fn names_of(computers: [Int]) -> Text { computers.map(computer => "c{computer}").join(" ") }
+
+fn explain(obstacle: Obstacle) -> Text {
+  match obstacle {
+    :down => "that computer is down"
+    :catching_up => "that computer hasn't caught up"
+    :too_few_votes(1, needed) => "1 vote, {needed} needed"
+    :too_few_votes(votes, needed) => "{votes} votes, {needed} needed"
+    :too_few_to_settle(votes, needed) => {
+      "{explain(:too_few_votes(votes, needed))} to settle the schedule"
+    }
+  }
+}
+
+fn describe_write(outcome: WriteOutcome) -> Text {
+  match outcome {
+    :confirmed(copies, ghosts) => {
+      real = if copies == 1 { "1 copy" } else { "{copies} copies" }
+      match ghosts {
+        0 => "confirmed by {real}"
+        1 => "confirmed by {real} and 1 ghost"
+        else => "confirmed by {real} and {ghosts} ghosts"
+      }
+    }
+    :refused(obstacle) => "refused: {explain(obstacle)}"
+    :in_doubt(obstacle) => "in doubt: {explain(obstacle)}"
+  }
+}
+
+fn describe_read(reading: Reading) -> Text {
+  match reading {
+    :found(text) => if text.is_empty() { "found no schedule" } else { "found \"{text}\"" }
+    :refused(obstacle) => "refused: {explain(obstacle)}"
+  }
+}
+
+fn changes_between(before: Model, after: Model) -> List<Text> {
+  changed = after.computers().filter(at => after.standing(at) != before.standing(at))
+  var lines = List<Text>()
+  for computer in changed {
+    standing = after.standing(computer)
+    alike = changed.filter(other => after.standing(other) == standing)
+    lines.push_unique("{names_of(alike)}: {standing}")
+  }
+
+  lines
+}
+
+// One way of voting, and what has come of it so far.
+type Side {
+  label: Text,
+  model: Model,
+  could_work: Bool = false,  // at the start
+  stop: Int? = none,         // the line at which it stopped
+  ending: Text? = none,      // how this step's read or write ended, in the report's words
+}
+
+// This and `read` return whether the operation succeeded.
+fn Side.write(edit self, sender: Address, furnace: Str, text: Str, plan: [Interruption]) -> Bool {
+  outcome = @model.write(sender, furnace, text, plan)
+  @ending = describe_write(outcome)
+  outcome is :confirmed(_, _)
+}
+
+fn Side.read(edit self, sender: Address, furnace: Str, plan: [Interruption]) -> Bool {
+  reading = @model.read(sender, furnace, plan)
+  @ending = describe_read(reading)
+  reading is :found(_)
+}
+
+// Returns what the report says of the step, without this side's label.
+fn Side.end_step(edit self, before: Model, line_number: Int) -> List<Text> {
+  if @stop is none and @model.has_stopped() { @stop = line_number }
+  var lines = changes_between(before, @model)
+  if @ending.take() is some(ending) { lines.insert(0, ending) }
+  lines
+}
+
+fn Side.closing_line(self) -> Text {
+  if @could_work and @stop is some(line) {
+    loss = if @model.has_lost_a_write() { ", and lost a confirmed write" } else { "" }
+    return "{@label}: stopped for good at line {line}{loss}\n"
+  }
+
+  ""
+}
+
+// One read or write, by its row of the totals, and whether it succeeded on each side.
+data Success { row: Text, with_ghosts: Bool, plain: Bool }
+
 pub type Sample {
   pub readonly scenario: Text = "",
   pub readonly report: Text = "",
@@ -13,15 +103,17 @@ pub type Sample {
   has_spares: Bool,
   addresses: List<Address> = [],
   links: List<Link> = [],
-  models: List<Model>,  // with ghosts, and then without
+  with_ghosts: Side,
+  plain: Side,
+  successes: List<Success> = [],
   line_number: Int = 0,
-  successes: List<(Text, Bool, Bool)> = [],  // each operation's kind, and how each model fared
-  step_line_number: Int = 0,                 // the line that the last step began on
-  could_work: List<Bool> = [],               // for each model, at the start
-  stops: List<Int?> = [none, none],          // the line at which each stopped
+  step_line_number: Int = 0,  // the line that the last step began on
 }
 
-fn names_of(computers: [Int]) -> Text { computers.map(computer => "c{computer}").join(" ") }
+fn Sample.change_both(edit self, change: fn(edit Model)) {
+  change(edit @with_ghosts.model)
+  change(edit @plain.model)
+}
 
 fn Sample.pick(edit self, choices: [Str]) -> Text { choices[@rng.below(choices.size)] }
 
@@ -60,7 +152,7 @@ fn Sample.add_layout(edit self, sizes: [Size]) {
       if @rng.chance(0.3) { continue }
       link = Link { low: other, high: building }
       @links.push(link)
-      for edit model in @models { model.set_link(other, building, true) }
+      @change_both((edit model) => model.set_link(other, building, true))
       ends = @name_ends(link)
       @add_line("link {ends}")
     }
@@ -87,44 +179,38 @@ fn Sample.add_outage_line(edit self, prefix: Str) -> List<Outage> {
 }
 
 fn Sample.add_outages(edit self) {
-  for outage in @add_outage_line("") {
-    for edit model in @models { model.strike(outage) }
-  }
+  for outage in @add_outage_line("") { @change_both((edit model) => model.strike(outage)) }
 }
 
 fn Sample.add_replacements(edit self) {
   computers = @pick_computers(2)
   @add_step_line("replace {names_of(computers)}")
-  for edit model in @models {
-    for computer in computers { model.replace(computer) }
-  }
+  for computer in computers { @change_both((edit model) => model.replace(computer)) }
 }
 
 fn Sample.add_repairs(edit self) {
   if @rng.chance(0.4) and @rng.choice(@links) is some(link) {
     ends = @name_ends(link)
     @add_step_line("mend {ends}")
-    for edit model in @models { model.set_link(link.low, link.high, true) }
+    @change_both((edit model) => model.set_link(link.low, link.high, true))
     return
   }
 
   // Most of the dead restart, or few operations would succeed.
   var computers = @pick_computers(1)
   for computer in 0..@addresses.size {
-    if @models[0].is_down(computer) and @rng.chance(0.6) { computers.push(computer) }
+    if @with_ghosts.model.is_down(computer) and @rng.chance(0.6) { computers.push(computer) }
   }
 
   @rng.shuffle(edit computers)
   @add_step_line("restart {names_of(computers)}")
-  for edit model in @models {
-    for computer in computers { model.restart(computer) }
-  }
+  for computer in computers { @change_both((edit model) => model.restart(computer)) }
 }
 
 fn Sample.add_after_lines(edit self) -> List<Interruption> {
   var plan = List<Interruption>()
   while @rng.chance(0.45) {
-    after_turns = @rng.between(0, 3 * @models[0].buildings() + 1)
+    after_turns = @rng.between(0, 3 * @with_ghosts.model.buildings() + 1)
     for outage in @add_outage_line("after {after_turns} ") {
       plan.push(Interruption { after_turns, outage })
     }
@@ -133,106 +219,53 @@ fn Sample.add_after_lines(edit self) -> List<Interruption> {
   plan
 }
 
-fn explain(obstacle: Obstacle) -> Text {
-  match obstacle {
-    :down => "that computer is down"
-    :catching_up => "that computer hasn't caught up"
-    :too_few_votes(1, needed) => "1 vote, {needed} needed"
-    :too_few_votes(votes, needed) => "{votes} votes, {needed} needed"
-    :too_few_to_settle(votes, needed) => {
-      "{explain(:too_few_votes(votes, needed))} to settle the schedule"
-    }
-  }
-}
-
-fn describe_write(outcome: WriteOutcome) -> Text {
-  match outcome {
-    :confirmed(copies, ghosts) => {
-      real = if copies == 1 { "1 copy" } else { "{copies} copies" }
-      match ghosts {
-        0 => "confirmed by {real}"
-        1 => "confirmed by {real} and 1 ghost"
-        else => "confirmed by {real} and {ghosts} ghosts"
-      }
-    }
-    :refused(obstacle) => "refused: {explain(obstacle)}"
-    :in_doubt(obstacle) => "in doubt: {explain(obstacle)}"
-  }
-}
-
-fn describe_read(reading: Reading) -> Text {
-  match reading {
-    :found(text) => if text.is_empty() { "found no schedule" } else { "found \"{text}\"" }
-    :refused(obstacle) => "refused: {explain(obstacle)}"
-  }
-}
-
-// This and `add_read` return how the operation ended in each model.
-fn Sample.add_write(edit self, computer: Int, furnace: Str) -> List<Text> {
+fn Sample.add_write(edit self, computer: Int, furnace: Str) {
   text = "{@line_number} °C,  heat #2"
   @add_step_line("write c{computer} {furnace} {text}")
   plan = @add_after_lines()
-  haunted = @models[0].write(@addresses[computer], furnace, text, plan)
-  plain = @models[1].write(@addresses[computer], furnace, text, plan)
-  @successes.push(("writes", haunted is :confirmed(_, _), plain is :confirmed(_, _)))
-  [describe_write(haunted), describe_write(plain)]
+  with_ghosts = @with_ghosts.write(@addresses[computer], furnace, text, plan)
+  plain = @plain.write(@addresses[computer], furnace, text, plan)
+  @successes.push(Success { row: "writes", with_ghosts, plain })
 }
 
-fn Sample.add_read(edit self, computer: Int, furnace: Str) -> List<Text> {
+fn Sample.add_read(edit self, computer: Int, furnace: Str) {
   @add_step_line("read c{computer} {furnace}")
   plan = @add_after_lines()
-  haunted = @models[0].read(@addresses[computer], furnace, plan)
-  plain = @models[1].read(@addresses[computer], furnace, plan)
-  @successes.push(("reads", haunted is :found(_), plain is :found(_)))
-  [describe_read(haunted), describe_read(plain)]
-}
-
-fn changes_between(before: Model, after: Model) -> List<Text> {
-  changed = after.computers().filter(at => after.standing(at) != before.standing(at))
-  var lines = List<Text>()
-  for computer in changed {
-    standing = after.standing(computer)
-    alike = changed.filter(other => after.standing(other) == standing)
-    lines.push_unique("{names_of(alike)}: {standing}")
-  }
-
-  lines
+  with_ghosts = @with_ghosts.read(@addresses[computer], furnace, plan)
+  plain = @plain.read(@addresses[computer], furnace, plan)
+  @successes.push(Success { row: "reads", with_ghosts, plain })
 }
 
 fn Sample.add_step(edit self) {
-  before = @models
+  with_ghosts_before = @with_ghosts.model
+  plain_before = @plain.model
   computer = @rng.below(@addresses.size)
   furnace = @pick(["kiln", "Kiln"])
-  var endings = List<Text>()
   match @rng.below(8) {
-    0 | 1 => endings = @add_write(computer, furnace)
-    2 | 3 => endings = @add_read(computer, furnace)
+    0 | 1 => @add_write(computer, furnace)
+    2 | 3 => @add_read(computer, furnace)
     4 => @add_outages()
     5 if @has_spares => @add_replacements()
     else => @add_repairs()
   }
 
-  for side, model in @models {
-    if @stops[side] is none and model.has_stopped() { @stops[side] = @step_line_number }
-  }
-
-  var lines = List.filled_by(2, side => changes_between(before[side], @models[side]))
-  for side, ending in endings { lines[side].insert(0, ending) }
-  if lines[0] == lines[1] {
-    for line in lines[0] { @report.add("    both            {line}\n") }
+  with_ghosts = @with_ghosts.end_step(with_ghosts_before, @step_line_number)
+  plain = @plain.end_step(plain_before, @step_line_number)
+  if with_ghosts == plain {
+    for line in with_ghosts { @report.add("    both            {line}\n") }
   } else {
-    for line in lines[0] { @report.add("    with ghosts     {line}\n") }
-    for line in lines[1] { @report.add("    plain majority  {line}\n") }
+    for line in with_ghosts { @report.add("    with ghosts     {line}\n") }
+    for line in plain { @report.add("    plain majority  {line}\n") }
   }
 }
 
 fn Sample.add_totals(edit self) {
   @report.add("succeeded  both ways  only with ghosts  only by majority  neither\n")
   columns = [(true, true, 11), (true, false, 18), (false, true, 18), (false, false, 9)]
-  for kind in ["writes", "reads"] {
-    @report.add(kind.pad_end(9))
-    for (haunted, plain, width) in columns {
-      total = @successes.count(success => success == (kind, haunted, plain))
+  for row in ["writes", "reads"] {
+    @report.add(row.pad_end(9))
+    for (with_ghosts, plain, width) in columns {
+      total = @successes.count(success => success == Success { row, with_ghosts, plain })
       @report.add("{total}".pad_start(width))
     }
 
@@ -241,16 +274,7 @@ fn Sample.add_totals(edit self) {
 }
 
 fn Sample.add_closing_lines(edit self) {
-  var closing = ""
-  for side, label in ["with ghosts", "plain majority"] {
-    if @could_work[side] and @stops[side] is some(line) {
-      closing.add("{label}: stopped for good at line {line}")
-      closing.add(
-        if @models[side].has_lost_a_write() { ", and lost a confirmed write\n" } else { "\n" }
-      )
-    }
-  }
-
+  closing = @with_ghosts.closing_line() + @plain.closing_line()
   if not closing.is_empty() { @report.add("\n{closing}") }
 }
 
@@ -265,14 +289,16 @@ pub fn Sample.new(
   var rng = random.new(seed)
   majority = majorities(sizes.sum())
   quorums = if has_quorums_line { draw_quorums(sizes.sum(), edit rng) } else { majority }
-  models: List<Model> = [Model(true, quorums, sizes), Model(false, majority, sizes)]
-  var sample = Sample { rng, has_spares, models }
+  with_ghosts = Side { label: "with ghosts", model: Model(true, quorums, sizes) }
+  plain = Side { label: "plain majority", model: Model(false, majority, sizes) }
+  var sample = Sample { rng, has_spares, with_ghosts, plain }
   sample.add_layout(sizes)
   if has_quorums_line {
     sample.add_line("quorums read {quorums.read} write {quorums.write}")
   }
 
-  sample.could_work = sample.models.map(model => not model.has_stopped())
+  sample.with_ghosts.could_work = not sample.with_ghosts.model.has_stopped()
+  sample.plain.could_work = not sample.plain.model.has_stopped()
   for _ in 0..steps { sample.add_step() }
   if steps > 0 { sample.report.add("\n") }
   sample.add_totals()
