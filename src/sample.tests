@@ -131,10 +131,16 @@ fn Sample.add_line(edit self, line: Str) {
   @line_number += 1
 }
 
-fn Sample.add_step_line(edit self, line: Str) {
+// Adds a line that the report repeats.
+fn Sample.add_reported_line(edit self, line: Str) {
   @add_line(line)
-  if not line.starts_with("after") { @step_line_number = @line_number }
   @report.add("{@line_number}: {line}\n")
+}
+
+// Adds the line that a step begins on.
+fn Sample.add_step_line(edit self, line: Str) {
+  @add_reported_line(line)
+  @step_line_number = @line_number
 }
 
 fn Sample.name_ends(edit self, link: Link) -> Text {
@@ -165,21 +171,21 @@ fn Sample.pick_computers(edit self, most: Int) -> List<Int> {
   List.filled_by(count, _ => @rng.below(@addresses.size))
 }
 
-// Adds a `crash` or a `cut` line, which begins with `prefix`.
-fn Sample.add_outage_line(edit self, prefix: Str) -> List<Outage> {
+// Returns the words of a `crash` or a `cut`, and the outages that they name.
+fn Sample.pick_outages(edit self) -> (Text, List<Outage>) {
   if @rng.chance(0.4) and @rng.choice(@links) is some(link) {
     ends = @name_ends(link)
-    @add_step_line("{prefix}cut {ends}")
-    return [:cut(link)]
+    return ("cut {ends}", [:cut(link)])
   }
 
   computers = @pick_computers(max(2, @addresses.size / 3))
-  @add_step_line("{prefix}crash {names_of(computers)}")
-  computers.map(computer => Outage.crash(@addresses[computer]))
+  ("crash {names_of(computers)}", computers.map(computer => Outage.crash(@addresses[computer])))
 }
 
 fn Sample.add_outages(edit self) {
-  for outage in @add_outage_line("") { @change_both((edit model) => model.strike(outage)) }
+  (words, outages) = @pick_outages()
+  @add_step_line(words)
+  for outage in outages { @change_both((edit model) => model.strike(outage)) }
 }
 
 fn Sample.add_replacements(edit self) {
@@ -211,9 +217,9 @@ fn Sample.add_after_lines(edit self) -> List<Interruption> {
   var plan = List<Interruption>()
   while @rng.chance(0.45) {
     after_turns = @rng.between(0, 3 * @with_ghosts.model.buildings() + 1)
-    for outage in @add_outage_line("after {after_turns} ") {
-      plan.push(Interruption { after_turns, outage })
-    }
+    (words, outages) = @pick_outages()
+    @add_reported_line("after {after_turns} {words}")
+    for outage in outages { plan.push(Interruption { after_turns, outage }) }
   }
 
   plan
