@@ -1,9 +1,8 @@
 // Runs main on scenarios of outages and chosen quorums, and on drawn ones, for the whole report.
-import random
 import server/scenarios { CommandResult, run_command }
 import ./command { expect_output, expect_report, with_tool }
 import ./model { Sizes }
-import ./sample { Sample }
+import ./sample { Recipe, Sample }
 
 fn expect_its_report(sample: Sample) {
   with_tool(() => {
@@ -464,20 +463,18 @@ test "a read quorum may be larger than the write quorum, and then catching up ne
 }
 
 test "a layout with no steps gets only the totals" with scenarios {
-  expect_its_report(Sample([2, 1], 0, 1, each(false, true), false))
+  recipe = Recipe { steps: 0, has_quorums_line: each(false, true), has_spares: false }
+  expect_its_report(Sample([2, 1], 1, recipe))
 }
 
 test "a drawn scenario gets the model's report and totals" (sizes: Sizes, seed: Int)
     with scenarios {
-  expect_its_report(
-    Sample(sizes.map(seats => Size(seats)), 60, seed, each(false, true), each(false, true))
-  )
+  recipe = Recipe { steps: 60, has_quorums_line: each(false, true), has_spares: each(false, true) }
+  expect_its_report(Sample(sizes, seed, recipe))
 }
 
 test "a drawn scenario on a large layout gets the model's report" (seed: Int) with scenarios {
   set_time_limit(120s)
-  var rng = random.new(seed)
-  buildings = rng.between(5, 7)
-  sizes = List.filled_by(buildings, _ => Size(rng.between(1, 12)))
-  expect_its_report(Sample(sizes, 25, seed, each(false, true), each(false, true)))
+  recipe = Recipe { steps: 25, has_quorums_line: each(false, true), has_spares: each(false, true) }
+  expect_its_report(Sample.large(seed, recipe))
 }

@@ -2,9 +2,12 @@
 import random
 import ./cluster { Obstacle, WriteOutcome }
 import ./links { Link }
-import ./model { Model, Reading, draw_quorums, majorities }
+import ./model { Model, Reading, Sizes, draw_quorums, majorities }
 import ./network { Address, Outage }
 import ./timeline { Interruption }
+
+// What a sample has after its layout.
+pub data Recipe { steps: Size, has_quorums_line: Bool, has_spares: Bool }
 
 fn names_of(computers: [Int]) -> Text { computers.map(computer => "c{computer}").join(" ") }
 
@@ -285,13 +288,8 @@ fn Sample.add_closing_lines(edit self) {
 }
 
 // `sizes` has the number of computers in each building.
-pub fn Sample.new(
-  sizes: [Size],
-  steps: Size,
-  seed: Int,
-  has_quorums_line: Bool,
-  has_spares: Bool,
-) -> Sample {
+fn draw_sample(sizes: [Size], seed: Int, recipe: Recipe) -> Sample {
+  Recipe { steps, has_quorums_line, has_spares } = recipe
   var rng = random.new(seed)
   majority = majorities(sizes.sum())
   quorums = if has_quorums_line { draw_quorums(sizes.sum(), edit rng) } else { majority }
@@ -310,4 +308,15 @@ pub fn Sample.new(
   sample.add_totals()
   sample.add_closing_lines()
   sample
+}
+
+pub fn Sample.new(sizes: Sizes, seed: Int, recipe: Recipe) -> Sample {
+  draw_sample(sizes.map(seats => Size(seats)), seed, recipe)
+}
+
+// This has more buildings than `Sizes` allows, and larger ones.
+pub fn Sample.large(seed: Int, recipe: Recipe) -> Sample {
+  var rng = random.new(seed)
+  buildings = rng.between(5, 7)
+  draw_sample(List.filled_by(buildings, _ => Size(rng.between(1, 12))), seed, recipe)
 }

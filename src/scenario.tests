@@ -1,6 +1,6 @@
 import random
 import ./model { Sizes }
-import ./sample { Sample }
+import ./sample { Recipe, Sample }
 
 const layout = "building west: a b\nbuilding east: c\nbuilding yard: d\nlink east west\n"
 const a = Address { building: 0, seat: 0 }
@@ -211,8 +211,8 @@ test "a building after the `quorums` line is the mistake, unless the numbers are
 }
 
 test "a comment after any word of a line is a mistake on that line" (sizes: Sizes, seed: Int) {
-  sample = Sample(sizes.map(seats => Size(seats)), 10, seed, each(false, true), each(false, true))
-  lines = sample.scenario.lines()
+  recipe = Recipe { steps: 10, has_quorums_line: each(false, true), has_spares: each(false, true) }
+  lines = Sample(sizes, seed, recipe).scenario.lines()
   for at, line in lines {
     if is_skipped(line) { continue }
 
@@ -228,7 +228,8 @@ test "a comment after any word of a line is a mistake on that line" (sizes: Size
 // A write is left out, since its schedule may have such marks.
 test "a remark that's set off by any mark is a mistake on its line" (sizes: Sizes, seed: Int) {
   var rng = random.new(seed)
-  lines = Sample(sizes.map(seats => Size(seats)), 10, seed, true, true).scenario.lines()
+  recipe = Recipe { steps: 10, has_quorums_line: true, has_spares: true }
+  lines = Sample(sizes, seed, recipe).scenario.lines()
   for at, line in lines {
     if is_skipped(line) or line.contains("write c") { continue }
 
@@ -244,8 +245,8 @@ test "an `after` line that's joined to the line above is a mistake there" (
   sizes: Sizes,
   seed: Int,
 ) {
-  sample = Sample(sizes.map(seats => Size(seats)), 20, seed, false, true)
-  lines = sample.scenario.lines()
+  recipe = Recipe { steps: 20, has_quorums_line: false, has_spares: true }
+  lines = Sample(sizes, seed, recipe).scenario.lines()
   for at, line in lines {
     if not unicode.trim(line).starts_with("after ") { continue }
 

@@ -2,7 +2,7 @@
 import server/scenarios { CommandResult, run_command, write_file }
 import ./command { expect_closing, expect_mistake, expect_output, run_and_split, with_tool }
 import ./model { Sizes }
-import ./sample { Sample }
+import ./sample { Recipe, Sample }
 
 // The numbers in the last rows of a table, without the rows' labels.
 fn last_numbers(lines: [Text], rows: Size, columns: Size) -> List<List<Int>> {
@@ -178,7 +178,8 @@ test "each row of a sweep has the successes and the stop of an ordinary run" (
 ) with scenarios {
   set_time_limit(120s)
   computers = sizes.sum()
-  input = Sample(sizes.map(seats => Size(seats)), 40, seed, true, each(false, true)).scenario
+  recipe = Recipe { steps: 40, has_quorums_line: true, has_spares: each(false, true) }
+  input = Sample(sizes, seed, recipe).scenario
   own_line = input.lines().first_where(line => line.contains("quorums")) else panic("no quorums")
   with_tool(() => {
     var rows: List<List<Int>> = [add_up_totals(input, [0, 2])]
