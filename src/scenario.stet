@@ -189,11 +189,24 @@ fn Parser.parse_computers(self, verb: Str, operands: Str) -> List<Address> {
   unicode.words(operands).map(name => @address_of(name))
 }
 
-// Whether the text begins with a number of any size, and then `crash` or `cut`.
-fn begins_with_outage(text: Str) -> Bool {
-  (number, event) = split_word(text)
-  (verb, _) = split_word(event)
-  number.bytes.all(byte => byte.is_digit()) and verb is "crash" | "cut"
+// The steps that can interrupt an operation.
+type OutageVerb = crash | cut
+
+fn Parser.parse_outages(self, verb: OutageVerb, targets: Str) -> List<Outage> {
+  match verb {
+    :crash => @parse_computers(verb.name, targets).map(address => Outage.crash(address))
+    :cut => [:cut(@parse_link(verb.name, targets))]
+  }
+}
+
+// What follows the word `after`. `turns` is all digits, but may be too large for a number.
+type AfterClause { turns: Str, verb: OutageVerb, targets: Str }
+
+fn split_after(text: Str) -> AfterClause? {
+  (turns, event) = split_word(text)
+  if not turns.bytes.all(byte => byte.is_digit()) { return none }
+  (verb, targets) = split_word(event)
+  AfterClause { turns, verb: try OutageVerb.from_name(verb), targets }
 }
 
 // A schedule is the rest of its line, so it would swallow what belongs on the next.
@@ -202,7 +215,7 @@ fn check_schedule(schedule: Str) {
   while not rest.is_empty() {
     (word, later) = split_word(rest)
     if word == "#" { fail stray_comment() }
-    if word == "after" and begins_with_outage(later) {
+    if word == "after" and split_after(later) is not none {
       fail Problem { message: "`after` needs its own line" }
     }
 
@@ -225,23 +238,20 @@ fn Parser.parse_action(self, verb: Str, operands: Str) -> Action {
       [computer, furnace] = unicode.words(operands) else fail expected("read COMPUTER FURNACE")
       :read(Operation { sender: @address_of(computer), furnace })
     }
-    "crash" => :strike(@parse_computers(verb, operands).map(address => Outage.crash(address)))
+    "crash" => :strike(@parse_outages(:crash, operands))
+    "cut" => :strike(@parse_outages(:cut, operands))
     "restart" => :repair(@parse_computers(verb, operands).map(address => Repair.restart(address)))
     "replace" => :repair(@parse_computers(verb, operands).map(address => Repair.replace(address)))
-    "cut" => :strike([:cut(@parse_link(verb, operands))])
     "mend" => :repair([:mend(@parse_link(verb, operands))])
     else => fail Problem { message: "a line can't begin with {verb}" }
   }
 }
 
 fn Parser.parse_interruptions(self, operands: Str) -> List<Interruption> {
-  (number, event) = split_word(operands)
-  (verb, targets) = split_word(event)
   misread = Problem { message: "expected `after TURNS crash ...` or `after TURNS cut ...`" }
-  after_turns = parse_size(number) else fail misread
-  if verb is not "crash" | "cut" { fail misread }
-  :strike(outages) = @parse_action(verb, targets) else panic("a crash or a cut is an outage")
-  outages.map(outage => Interruption { after_turns, outage })
+  clause = split_after(operands) else fail misread
+  after_turns = parse_size(clause.turns) else fail misread
+  @parse_outages(clause.verb, clause.targets).map(outage => Interruption { after_turns, outage })
 }
 
 fn Parser.interrupt_last_step(edit self, line: Line, interruptions: [Interruption]) {

@@ -133,6 +133,8 @@ test "mistakes in an `after` line" {
   rest = each("", "1", "-1 crash a", "99999999999999999999 crash a", "1 restart a", "2 replace a")
   expect mistake_in("read a kiln\nafter {rest}")
     == "6: expected `after TURNS crash ...` or `after TURNS cut ...`"
+  expect mistake_in("read a kiln\nafter 1 crash") == "6: expected `crash COMPUTER...`"
+  expect mistake_in("read a kiln\nafter 1 cut west") == "6: expected `cut BUILDING BUILDING`"
 }
 
 test "an outage on a write's line is a mistake" {
