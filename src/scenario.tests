@@ -212,6 +212,13 @@ test "a building after the `quorums` line is the mistake, unless the numbers are
     == "5: the write quorum has to be a whole number from 1 to 5, the number of computers"
 }
 
+test "a late building's computers count, even if its line or an earlier one is wrong" {
+  late = each("building : e f", "building west: a #", "crash z\nbuilding shed: e f\nbuilding hut")
+  expect mistake_in("quorums read 1 write 7\n{late}")
+    == "5: the write quorum has to be a whole number from 1 to 6, the number of computers"
+  expect mistake_in("quorums read 1 write 6\n{late}").starts_with("6: ")
+}
+
 test "a comment after any word of a line is a mistake on that line" (sizes: Sizes, seed: Int) {
   recipe = Recipe { steps: 10, has_quorums_line: each(false, true), has_spares: each(false, true) }
   lines = Sample(sizes, seed, recipe).scenario.lines()
