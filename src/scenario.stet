@@ -56,7 +56,11 @@ fn expected(form: Str) -> Problem { Problem { message: "expected `{form}`" } }
 
 fn stray_comment() -> Problem { Problem { message: "a comment needs a line of its own" } }
 
+// The words on each side of a `building` line's colon. They haven't been checked yet.
+type BuildingLine { label: List<Str>, computers: List<Str> }
+
 type Parser {
+  building_lines: Map<Size, BuildingLine>,  // by line number, including those still to come
   buildings: Map<Text, Size> = Map(),
   addresses: Map<Text, Address> = Map(),
   computers: List<List<Text>> = [],
@@ -69,6 +73,22 @@ type Parser {
 fn split_word(text: Str) -> (Str, Str) {
   (word, rest) = unicode.split_prefix_where(unicode.trim(text), char => not char.is_space())
   (word, unicode.trim(rest))
+}
+
+// These are read ahead of the other lines, since a `quorums` line is judged by the buildings below
+// it too.
+fn read_building_lines(lines: [Str]) -> Map<Size, BuildingLine> {
+  var found = Map<Size, BuildingLine>()
+  for index, line in lines {
+    // This test is quicker than splitting the line of every step.
+    if not unicode.trim(line).starts_with("building") { continue }
+    ("building", operands) = split_word(line) else continue
+    (label, members) = operands.cut(':')
+    computers = unicode.words(members else "")
+    found[index + 1] = BuildingLine { label: unicode.words(label), computers }
+  }
+
+  found
 }
 
 fn parse_size(word: Str) -> Size? { Size.of(try word.parse_digits(10)) }
@@ -92,11 +112,10 @@ fn check_computer_name(name: Str) {
   }
 }
 
-fn Parser.add_building(edit self, operands: Str) {
+fn Parser.add_building(edit self, line: BuildingLine) {
   form = "building NAME: COMPUTER..."
-  (label, some(members)) = operands.cut(':') else fail expected(form)
-  [name] = unicode.words(label) else fail expected(form)
-  names = unicode.words(members)
+  [name] = line.label else fail expected(form)
+  names = line.computers
   if names.is_empty() { fail expected(form) }
   if @buildings.has(name) {
     fail Problem { message: "there's already a building named {name}" }
@@ -116,14 +135,6 @@ fn Parser.add_building(edit self, operands: Str) {
   @computers.push(names.map(computer => "{computer}"))
 }
 
-fn count_computers(lines: [Str]) -> Size {
-  lines.sum(line => {
-    (verb, operands) = split_word(line)
-    (_, members) = operands.cut(':')
-    if verb == "building" { unicode.words(members else "").size } else { 0 }
-  })
-}
-
 fn explain(flaw: Flaw, computers: Size) -> Problem {
   range = "a whole number from 1 to {computers}, the number of computers"
   message = match flaw {
@@ -140,8 +151,7 @@ fn explain(flaw: Flaw, computers: Size) -> Problem {
   Problem { message }
 }
 
-// `later` has the lines after this one.
-fn Parser.choose_quorums(edit self, operands: Str, later: [Str]) {
+fn Parser.choose_quorums(edit self, operands: Str) {
   if @quorums is not none { fail Problem { message: "there's already a `quorums` line" } }
   if not @steps.is_empty() {
     fail Problem { message: "`quorums` has to come before the first step" }
@@ -151,7 +161,7 @@ fn Parser.choose_quorums(edit self, operands: Str, later: [Str]) {
     unicode.words(operands) else fail expected("quorums read R write W")
 
   // A late building is a mistake on its own line, and mustn't make these numbers look wrong.
-  computers = @addresses.size + count_computers(later)
+  computers = @building_lines.values().sum(line => line.computers.size)
   if computers == 0 {
     fail Problem { message: "`quorums` has to follow the buildings" }
   }
@@ -265,7 +275,7 @@ fn Parser.interrupt_last_step(edit self, line: Line, interruptions: [Interruptio
   step.lines.push(line)
 }
 
-fn Parser.add_line(edit self, line: Line, later: [Str]) {
+fn Parser.add_line(edit self, line: Line) {
   (verb, operands) = split_word(line.text)
   match verb {
     "building" | "link" if not @steps.is_empty() => {
@@ -274,8 +284,8 @@ fn Parser.add_line(edit self, line: Line, later: [Str]) {
     "building" if @quorums is not none => {
       fail Problem { message: "every building has to come before the `quorums` line" }
     }
-    "building" => @add_building(operands)
-    "quorums" => @choose_quorums(operands, later)
+    "building" => @add_building(@building_lines[line.number])
+    "quorums" => @choose_quorums(operands)
     "link" => @links.add(@parse_pair(verb, operands))
     "after" => @interrupt_last_step(line, @parse_interruptions(operands))
     else => @steps.push(Step { lines: [line], action: @parse_action(verb, operands) })
@@ -283,12 +293,12 @@ fn Parser.add_line(edit self, line: Line, later: [Str]) {
 }
 
 pub fn parse(text: Str) -> Scenario {
-  var parser = Parser {}
   lines = text.trim_prefix("\u{feff}").lines()
+  var parser = Parser { building_lines: read_building_lines(lines) }
   for index, untrimmed in lines {
     line = Line { number: index + 1, text: unicode.trim(untrimmed) }
     if line.text.is_empty() or line.text.starts_with("#") { continue }
-    parser.add_line(line, lines[index + 1..]) catch problem {
+    parser.add_line(line) catch problem {
       fail Mistake { line_number: line.number, message: problem.message }
     }
   }
