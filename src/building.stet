@@ -163,8 +163,7 @@ pub fn Building.new(scheme: Scheme, seats: Size) -> Building {
 
 fn call_roll(nodes: [Node]) -> Roll {
   claim (result.first_voter is not none) == any node in nodes { is_voting(node) }
-  claim result.is_full == every node in nodes { node.state is not :dead }
-  claim result.has_waiting_spare == any node in nodes { node.is_waiting_spare() }
+  claim result.is_whole == every node in nodes { node.state is not :dead and not node.is_spare }
 
   Roll(nodes.map(node => node.answer_roll()))
 }

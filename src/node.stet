@@ -101,20 +101,17 @@ pub fn is_voter(answer: Answer?) -> Bool { answer is some(said) and has_vote(sai
 pub type Roll {
   pub readonly answers: List<Answer?>,
   pub readonly first_voter: Int?,
-  pub readonly is_full: Bool,
-  pub readonly has_waiting_spare: Bool,
+  pub readonly is_whole: Bool,  // Every seat answered, and none of them is a spare.
 }
   claim @first_voter == @answers.find_where(is_voter)
-  claim @is_full == @answers.all(answer => answer is not none)
-  claim @has_waiting_spare == @answers.any(answer => answer is some(said) and said.is_spare)
+  claim @is_whole == @answers.all(answer => answer is some(said) and not said.is_spare)
 
 pub fn Roll.new(take answers: List<Answer?>) -> Roll {
   claim result.answers == answers
 
   Roll {
     first_voter: answers.find_where(is_voter),
-    is_full: answers.all(answer => answer is not none),
-    has_waiting_spare: answers.any(answer => answer is some(said) and said.is_spare),
+    is_whole: answers.all(answer => answer is some(said) and not said.is_spare),
     answers,
   }
 }
@@ -151,7 +148,7 @@ fn Node.gain_vote(edit self, source: Replica) {
 // whole, unless a disk has been replaced. Without ghosts, a computer answers only for its own disk.
 fn Node.can_rejoin(self, roll: Roll) -> Bool {
   match @scheme {
-    :ghosts => roll.first_voter is not none or (roll.is_full and not roll.has_waiting_spare)
+    :ghosts => roll.first_voter is not none or roll.is_whole
     :majority => not @is_spare
   }
 }
