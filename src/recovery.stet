@@ -179,7 +179,8 @@ pub fn Network.repair(edit self, repair: Repair) {
 fn Network.recover_around(edit self, origin: Size) {
   claim @is_recovered_around(origin) and @has_admitted_around(origin)
   claim @keeps_ready(old self)
-  claim @recovered_soundly_from(old self) and @has_outages_of(old self) and @keeps_stop_of(old self)
+  claim @recovered_soundly_from(old self) and @keeps_stop_of(old self)
+  claim @has_outages_of(old self)
   claim @caught_up_fully_since(old self)
 
   voters = @catch_up_around(origin)
@@ -201,7 +202,8 @@ fn Network.admit_spares_around(edit self, origin: Size) {
     not @links.has_route(origin, at) or not building.has_waiting_spare()
   }
 
-  claim @recovered_soundly_from(old self) and @has_outages_of(old self) and @keeps_stop_of(old self)
+  claim @recovered_soundly_from(old self) and @keeps_stop_of(old self)
+  claim @has_outages_of(old self)
   claim every at, building in @buildings, seat, node in building.nodes {
     (node.state is :ready) == ((old @buildings)[at].nodes[seat].state is :ready)
   }
@@ -267,12 +269,22 @@ fn Network.catch_up_around(edit self, origin: Size) -> Size {
   }
 
   claim @is_recovered_around(origin)
-  claim @recovered_soundly_from(old self) and @has_outages_of(old self) and @keeps_stop_of(old self)
+  claim @recovered_soundly_from(old self) and @keeps_stop_of(old self)
+  claim @has_outages_of(old self)
   claim @caught_up_fully_since(old self)
 
   survey = @survey(origin)
+
+  // A read quorum can't miss a safe version, so whoever catches up from one has them all.
+  prove every slot: Slot, version: Size {
+    if survey.copies >= @quorums.read and @is_safe(slot, version) {
+      survey.version_of(slot) >= version
+    }
+  }
+
   for at in 0..@buildings.size {
     invariant @caught_up_fully_since(old self)
+    invariant @recovered_soundly_from(old self)
     invariant if survey.copies >= @quorums.read {
       every done in 0..at {
         not @links.has_route(origin, done) or @buildings[done].has_caught_up()
