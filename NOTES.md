@@ -39,8 +39,7 @@
   it's like any other computer.
 
 ### Reads and writes
-- A running computer stores what it's sent, marks it as settled and will run a write, even if it has
-  no vote or hasn't caught up.
+- A running computer stores what it's sent, and will run a write, even before it has a vote.
 - An `after` outage that its operation ends too soon to meet strikes only once the schedule has been
   marked as settled, if the operation succeeded.
 - A computer that holds a newer schedule marks nothing. A mark is copied even to one that already
