@@ -1,17 +1,36 @@
 # ghosts
 
-Simulates a foundry that keeps its furnace schedules on computers in several buildings, and compares
-which reads and writes succeed **with ghosts** and with **plain majority** voting.
+This program helps you decide how the computers in a foundry should vote. The foundry keeps copies
+of its furnace schedules on computers in several buildings. Computers crash, and the links between
+buildings get cut, so a read or a write goes ahead only if enough computers vote for it. You give
+the program a layout and a list of outages, reads and writes. It simulates them under two ways of
+voting, and shows which reads and writes succeed under each.
 
-A building's own network can't split, so a neighbor that's silent there is dead. It gets a *ghost*,
-a stand-in that holds no data and votes on writes only. A computer behind a cut link gets none.
+- Under **plain majority** voting, more than half of all the computers have to take part.
+- **With ghosts,** the dead can help a write too. A building's own network can't split, so a
+  computer that doesn't answer a neighbor in its building must be dead. It gets a *ghost*, a
+  stand-in that holds no data and votes only on writes. A computer behind a cut link may still be
+  running, so it gets none.
+
+The report and this page use four more terms.
+
+- A *quorum* is the number of votes that a read or a write needs. It's a majority of the computers,
+  unless you choose other numbers for the side with ghosts.
+- A write is *confirmed* once a quorum has voted to store it.
+- A computer that restarts may have missed some writes. It has *caught up* once it has copied from
+  enough computers to be sure of having them, and until then it answers no reads.
+- A *spare* is a computer with an empty disk that takes another's place.
 
 ## Running it
+
+Build the program from the top of this project, and give it a *scenario*, which is the text of a
+layout and of the steps that happen to it:
 
     stet build
     tmp/main examples/foundry.txt
 
-With no file it reads standard input:
+If you name no file, it reads standard input. In this scenario, two of the melt shop's three
+computers die, and the shop is cut off from the office before it writes a schedule:
 
     tmp/main <<'END'
     building melt: m1 m2 m3
@@ -42,14 +61,17 @@ That prints each step under its line number, and then the totals:
     writes             0                 1                 0        0
     reads              1                 0                 0        0
 
-It exits with 0 however many operations were refused, 1 for a mistake in the scenario, 2 for a wrong
-option or input that can't be read, and 3 if the report couldn't be written. A closed pipe, as with
-`| head`, ends it quietly with 141.
+With ghosts, m1 and its two dead neighbors made three votes out of five, so the write was confirmed
+and the office later found it. Under plain majority voting, m1 had only its own vote.
+
+The program exits with 0 however many operations were refused, 1 for a mistake in the scenario, 2
+for a wrong option or input that can't be read, and 3 if the report couldn't be written. A closed
+pipe, as with `| head`, ends it quietly with 141.
 
 ## Scenarios
 
 The layout comes first. Blank lines, and lines that begin with `#`, are skipped. A comment can't
-share a line with anything else.
+share a line with anything else. A scenario with a mistake isn't played at all.
 
 | Line | Meaning |
 |-|-|
@@ -65,14 +87,15 @@ share a line with anything else.
 
 A write takes three rounds: it finds the last version, reserves the next, and stores the schedule. A
 read takes two: it finds the newest schedule, and stores it on a quorum. Each round has one *turn*
-for each building, in the layout's order. So with two buildings, `after 5 crash m1` strikes when only
-the first has stored the schedule. A write that fails in its last round is *in doubt*: a later read
-may or may not find it. It may take effect even after reads have found the older schedule, as when
-the only computer that stored it restarts. A later confirmed write to that furnace ends the doubt.
+for each building, in the layout's order. So with two buildings, `after 5 crash m1` strikes when
+only the first has stored the schedule. A write that fails in its last round is *in doubt*: a later
+read may or may not find it. It may take effect even after reads have found the older schedule, as
+when the only computer that stored it restarts. A later confirmed write to that furnace ends the
+doubt.
 
 ### Slips that are refused
 
-These are mistakes like any other, so the scenario isn't played.
+Three slips that could change a scenario's meaning are refused as mistakes.
 
 - **A computer's name** has to begin with a letter or a digit, of any script, and can't contain `#`.
   So `// north hall`, `(north hall)` and `m3# north hall` can't add computers. That misses a remark
@@ -115,12 +138,13 @@ never read or write, even at the start, gets no such line.
 
 ## Choosing the quorums
 
-Ghosts can fill a large write quorum, which pays for a small read quorum. A scenario may have one
-line `quorums read R write W`, after its last building and before its first step. With N computers,
-R and W are whole numbers from 1 to N, R + W has to exceed N, and W has to exceed half of N. Without
-the line both are a majority, as they always are under plain majority voting.
+The more votes a write needs, the fewer a read needs to be sure of finding it, and ghosts can help
+to fill a large write quorum. A scenario may have one line `quorums read R write W`, after its last
+building and before its first step. With N computers, the read quorum R and the write quorum W are
+whole numbers from 1 to N, R + W has to exceed N, and W has to exceed half of N. Without the line
+both are a majority, as they always are under plain majority voting.
 
-`--sweep` shows what each choice buys:
+The option `--sweep` plays a scenario with a range of choices, to show what each one buys:
 
     tmp/main --sweep <<'END'
     building melt: m1 m2 m3
@@ -175,10 +199,7 @@ A small R has a price too. A read that meets a schedule without its mark, such a
 needs W real computers. It's refused until it has them, or meets the mark or a later confirmed
 write.
 
-src/quorums.stet, src/replica.stet, src/node.stet and src/tally.stet have these rules, and
-src/cluster.stet has the rounds. src/building.stet, src/links.stet and src/network.stet simulate the
-network, and src/stopping.stet says when it has stopped for good. Marks can't change an outcome
-unless W exceeds R, so the simulation makes them only then.
+Marks can't change an outcome unless W exceeds R, so the simulation makes them only then.
 
 ## Limits
 
@@ -206,42 +227,67 @@ These are the costs of choices that the owner has made.
 
 ## What's proved, and what's only tested
 
-These are proved of the simulated computers, under both ways of voting, for every layout, all
-quorums that are allowed and every sequence of outages, repairs and replacements, including outages
-in the middle of an operation. N is the number of computers, and R and W are the read and write
-quorums.
+A rule that's *proved* has been checked by Stet's prover for every case, and one that's *tested* has
+only been tried on some. `stet prove --thorough` checks the proofs, and
+`stet test --thorough --scripts` runs the tests.
+
+The proofs are about the simulated computers. They hold under both ways of voting, for every layout,
+all quorums that are allowed and every sequence of outages, repairs and replacements, including
+outages in the middle of an operation. As above, N is the number of computers, and R and W are the
+read and write quorums.
+
+The simulation runs one operation at a time, a restart, a replacement or a mend never falls inside
+one, and a message to a building reaches all of its running computers at once. The proofs depend on
+that. They don't cover reading the scenario or printing the report, and don't rule out a panic.
+
+### Proved: the four rules of SPEC.md
+
+- **A ghost never counts toward a read,** in either of its rounds. A read succeeds only if at least
+  R real computers are running and caught up.
+- **Every confirmed write reaches at least one real copy,** which holds it when it's confirmed. A
+  later replacement may destroy that copy.
+- **A computer that is merely unreachable never gets a ghost.** Only a dead computer has one, and
+  its host is in the same building. With ghosts, each dead computer that has a voting neighbor has
+  exactly one.
+- **A restarted computer catches up before it answers any read,** and so does a spare. Until then,
+  its copy counts toward no read either. When it catches up, it has every schedule that was
+  confirmed or read, or a later one for the same furnace.
+
+### Proved: reads and writes
 
 - A read never finds an older schedule than one that was confirmed or read before. What it finds was
   written for that furnace, by a write that wasn't refused.
-- A read succeeds only if at least R real computers are running and caught up. No ghost counts in
-  either of its rounds.
+- A write fails only if the computer that was asked is dead, or has fewer than W votes within reach,
+  counting ghosts.
+- A read fails only if that computer is dead, hasn't caught up, or has too few votes within reach.
+  It needs R. It may need W instead, but only if some copy has an unmarked schedule for that
+  furnace.
 - No computer has a schedule marked as settled unless it was confirmed or read.
 - If W exceeds R, then right after a write or a read succeeds, every running computer within reach
   of the one that was asked has that schedule marked, or holds a newer one.
-- When a write is confirmed, at least one real copy holds it. A later replacement may destroy it.
-- Only a dead computer has a ghost, and its host is in the same building. With ghosts, each dead
-  computer that has a voting neighbor has exactly one.
-- A restarted computer or a spare answers no read, and its copy counts toward none, until it has
-  caught up. At that moment it has every schedule that was confirmed or read, or a later one for the
-  same furnace.
+
+### Proved: recovery and spares
+
+- Under plain majority voting, only a spare runs without a vote. With ghosts, a computer runs
+  without one only while nobody in its building votes, and someone there is dead or is a spare that
+  has never had a vote.
+- After a restart, a replacement or a mend, take the computers within reach of where it happened. If
+  R of them vote on writes, all that are running have caught up. If N − W + 1 of them do, every
+  running spare among them has its vote. With fewer, the wait may never end. See Limits.
 - A spare has nothing from the old disk that another computer didn't also hold. That it gets all of
   that by copying from running computers is only tested.
 - A spare catches up as soon as it's put in, if there are other computers, and all of them are
   caught up and within its reach.
-- Under plain majority voting, only a spare runs without a vote. With ghosts, a computer runs without
-  one only while nobody in its building votes, and someone there is dead or is a spare that has
-  never had a vote.
-- After a restart, a replacement or a mend, take the computers within reach of where it happened. If
-  R of them vote on writes, all that are running have caught up. If N − W + 1 of them do, every
-  running spare among them has its vote. With fewer, the wait may never end. See Limits.
-- A write fails only if the computer that was asked is dead, or has fewer than W votes within reach,
-  counting ghosts.
-- A read fails only if that computer is dead, hasn't caught up, or has too few votes within reach.
-  It needs R. It may need W instead, but only if some copy has an unmarked schedule for that furnace.
+
+### Proved: the network and its outages
+
 - Two buildings reach each other if and only if a route of working links joins them.
 - No request or reply of a read or a write crosses a cut link, and a computer that's catching up
   copies nothing across one. A cut leaves every computer, copy and ghost as it was.
 - An `after` outage strikes just before its turn, or else when its operation has ended.
+
+### Proved: the comparison and its stops
+
 - Both ways of voting meet the same outages. After each step, the dead computers and cut links are
   just those that the steps have named and not repaired, however each operation turned out.
 - No read or write succeeds after the step at which its way of voting is found to have stopped for
@@ -249,11 +295,9 @@ quorums.
 - If no disk holds a furnace's last confirmed write or a later one, that way of voting has been
   found to have stopped, and its closing line ends with ", and lost a confirmed write". That the
   line is printed is only tested.
-- The pairs listed for a sweep are just the allowed ones that add up to N + 1, in order of R.
+- The quorums listed for a sweep are just the allowed pairs that add up to N + 1, in order of R.
 
-The simulation runs one operation at a time, a restart, a replacement or a mend never falls inside
-one, and a message to a building reaches all of its running computers at once. The proofs depend on
-that. They don't cover reading the scenario or printing the report, and don't rule out a panic.
+### Only tested
 
 These are only tested, by examples and against a plain model (src/model.tests) on random layouts of
 up to seven buildings with up to twelve computers each:
@@ -278,3 +322,21 @@ too, by making those runs of random scenarios on up to four buildings of four co
 
 Mistakes in a scenario are tested by examples. Comments, remarks and `after` lines are also joined
 to the lines of random scenarios.
+
+## Where the code is
+
+| What it does | Where it is |
+|-|-|
+| The command, and reading a scenario | src/main.stet, src/scenario.stet |
+| The rules that one computer follows | src/node.stet, src/replica.stet, src/quorums.stet, src/tally.stet |
+| The rounds of a read or a write | src/cluster.stet |
+| The simulated buildings and links | src/building.stet, src/links.stet, src/network.stet |
+| What happens on that network | src/rounds.stet, src/outages.stet, src/timeline.stet, src/recovery.stet |
+| Whether it has stopped for good | src/stopping.stet |
+| Playing the steps under one way of voting | src/run.stet |
+| The words for outcomes and for each computer's state | src/wording.stet, src/standing.stet |
+| The ordinary report, and the sweep | src/comparison.stet, src/sweep.stet |
+
+The tests are the .tests files in src/, and those that run the whole command share the helpers in
+src/command.tests. The scripts in test/ run the built program, mostly on large scenarios. NOTES.md
+lists the rules that must always hold, and the smaller ones that this page leaves out.
