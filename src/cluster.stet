@@ -110,6 +110,7 @@ pub fn Cluster.has_lost_a_write(self) -> Bool {
   prove every slot, version in @confirmed {
     @network.has_at_least(slot, version) or @network.is_stopped()
   } by {
+    // That quorum is then all spares and those who wait for them, so the rest can't admit one.
     if not @network.has_at_least(slot, version) { a_loss_stops(@network, slot, version) }
   }
 

@@ -186,10 +186,6 @@ fn Network.recover_around(edit self, origin: Size) {
   voters = @catch_up_around(origin)
   if @quorums.witnesses(@computers) <= voters < @quorums.read
       and @buildings.any(building => building.any_spare_is_waiting()) {
-    prove every at, building in @buildings, seat, node in building.nodes {
-      node.state is not :ready or (old @buildings)[at].nodes[seat].state is :ready
-    }
-
     @admit_spares_around(origin)
     prove @keeps_safe(old self)
     _ = @catch_up_around(origin)

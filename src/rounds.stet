@@ -97,7 +97,6 @@ pub fn Network.send_round(
 
   var tally = Tally()
   for at in 0..@buildings.size {
-    invariant timeline.turns == old timeline.turns + at
     invariant @kept_to_plan(old self, old timeline, timeline)
     invariant each_keeps_backing(@buildings, old @buildings)
     invariant each_has_no_more_ready(@buildings, old @buildings)
@@ -106,8 +105,10 @@ pub fn Network.send_round(
     invariant tally.copies + tally.ghosts
       <= (old self).votes_before(sender.building, at, request.purpose)
 
-    // Whatever is stored or shown was there before the round, or came with it.
+    // Whatever is stored was there before the round, or came with it.
     invariant @stores_only(old self, request)
+
+    // So was whatever is shown.
     invariant tally.newest.version == 0
       or (old self).stores(request.slot, tally.newest)
       or request.carries(request.slot, tally.newest)
@@ -122,10 +123,6 @@ pub fn Network.send_round(
 
     invariant if request.entry is some(entry) {
       backing_in(@buildings[..at], request.slot, entry.version) >= tally.copies + tally.ghosts
-    }
-
-    invariant if tally.copies > 0 and request.entry is some(entry) {
-      @has_at_least(request.slot, entry.version)
     }
 
     spec calm = self
